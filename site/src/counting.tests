@@ -1,0 +1,61 @@
+import ./helpers { ring_of }
+
+// Returns the places in the order that they're caught, and then the one that's left, counting from
+// 1 as a player does.
+fn order(ring: Ring, rhyme: Rhyme) -> List<Int> {
+  count = count_out(ring, rhyme)
+  count.turns.map(turn => turn.caught() + 1) + [count.last_left + 1]
+}
+
+const threes = Rhyme { first: 3, second: 3 }
+
+test "a plain rhyme gives Josephus's answers" {
+  expect order(ring_of("......."), threes) == [3, 6, 2, 7, 5, 1, 4]
+  expect order(ring_of(".".repeat(41)), threes)[39..] == [16, 31]
+}
+
+test "a verse that's longer than the ring goes round again" {
+  count = count_out(ring_of("..."), Rhyme { first: 7, second: 7 })
+  expect count.turns[0].beats == [0, 1, 2, 0, 1, 2, 0]
+}
+
+test "a ring that reverses counts back from the child who was caught" {
+  expect order(ring_of("....."), Rhyme { ..threes, reverses: true }) == [3, 5, 4, 2, 1]
+}
+
+test "two verses take turns" {
+  expect order(ring_of("....."), Rhyme { first: 3, second: 4 }) == [3, 2, 1, 5, 4]
+}
+
+test "hats are skipped until nobody else is left" {
+  expect order(ring_of(".^.^."), Rhyme { ..threes, skips_hats: true }) == [5, 1, 3, 4, 2]
+  expect order(ring_of("^^^^^^^"), Rhyme { ..threes, skips_hats: true }) == [3, 6, 2, 7, 5, 1, 4]
+}
+
+test "hats make no difference without the custom" {
+  expect order(ring_of("^.^..^."), threes) == [3, 6, 2, 7, 5, 1, 4]
+}
+
+// This plays as the children do. They queue up, and whoever passes the arch goes to the back.
+fn order_by_queue(ring: Ring, rhyme: Rhyme) -> List<Int> {
+  var queue = List<Int>.filled_by(ring.size(), place => place + 1)
+  var caught = List<Int>(), verses = (rhyme.first, rhyme.second)
+  while queue.size > 1 {
+    are_hats_safe = rhyme.skips_hats and not queue.all(child => ring.hats[child - 1])
+    var beats_left: Int = verses.0
+    while beats_left > 0 {
+      child = queue.remove(0)
+      if not (are_hats_safe and ring.hats[child - 1]) { beats_left -= 1 }
+      if beats_left == 0 { caught.push(child) } else { queue.push(child) }
+    }
+
+    verses = (verses.1, verses.0)
+    if rhyme.reverses { queue.reverse() }
+  }
+
+  caught + queue
+}
+
+test "the count agrees with a queue of children" (ring: Ring, rhyme: Rhyme) {
+  expect order(ring, rhyme) == order_by_queue(ring, rhyme)
+}
