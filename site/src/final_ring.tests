@@ -1,0 +1,43 @@
+import ./clue { Clue, glimpse, survivors }
+import ./helpers { ring_of }
+import ./yard { Yard }
+
+const threes = Rhyme { first: 3, second: 3 }
+const fours = Rhyme { first: 4, second: 4 }
+const fives = Rhyme { first: 5, second: 5 }
+
+fn bare(size: Size) -> Ring { ring_of(".".repeat(size)) }
+
+test "every size from 24 to 36 is tested, whatever the shift" (shift: u16) {
+  sizes = candidates(shift).map(ring => Int(ring.size())).sorted()
+  expect sizes == List<Int>.filled_by(39, i => 24 + i / 3)
+}
+
+// These are the safe places, counting from 1, by Josephus's recurrence.
+//
+//     children   3  4  5  6  7  8
+//     threes     2  1  4  1  4  7
+//     fours      2  2  1  5  2  6
+//     fives      1  2  2  1  6  3
+test "a ring where a wrong theory is lucky is passed over" {
+  expect choose([bare(3), bare(6), bare(4)], threes, [threes, fours, fives]) == bare(4)
+}
+
+test "a ring where the wrong theories also disagree with each other is better still" {
+  expect choose([bare(4), bare(5)], threes, [threes, fours, fives]) == bare(5)
+}
+
+test "there's still a ring when every one has a lucky theory" {
+  expect choose([bare(3), bare(6)], threes, [threes, fours, fives]) == bare(3)
+}
+
+test "in the first three yards, no wrong theory that survives a ring finds the safe place" {
+  set_time_limit(120s)
+  yard = each(Yard.school, Yard.green, Yard.fair)
+  tried = ring_of(each("...", "..^..^"))
+  for secret in yard.theories() {
+    left = survivors(yard.theories(), [Clue { ring: tried, seen: glimpse(tried, secret) }])
+    ring = choose(candidates(0), secret, left)
+    expect left.filter(theory => safe_place(ring, theory) == safe_place(ring, secret)) == [secret]
+  }
+}
