@@ -51,7 +51,8 @@ pub fn choose(rings: [Ring], secret: Rhyme, survivors: [Rhyme]) -> Ring {
   ) else panic("there are no rings")
 }
 
-spec fn exposes(ring: Ring, secret: Rhyme, survivors: [Rhyme]) -> Bool {
+// Whether every wrong theory disagrees with the secret about the safe place.
+pub spec fn exposes(ring: Ring, secret: Rhyme, survivors: [Rhyme]) -> Bool {
   every theory in survivors {
     theory == secret or count_out(ring, theory).last_left != count_out(ring, secret).last_left
   }

@@ -1,0 +1,98 @@
+// One secret, from the first ring that's tried to the end of the big game.
+import ./clue { Clue, glimpse }
+import ./counting { Ring }
+import ./final_ring
+import ./rhyme { Rhyme }
+import ./yard { SecretNumber, Yard }
+
+pub data Answer { named: Rhyme, place: Int }
+
+pub type Phase = trying_rings | choosing_place | over(Answer)
+
+// A game keeps only what the player did. The secret, the clues and the final ring follow from it.
+pub type Game {
+  pub readonly yard: Yard,
+  pub readonly number: SecretNumber,
+  pub readonly rings: List<Ring>,
+  pub readonly phase: Phase,
+}
+  claim @rings.size <= @yard.rings
+
+pub fn Game.new(yard: Yard, number: SecretNumber) -> Game {
+  Game { yard, number, rings: [], phase: :trying_rings }
+}
+
+pub fn Game.secret(self) -> Rhyme { @yard.secret(@number) }
+
+pub fn Game.clues(self) -> List<Clue> {
+  secret = @secret()
+  @rings.map(ring => Clue { ring, seen: glimpse(ring, secret) })
+}
+
+// Returns the theories that fit everything that the player has seen.
+pub fn Game.survivors(self) -> List<Rhyme> {
+  claim every theory: Rhyme {
+    result.has(theory)
+      == (@yard.allows(theory)
+        and @rings.all(ring => glimpse(ring, theory) == glimpse(ring, @secret())))
+  }
+
+  // The clues never rule out the truth.
+  claim result.has(@secret())
+
+  clue.survivors(@yard.theories(), @clues())
+}
+
+pub fn Game.final_ring(self) -> Ring {
+  claim if final_ring.candidates(@number)
+      .any(ring => final_ring.exposes(ring, @secret(), @survivors())) {
+    final_ring.exposes(result, @secret(), @survivors())
+  }
+
+  final_ring.choose(final_ring.candidates(@number), @secret(), @survivors())
+}
+
+// A ring that has been tried would come out the same, so seeing it again is free.
+pub fn Game.may_try(self, ring: Ring) -> Bool {
+  @phase == :trying_rings and (@rings.has(ring) or @rings.size < @yard.rings)
+}
+
+pub fn Game.try_ring(edit self, ring: Ring) {
+  claim identical(self, Game { ..old self, rings: @rings })
+  claim if old @may_try(ring) and not old @rings.has(ring) {
+    @rings == old @rings + [ring]
+  } else {
+    @rings == old @rings
+  }
+
+  if @may_try(ring) and not @rings.has(ring) { @rings.push(ring) }
+}
+
+pub fn Game.join_big_game(edit self) {
+  if @phase == :trying_rings and not @rings.is_empty() { @phase = :choosing_place }
+}
+
+pub fn Game.answer(edit self, answer: Answer) {
+  // An answer can't be changed once the big game has been played.
+  claim if old @phase == :choosing_place {
+    @phase == :over(answer)
+  } else {
+    identical(self, old self)
+  }
+
+  if @phase == :choosing_place { @phase = :over(answer) }
+}
+
+// There's a star for each of these. `was_certain` is naming the one rhyme that the clues allowed.
+pub data Verdict { is_safe: Bool, is_named: Bool, was_certain: Bool }
+
+pub fn Verdict.stars(self) -> Int { [@is_safe, @is_named, @was_certain].count(star => star) }
+
+pub fn Game.verdict(self) -> Verdict? {
+  :over(answer) = @phase else return none
+  Verdict {
+    is_safe: answer.place == final_ring.safe_place(@final_ring(), @secret()),
+    is_named: answer.named == @secret(),
+    was_certain: @survivors() == [answer.named],
+  }
+}

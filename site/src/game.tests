@@ -1,0 +1,56 @@
+import ./helpers { number_of, ring_of }
+
+const threes = Rhyme { first: 3, second: 3 }
+const nines = Rhyme { first: 9, second: 9 }
+
+fn game_after(pictures: [Str]) -> Game {
+  var game = Game(:school, number_of(:school, threes))
+  for picture in pictures { game.try_ring(ring_of(picture)) }
+  game
+}
+
+// Plays the big game, standing where `trusted` says it's safe.
+fn verdict_after(pictures: [Str], named: Rhyme, trusted: Rhyme) -> Verdict? {
+  var game = game_after(pictures)
+  game.join_big_game()
+  game.answer(Answer { named, place: final_ring.safe_place(game.final_ring(), trusted) })
+  game.verdict()
+}
+
+test "a ring that's tried again costs nothing, and one too many is refused" {
+  game = game_after(["...", "...", "..^", "...."])
+  expect game.rings == [ring_of("..."), ring_of("..^")]
+  expect game.may_try(ring_of("...")) and not game.may_try(ring_of("...."))
+}
+
+test "the big game needs a clue, and no more can be had once it has begun" {
+  var game = game_after([])
+  game.join_big_game()
+  expect game.phase == :trying_rings
+
+  game.try_ring(ring_of("..."))
+  game.join_big_game()
+  final = game.final_ring()
+  game.try_ring(ring_of("...."))
+  expect game.rings.size == 1 and game.final_ring() == final and game.verdict() is none
+}
+
+test "each star is earned separately" {
+  expect verdict_after(["...", "...."], threes, threes)
+    == Verdict { is_safe: true, is_named: true, was_certain: true }
+  expect verdict_after(["..."], threes, threes)
+    == Verdict { is_safe: true, is_named: true, was_certain: false }
+  expect verdict_after(["..."], threes, nines)
+    == Verdict { is_safe: false, is_named: true, was_certain: false }
+  expect verdict_after(["...", "...."], nines, threes)
+    == Verdict { is_safe: true, is_named: false, was_certain: false }
+}
+
+test "in a game's final ring, only the secret leads to the safe place" (number: SecretNumber) {
+  var game = Game(:fair, number)
+  game.try_ring(ring_of("..^"))
+  safe = final_ring.safe_place(game.final_ring(), game.secret())
+  final = game.final_ring()
+  expect game.survivors().filter(theory => final_ring.safe_place(final, theory) == safe)
+    == [game.secret()]
+}
