@@ -1,0 +1,16 @@
+.bench { display: grid; grid-template-columns: repeat(9, minmax(0, 3.4rem)); }
+
+.bench button {
+  display: grid;
+  justify-items: center;
+  gap: 0;
+  padding: 2px 0;
+  border-radius: 10px;
+  font-size: 0.78rem;
+  text-align: center;
+}
+
+.bench button:hover { background: var(--muted); }
+.bench svg { width: min(100%, 2.2rem); height: auto; transition: opacity 200ms, filter 200ms; }
+.bench [aria-pressed="true"] { color: var(--muted-foreground); }
+.bench [aria-pressed="true"] svg { opacity: 0.25; filter: grayscale(1); }

@@ -1,0 +1,45 @@
+// The children whom the player can call into a ring, and the order that they stand in.
+import ./counting { Ring }
+
+pub type Hair = short | bunches | curls | bob
+
+pub table Child | title: Str | wears_hat: Bool | hair: Hair {
+  ada           | "Ada"      | false           | :bunches
+  ben           | "Ben"      | false           | :short
+  cleo          | "Cleo"     | false           | :curls
+  dev           | "Dev"      | false           | :short
+  elsa          | "Elsa"     | false           | :bob
+  femi          | "Femi"     | false           | :curls
+  gus           | "Gus"      | true            | :short
+  hana          | "Hana"     | true            | :bob
+  iris          | "Iris"     | true            | :bunches
+}
+
+// With only two, the last child left would tell nothing that the first catch hadn't.
+pub const smallest_ring = 3
+
+// Nobody stands in two places.
+pub type Lineup { pub readonly children: List<Child> }
+  claim every later in 0..@children.size {
+    every earlier in 0..later { @children[earlier] != @children[later] }
+  }
+
+pub fn Lineup.new(children: [Child]) -> Lineup {
+  var lineup = Lineup { children: [] }
+  for child in children { lineup.join(child) }
+  lineup
+}
+
+pub fn Lineup.join(edit self, child: Child) {
+  if not @children.has(child) { @children.push(child) }
+}
+
+pub fn Lineup.leave(edit self, child: Child) {
+  if @children.find(child) is some(place) { _ = @children.remove(place) }
+}
+
+// Returns none if there are too few to play.
+pub fn Lineup.ring(self) -> Ring? {
+  if @children.size < smallest_ring { return none }
+  Ring { hats: @children.map(child => child.wears_hat) }
+}
