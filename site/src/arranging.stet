@@ -1,29 +1,103 @@
 // The ring that the player is putting together, and the bench where the others wait.
+import page
+import extra/sortable/dragging
 import ./figures { Figure, Spot }
-import ./layout { resting_angle }
+import ./layout { place_at, resting_angle }
 import ./lineup { Child, Lineup }
 
 pub var lineup = Lineup([:ada, :ben, :gus, :cleo, :dev])
 
+data Held { child: Child, angle: F64 }
+
 pub view ArrangedRing() {
+  var held: Held? = none
+
+  // Letting go after a drag still sends a click, which mustn't take the child away.
+  var has_dragged = false
+  live drag = dragging.drag<Child>(
+    on.lift: hold(value),
+    on.follow: follow(),
+    on.drop: put_down(),
+    on.cancel: @held = none,
+  )
+
+  // A drag only changes what's shown until it's dropped, so there's nothing for a cancel to undo.
+  live shown = if @held is some(held) { moved(@lineup, held) } else { @lineup }
+
+  fn press(child: Child, event: PointerEvent) {
+    @has_dragged = false
+    @drag.begin(child, event.handle, on_handle: true)
+  }
+
+  fn hold(child: Child) {
+    @has_dragged = true
+    @held = Held { child, angle: angle_under(@drag.pointer) }
+  }
+
+  fn follow() {
+    if @held is some(held) { hold(held.child) }
+  }
+
+  fn put_down() {
+    @lineup = @shown
+    @held = none
+  }
+
+  task cancel_on_escape {
+    run while @held is not none
+
+    await Window.wait_for_key("Escape")
+    @drag.stop()
+    @held = none
+  }
+
   // The order of the elements never changes, so a child keeps the focus and walks to a new place.
   for child in Child.all {
-    place = @lineup.children.find(child) else continue
-    <Spot layout={layout.small} angle={resting_angle(place, @lineup.children.size)}>
-      <g
-        class="player"
-        role="button"
-        tabindex="0"
-        aria-label="{name_of(child)}, place {place + 1}"
-        on.click={@lineup.leave(child)}
-        on.keydown.enter={@lineup.leave(child)}
-        on.keydown.space.prevent={@lineup.leave(child)}
-      >
-        <rect class="halo" x="-28" y="-80" width="56" height="90" rx="14"/>
-        <Figure child={child} wears_hat={child.wears_hat} number={place + 1}/>
-      </g>
+    place = @shown.children.find(child) else continue
+    held_angle = if @held?.child == child { @held?.angle } else { none }
+    <Spot
+      layout={layout.small}
+      angle={held_angle else resting_angle(place, @shown.children.size)}
+      style.--pace={if held_angle is none { "350ms" } else { "0s" }}
+    >
+      <Player
+        child={child}
+        place={place}
+        on.pointerdown={press(child, event)}
+        on.click={if not @has_dragged { @lineup.leave(child) }}
+        on.touchmove={if @drag.is_pressed { event.prevent_default() }}
+      />
     </Spot>
   }
+}
+
+view Player(child: Child, place: Int, ...g) {
+  <g
+    class="player movable"
+    role="button"
+    tabindex="0"
+    aria-label="{name_of(child)}, place {place + 1}"
+    aria-description="Enter leaves the ring. The arrow keys change places."
+    on.keydown.enter={@lineup.leave(child)}
+    on.keydown.space.prevent={@lineup.leave(child)}
+    on.keydown.left.prevent={@lineup.move(child, place - 1)}
+    on.keydown.right.prevent={@lineup.move(child, place + 1)}
+    ...
+  >
+    <rect class="halo" x="-28" y="-80" width="56" height="90" rx="14"/>
+    <Figure child={child} wears_hat={child.wears_hat} number={place + 1}/>
+  </g>
+}
+
+fn moved(take before: Lineup, held: Held) -> Lineup {
+  before.move(held.child, place_at(held.angle, before.children.size))
+  before
+}
+
+fn angle_under(pointer: dragging.Point) -> F64 {
+  stage = page.rect("#stage") else panic("a child is held with no stage")
+  zoom = layout.width / stage.width
+  layout.small.angle_of((pointer.x - stage.x) * zoom, (pointer.y - stage.y) * zoom)
 }
 
 pub view Bench() {

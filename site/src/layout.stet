@@ -1,4 +1,5 @@
 // Where things stand in the drawing. The ring is a circle that's seen from above at a slant.
+import math { tau }
 
 pub const width = 760.0
 pub const height = 640.0
@@ -14,3 +15,15 @@ pub fn Layout.arch_y(self) -> F64 { @center_y - @radius * @squash }
 
 // Returns the degrees clockwise from the arch. At rest, the arch is just before the first place.
 pub fn resting_angle(place: Int, size: Int) -> F64 { (F64(place) + 0.5) * 360.0 / F64(size) }
+
+// Returns the place whose share of the ring has this angle in it.
+pub fn place_at(angle: F64, size: Int) -> Int {
+  (angle * F64(size) / 360.0).floor().to_int_clamped(0, max(size - 1, 0))
+}
+
+// Returns the angle, from 0 to 360, of a child who's held by the chest at this point.
+pub fn Layout.angle_of(self, x: F64, y: F64) -> F64 {
+  feet = y + 30.0 * @scale
+  degrees = (x - center_x).atan2((@center_y - feet) / @squash) * 360.0 / tau
+  if degrees < 0.0 { degrees + 360.0 } else { degrees }
+}

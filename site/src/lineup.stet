@@ -38,6 +38,14 @@ pub fn Lineup.leave(edit self, child: Child) {
   if @children.find(child) is some(place) { _ = @children.remove(place) }
 }
 
+// The others close up, and make room. A place beyond either end wraps round, as the ring does.
+pub fn Lineup.move(edit self, child: Child, to: Int) {
+  from = @children.find(child) else return
+  place = to.floor_mod(@children.size)
+  _ = @children.remove(from)
+  @children.insert(place, child)
+}
+
 // Returns none if there are too few to play.
 pub fn Lineup.ring(self) -> Ring? {
   if @children.size < smallest_ring { return none }

@@ -14,3 +14,16 @@ test "two children are too few for a ring" {
   lineup.leave(:iris)
   expect lineup.children == [:gus, :ben] and lineup.ring() is none
 }
+
+test "a child who moves takes the new place, and the others keep their order" (
+  children: List<Child>,
+  child: Child,
+  to: Int,
+) {
+  before = Lineup(children + [child])
+  var after = copy before
+  after.move(child, to)
+  expect after.children.find(child) == to.floor_mod(before.children.size)
+  expect after.children.filter(other => other != child)
+    == before.children.filter(other => other != child)
+}

@@ -9,3 +9,4 @@
 #stage :global(.halo) { fill: transparent; transition: fill 120ms; }
 #stage :global(.player:hover .halo) { fill: rgb(255 255 255 / 0.45); }
 #stage :global(.player:focus-visible .halo) { fill: rgb(255 255 255 / 0.6); stroke: #2b2233; stroke-width: 2; }
+#stage :global(.movable) { cursor: grab; touch-action: none; }
