@@ -7,7 +7,7 @@
   --font-heading: "Iowan Old Style", "Palatino Linotype", Palatino, Georgia, "Liberation Serif", serif;
   --paper: light-dark(#f8f1e3, #1c1917);
   --sheet: light-dark(#fffdf7, #292524);
-  --caught: #b3321f;
+  --caught: #4b3577;
   --safe: #ffd04d;
   --ink: #2b2233;
 }
@@ -43,6 +43,46 @@ main {
   min-height: 5.75rem;
   padding: 0.4rem 0.9rem;
 }
+
+.picture { position: relative; container-type: inline-size; }
+
+/* This lies over the empty middle of the ring, which is light in both color schemes. */
+.ring-center {
+  position: absolute;
+  top: 61%;
+  left: 50%;
+  display: grid;
+  justify-items: center;
+  gap: 1.2cqw;
+  width: 42%;
+  translate: -50% -50%;
+  color: var(--ink);
+  font-size: clamp(0.7rem, 2.3cqw, 1rem);
+  line-height: 1.25;
+  text-align: center;
+  text-wrap: balance;
+  pointer-events: none;
+}
+
+.ring-center button { pointer-events: auto; }
+.ring-center .play { padding: 1.6cqw 4cqw; height: auto; border-radius: 99px; font-size: clamp(0.9rem, 2.9cqw, 1.3rem); }
+
+p { margin: 0; }
+.narration { flex: 1 1 12rem; font: 1.3rem/1.25 var(--font-heading); }
+
+.panels { display: grid; gap: 0.75rem; }
+
+.panel {
+  display: grid;
+  gap: 0.55rem;
+  padding: 0.8rem 1rem 0.9rem;
+  border: 1px solid var(--border);
+  border-radius: 18px;
+  background: var(--sheet);
+}
+
+.panel > header { display: flex; align-items: baseline; justify-content: space-between; gap: 1rem; }
+.panel h2 { margin: 0; font-size: 1.25rem; }
 
 @media (max-width: 56rem) {
   .page { padding-inline: 0.6rem; }

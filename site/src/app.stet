@@ -1,14 +1,12 @@
-import ./arranging { Bench }
+import ./notebook { Notebook }
 import ./stage { Stage }
 
 view Page() {
   <div class="page">
     <header><h1>"The Counting-Out Secret"</h1></header>
     <main>
-      <section class="playground" aria-label="The yard">
-        <Stage/>
-        <div class="controls"><Bench/></div>
-      </section>
+      <Stage/>
+      <div class="panels"><Notebook/></div>
     </main>
   </div>
 }

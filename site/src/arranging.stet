@@ -1,9 +1,11 @@
 // The ring that the player is putting together, and the bench where the others wait.
 import page
 import extra/sortable/dragging
-import ./figures { Figure, Spot }
+import ./figures { Figure, Spot, Tag }
 import ./layout { place_at, resting_angle }
-import ./lineup { Child, Lineup }
+import ./lineup { Child, Lineup, smallest_ring }
+import ./peek
+import ./session
 
 pub var lineup = Lineup([:ada, :ben, :gus, :cleo, :dev])
 
@@ -23,6 +25,7 @@ pub view ArrangedRing() {
 
   // A drag only changes what's shown until it's dropped, so there's nothing for a cancel to undo.
   live shown = if @held is some(held) { moved(@lineup, held) } else { @lineup }
+  live seen = session.clues.first_where(clue => clue.ring == @shown.ring())?.seen
 
   fn press(child: Child, event: PointerEvent) {
     @has_dragged = false
@@ -67,6 +70,8 @@ pub view ArrangedRing() {
         on.click={if not @has_dragged { @lineup.leave(child) }}
         on.touchmove={if @drag.is_pressed { event.prevent_default() }}
       />
+      if @seen?.first_caught == place { <Tag text="caught first" tone="caught"/> }
+      if @seen?.last_left == place { <Tag text="last left" tone="safe"/> }
     </Spot>
   }
 }
@@ -98,6 +103,25 @@ fn angle_under(pointer: dragging.Point) -> F64 {
   stage = page.rect("#stage") else panic("a child is held with no stage")
   zoom = layout.width / stage.width
   layout.small.angle_of((pointer.x - stage.x) * zoom, (pointer.y - stage.y) * zoom)
+}
+
+pub view PlayButton() {
+  <div class="ring-center">
+    match @lineup.ring() {
+      none => <p>"A ring needs {smallest_ring} children. Call some from the bench."</p>
+      some(ring) if session.current.rings.has(ring) => {
+        <p>"You've played this ring, and it always ends the same way."</p>
+        <button id="play" class="small" on.click={peek.play(@lineup)}>"Watch again"</button>
+      }
+      some(ring) if session.current.may_try(ring) => {
+        <button id="play" class="primary play" on.click={peek.play(@lineup)}>
+          "Play this ring"
+        </button>
+        <p>"Drag a child to change places, or tap one to sit out."</p>
+      }
+      some(_) => <p>"That's all the rings for this secret. Name the rhyme!"</p>
+    }
+  </div>
 }
 
 pub view Bench() {

@@ -38,5 +38,18 @@
 .band { stroke: #ffe9a8; stroke-width: 3; stroke-linecap: butt; }
 .curls { stroke: var(--hair); stroke-width: 11; stroke-dasharray: 0 7.2; }
 
+.pose-sitting { scale: 0.72; opacity: 0.8; }
+.pose-sitting .shadow { translate: 0 -8px; }
+.pose-cheering { animation: jump 420ms ease-out infinite alternate; }
+.pose-cheering .left { rotate: 80deg; transform-origin: -10px -33px; }
+.pose-cheering .right { rotate: -80deg; transform-origin: 10px -33px; }
+@keyframes jump { to { translate: 0 -7px; } }
+
+.tag text { font-size: 11.5px; font-weight: 700; text-anchor: middle; }
+.tag.caught rect { fill: var(--caught); }
+.tag.caught text { fill: #fff; }
+.tag.safe rect { fill: var(--safe); }
+.tag.safe text { fill: var(--ink); }
+
 .arch { pointer-events: none; }
 .arch path { stroke: var(--skin); stroke-width: 6.5; transition: d 160ms ease-in; }

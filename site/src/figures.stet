@@ -19,10 +19,17 @@ pub view Spot(layout: Layout, angle: F64, reach: F64 = 1.0, children: view(), ..
   </g>
 }
 
-pub view Figure(child: Child, wears_hat: Bool, number: Int? = none) {
-  <g class="figure look-{child.name}">
+pub type Pose = standing | sitting | cheering
+
+pub view Figure(child: Child, wears_hat: Bool, number: Int? = none, pose: Pose = :standing) {
+  <g class="figure look-{child.name} pose-{pose.name}">
     <ellipse class="shadow" rx="17" ry="5"/>
-    <path class="legs" d="M-6 -14V-2h-3M6 -14V-2h3"/>
+    <path
+      class="legs"
+      d={
+        if pose == :sitting { "M-8 -11l-12 3v-4M8 -11l12 3v-4" } else { "M-6 -14V-2h-3M6 -14V-2h3" }
+      }
+    />
     <path class="arm left" d="M-10 -33L-21 -20"/>
     <path class="arm right" d="M10 -33L21 -20"/>
     <path
@@ -62,6 +69,16 @@ view Hat() {
     <path d="M-11 -8L-9 -22Q0 -27 9 -22L11 -8Z"/>
     <path class="band" d="M-10.5 -12H10.5"/>
     <rect x="-19" y="-10" width="38" height="5" rx="2.5"/>
+  </g>
+}
+
+// A label at a child's feet.
+pub view Tag(text: Str, tone: Literal) {
+  half = 7.0 + 3.1 * F64(text.size)
+
+  <g class="tag {tone}">
+    <rect x={-half} y="5" width={2.0 * half} height="18" rx="9"/>
+    <text y="18">{text}</text>
   </g>
 }
 

@@ -13,3 +13,7 @@ pub fn number_of(yard: Yard, secret: Rhyme) -> SecretNumber {
 
   panic("no number has that secret")
 }
+
+pub fn address_of(yard: Yard, secret: Rhyme) -> Text {
+  "/?yard={yard.name}&secret={number_of(yard, secret)}"
+}

@@ -1,0 +1,77 @@
+// The list of rings that have been tried.
+import ./clue { Clue, Glimpse }
+import ./counting { Ring }
+import ./peek
+import ./session
+
+pub view Notebook() {
+  live left = session.current.yard.rings - peek.clues_seen.size
+  live theories = session.current.yard.theories()
+  live fitting = clue.survivors(@theories, peek.clues_seen).size
+
+  <section class="panel" aria-label="Your rings">
+    <header>
+      <h2>"What you saw"</h2>
+      <span class="rings-left muted">"{@left.with_noun("ring", "rings")} left"</span>
+    </header>
+    if peek.clues_seen.is_empty() {
+      <p class="muted">
+        "Nobody will say the rhyme aloud. Choose who joins the ring, and play it. You'll see just two things: who's caught first, and who's left at the end."
+      </p>
+    }
+    <ol class="clues">
+      for i, seen in peek.clues_seen key i { <ClueRow clue={seen}/> }
+    </ol>
+    <p class="fitting">
+      <meter
+        aria-hidden="true"
+        min="0"
+        max={F64(@theories.size).ln()}
+        value={F64(@fitting).ln()}
+      ></meter>
+      if @fitting == 1 {
+        <strong>"Only one rhyme fits now."</strong>
+      } else {
+        <span>"{@fitting} of {@theories.size} rhymes could be the secret."</span>
+      }
+    </p>
+  </section>
+}
+
+view ClueRow(clue: Clue) {
+  <li>
+    <Beads clue={clue}/>
+    <p class="seen">{summary(clue.seen)}</p>
+  </li>
+}
+
+fn summary(seen: Glimpse) -> Text {
+  "{seen.first_caught + 1} caught first, {seen.last_left + 1} left"
+}
+
+// The ring, unrolled into a row.
+view Beads(clue: Clue) {
+  <svg class="beads" viewBox="0 0 234 36" role="img" aria-label={description(clue.ring)}>
+    for place, wears_hat in clue.ring.hats key place {
+      <g
+        class.caught={place == clue.seen.first_caught}
+        class.left={place == clue.seen.last_left}
+        class.hatted={wears_hat}
+        transform="translate({13 + 26 * place} 23)"
+      >
+        <circle r="11"/>
+        <text y="4.5">"{place + 1}"</text>
+        if wears_hat { <path d="M-11 -8v-3h4l1 -10h12l1 10h4v3Z"/> }
+      </g>
+    }
+  </svg>
+}
+
+fn description(ring: Ring) -> Text {
+  var hats = List<Text>()
+  for place, wears_hat in ring.hats {
+    if wears_hat { hats.push("{place + 1}") }
+  }
+
+  "{ring.size()} children, {if hats.is_empty() { "no hats" } else { "hats on {hats.join(", ")}" }}"
+}

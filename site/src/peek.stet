@@ -1,0 +1,131 @@
+// Playing a ring with the secret rhyme. The player's eyes are shut for all but two moments.
+import ./clue { Glimpse, glimpse }
+import ./counted_ring { CountedRing }
+import ./counting { Ring }
+import ./layout { center_x, height, width }
+import ./lineup { Child, Lineup }
+import ./scene { Scene }
+import ./session
+
+type Step = start | first_catch | last_child
+
+// This holds the glimpse and not the count, so the drawing has nothing else to give away.
+pub type Peek {
+  pub readonly ring: Ring,
+  children: List<Child>,
+  seen: Glimpse,
+  is_new: Bool,
+  step: Step = :start,
+  are_eyes_shut: Bool = false,
+}
+
+pub var showing: Peek? = none
+
+// A clue is recorded as its ring begins, but isn't written in the notebook until it has been seen.
+pub live clues_seen = session.clues.filter(
+  clue => not (@showing is some(peek) and peek.is_new and peek.ring == clue.ring)
+)
+
+// The timing is fixed, so it says nothing about the rhyme's length.
+pub action play(lineup: Lineup) {
+  skip if running
+
+  ring = lineup.ring() else return
+  if not session.current.may_try(ring) { return }
+  seen = glimpse(ring, session.current.secret())
+  @showing = Peek {
+    ring,
+    children: lineup.children,
+    seen,
+    is_new: not session.current.rings.has(ring),
+  }
+
+  session.try_ring(ring)
+  await blink_to(:first_catch)
+  await blink_to(:last_child)
+  finish()
+}
+
+fn blink_to(step: Step) {
+  if edit @showing is some(peek) { peek.are_eyes_shut = true }
+  await sleep(1100ms)
+  if edit @showing is some(peek) {
+    peek.step = step
+    peek.are_eyes_shut = false
+  }
+
+  await sleep(1900ms)
+}
+
+fn finish() {
+  @showing = none
+  Window.focus("play")
+}
+
+pub fn stop() {
+  play.stop()
+  @showing = none
+}
+
+pub fn Peek.scene(self) -> Scene {
+  match @step {
+    :start => Scene {}
+    :first_catch => scene.first_catch(@seen.first_caught)
+    :last_child => scene.last_child(@seen.last_left, @ring.size())
+  }
+}
+
+fn Peek.narration(self) -> Text {
+  match (@step, @are_eyes_shut) {
+    (:start, _) => "Eyes shut! The ring begins to walk…"
+    (:first_catch, false) => "{@name_at(@seen.first_caught)} is caught first."
+    (:first_catch, true) => "Eyes shut again, until the end…"
+    (:last_child, _) => "{@name_at(@seen.last_left)} is the last one left."
+  }
+}
+
+fn Peek.name_at(self, place: Int) -> Text { "{@children[place].title}, in place {place + 1}," }
+
+// The key redraws the ring for each step, since walking there would show which way it had gone.
+pub view PeekedRing(peek: Peek) {
+  <g key={peek.step}>
+    <CountedRing
+      layout={layout.small}
+      ring={peek.ring}
+      children={peek.children}
+      scene={peek.scene()}
+    />
+  </g>
+}
+
+pub view Eyelids() {
+  <g class="eyelids" class.shut={@showing?.are_eyes_shut == true} aria-hidden="true">
+    <path class="lower" d="M0 270Q{center_x} 420 {width} 270V{height}H0Z"/>
+    <g class="upper">
+      <path d="M0 0H{width}V380Q{center_x} 230 0 380Z"/>
+      <path d="M0 250H{width}V400H0Z" class="seam"/>
+    </g>
+    <g class="darkness">
+      for x in [center_x - 70.0, center_x + 70.0] key x.to_fixed(0) {
+        <path
+          transform="translate({x} 280)"
+          d="M-40 0Q0 36 40 0M-30 9l-9 13M-11 17l-3 15M11 17l3 15M30 9l9 13"
+        />
+      }
+      <text x={center_x} y="380">"no peeking…"</text>
+    </g>
+  </g>
+}
+
+pub view PeekControls(peek: Peek) {
+  <p class="narration" role="status">{peek.narration()}</p>
+  <button
+    autofocus
+    on.click={
+      stop()
+      finish()
+    }
+  >
+    "Skip"
+  </button>
+}

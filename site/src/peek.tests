@@ -1,0 +1,73 @@
+import test_tabs { css, open_tab, wait }
+import ./helpers { address_of }
+import ./rhyme { Rhyme }
+
+with test_tabs
+
+// The page opens with Ada, Ben, Gus in a hat, Cleo and Dev. Threes catch them as 3, 1, 5, 2.
+const threes = Rhyme { first: 3, second: 3 }
+
+test "a ring shows its first catch and its last child, with eyes shut in between" {
+  tab = open_tab(address_of(:school, threes))
+  tab.click("Play this ring")
+  expect tab.count(css(".eyelids.shut")) == 1 and tab.count(css(".arch.down")) == 0
+
+  wait(2s)
+  expect tab.is_visible("Gus, in place 3, is caught first.")
+  expect tab.count(css(".eyelids.shut")) == 0 and tab.count(css(".arch.down")) == 1
+  expect tab.texts(css(`.standing[style*="--angle: 0deg"] .bib`)) == ["3"]
+  expect tab.count(css(".seated")) == 0 and tab.count(css(".clues li")) == 0
+
+  wait(1500ms)
+  expect tab.count(css(".eyelids.shut")) == 1 and tab.count(css(".seated")) == 0
+
+  wait(1500ms)
+  expect tab.is_visible("Cleo, in place 4, is the last one left.")
+  expect tab.texts(css(".standing .bib")) == ["4"]
+  expect tab.texts(css(".seated .bib")) == ["1", "2", "3", "5"]
+
+  wait(2s)
+  expect tab.texts(css(".seen")) == ["3 caught first, 4 left"]
+  expect tab.texts(css(".spot:has(.tag.caught) .bib")) == ["3"]
+  expect tab.texts(css(".spot:has(.tag.safe) .bib")) == ["4"]
+  expect tab.is_focused("Watch again")
+}
+
+test "the notebook draws the ring, and counts what's left" {
+  tab = open_tab(address_of(:green, threes))
+  expect tab.is_visible("3 rings left") and tab.is_visible("20 of 20 rhymes could be the secret.")
+  tab.click("Play this ring")
+  tab.click("Skip")
+  expect tab.attribute(css(".beads"), "aria-label") == "5 children, hats on 3"
+  expect tab.texts(css(".beads .caught")) == ["3"] and tab.texts(css(".beads .left")) == ["4"]
+  expect tab.texts(css(".beads .hatted")) == ["3"]
+
+  // Eight beats would also catch Gus first, but would leave Ada.
+  expect tab.is_visible("2 rings left") and tab.is_visible("Only one rhyme fits now.")
+}
+
+test "other children in the same hats make the same ring, which costs nothing" {
+  tab = open_tab(address_of(:school, threes))
+  tab.click("Play this ring")
+  tab.click("Skip")
+  tab.click("Dev")
+  tab.click("Elsa")
+  tab.click("Watch again")
+  expect tab.texts(css(".seen")) == ["3 caught first, 4 left"]
+  wait(7s)
+  expect tab.is_visible("1 ring left") and tab.count(css(".seen")) == 1
+}
+
+test "a ring can't be played with two children, or once the rings are used up" {
+  tab = open_tab(address_of(:school, threes))
+  for name in ["Ada", "Ben"] {
+    tab.click("Play this ring")
+    tab.click("Skip")
+    tab.click(name)
+  }
+
+  expect tab.is_visible("0 rings left") and tab.count(css("#play")) == 0
+  expect tab.is_visible("That's all the rings for this secret. Name the rhyme!")
+  tab.click("Cleo")
+  expect tab.is_visible("A ring needs 3 children. Call some from the bench.")
+}

@@ -1,0 +1,18 @@
+// The game that's being played.
+import router
+import ./counting { Ring }
+import ./game { Game }
+import ./yard { SecretNumber, Yard, secret_numbers }
+
+pub var current = linked_game() else Game(:school, Random.below(secret_numbers))
+
+pub live clues = @current.clues()
+
+// Reads an address such as ?yard=fair&secret=123.
+fn linked_game() -> Game? {
+  yard = try Yard.from_name(try router.query("yard"))
+  number = try (try router.query("secret")).to_int()
+  Game(yard, try SecretNumber.of(number))
+}
+
+pub fn try_ring(ring: Ring) { @current.try_ring(ring) }
