@@ -82,7 +82,7 @@ p { margin: 0; }
 }
 
 .panel > header { display: flex; align-items: baseline; justify-content: space-between; gap: 1rem; }
-.panel h2 { margin: 0; font-size: 1.25rem; }
+.panel h2 { margin: 0; font: 700 1.3rem var(--font-heading); }
 
 @media (max-width: 56rem) {
   .page { padding-inline: 0.6rem; }

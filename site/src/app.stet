@@ -1,3 +1,4 @@
+import ./guess_panel { GuessPanel }
 import ./notebook { Notebook }
 import ./stage { Stage }
 
@@ -6,7 +7,10 @@ view Page() {
     <header><h1>"The Counting-Out Secret"</h1></header>
     <main>
       <Stage/>
-      <div class="panels"><Notebook/></div>
+      <div class="panels">
+        <Notebook/>
+        <GuessPanel/>
+      </div>
     </main>
   </div>
 }

@@ -100,14 +100,14 @@ view Keeper(hair: Hair) {
 }
 
 pub view ArchArms(layout: Layout, is_down: Bool) {
-  (elbow, hand) = if is_down { (-36, -30) } else { (-104, -112) }
+  (bow, elbow, hand) = if is_down { (30, -14, -10) } else { (22, -104, -112) }
 
   <g
     class="arch"
     class.down={is_down}
     transform="translate({center_x} {layout.arch_y()}) scale({layout.scale})"
   >
-    <path class="keeper" d="M-33 -67Q-22 {elbow} 0 {hand}"/>
-    <path class="keeper second-keeper" d="M33 -67Q22 {elbow} 0 {hand}"/>
+    <path class="keeper" d="M-33 -67Q{-bow} {elbow} 0 {hand}"/>
+    <path class="keeper second-keeper" d="M33 -67Q{bow} {elbow} 0 {hand}"/>
   </g>
 }

@@ -16,6 +16,8 @@
 
 .seen { font-size: 0.85rem; font-weight: 600; text-align: end; }
 
+.check { display: flex; grid-column: 1 / -1; align-items: center; gap: 0.3rem; font-size: 0.85rem; }
+
 .beads { width: min(100%, 14.6rem); height: auto; }
 .beads circle { fill: var(--muted); stroke: var(--border); }
 .beads text { fill: var(--foreground); font-size: 13px; font-weight: 600; text-anchor: middle; }

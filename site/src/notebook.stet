@@ -1,5 +1,6 @@
 // The list of rings that have been tried.
-import ./clue { Clue, Glimpse }
+import icons { Icon }
+import ./clue { Clue, Glimpse, glimpse }
 import ./counting { Ring }
 import ./peek
 import ./session
@@ -41,12 +42,26 @@ pub view Notebook() {
 view ClueRow(clue: Clue) {
   <li>
     <Beads clue={clue}/>
-    <p class="seen">{summary(clue.seen)}</p>
+    <p class="seen">
+      "Caught first: {clue.seen.first_caught + 1}. Last left: {clue.seen.last_left + 1}."
+    </p>
+    if session.guess.rhyme() is some(theory) {
+      <p class="check" class.success={clue.fits(theory)} class.danger={not clue.fits(theory)}>
+        <Icon name={if clue.fits(theory) { icons.check } else { icons.x }}/>
+        {comparison(clue.seen, glimpse(clue.ring, theory))}
+      </p>
+    }
   </li>
 }
 
-fn summary(seen: Glimpse) -> Text {
-  "{seen.first_caught + 1} caught first, {seen.last_left + 1} left"
+fn comparison(seen: Glimpse, expected: Glimpse) -> Text {
+  if expected.first_caught != seen.first_caught {
+    "Your guess would catch number {expected.first_caught + 1} first."
+  } else if expected.last_left != seen.last_left {
+    "Your guess gets the first catch, but would leave number {expected.last_left + 1}."
+  } else {
+    "Your guess fits this ring."
+  }
 }
 
 // The ring, unrolled into a row.

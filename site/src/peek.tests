@@ -27,7 +27,7 @@ test "a ring shows its first catch and its last child, with eyes shut in between
   expect tab.texts(css(".seated .bib")) == ["1", "2", "3", "5"]
 
   wait(2s)
-  expect tab.texts(css(".seen")) == ["3 caught first, 4 left"]
+  expect tab.texts(css(".seen")) == ["Caught first: 3. Last left: 4."]
   expect tab.texts(css(".spot:has(.tag.caught) .bib")) == ["3"]
   expect tab.texts(css(".spot:has(.tag.safe) .bib")) == ["4"]
   expect tab.is_focused("Watch again")
@@ -53,7 +53,7 @@ test "other children in the same hats make the same ring, which costs nothing" {
   tab.click("Dev")
   tab.click("Elsa")
   tab.click("Watch again")
-  expect tab.texts(css(".seen")) == ["3 caught first, 4 left"]
+  expect tab.texts(css(".seen")) == ["Caught first: 3. Last left: 4."]
   wait(7s)
   expect tab.is_visible("1 ring left") and tab.count(css(".seen")) == 1
 }

@@ -4,7 +4,7 @@ import ./yard { Yard }
 
 const trees = [(40, 118, 46), (118, 122, 32), (640, 120, 34), (722, 116, 50)]
 const tufts = [(36, 210), (716, 232), (60, 596), (700, 604), (150, 176), (612, 170), (24, 520)]
-const stars = [(180, 22), (250, 84), (300, 34), (452, 20), (512, 78), (690, 14), (84, 16)]
+const stars = [(180, 22), (250, 84), (300, 34), (452, 20), (496, 70), (690, 14), (84, 16)]
 
 pub view Scenery(yard: Yard, layout: Layout) {
   <g aria-hidden="true">
@@ -12,7 +12,7 @@ pub view Scenery(yard: Yard, layout: Layout) {
     if yard == :night {
       for (x, y) in stars key x { <circle class="star" cx={x} cy={y} r="1.6"/> }
     }
-    <circle class="sun" cx="572" cy={if yard == :fair { 92 } else { 62 }} r="26"/>
+    <circle class="sun" cx="548" cy={if yard == :fair { 104 } else { 86 }} r="20"/>
     <path class="hills" d="M0 104Q130 62 280 104T540 104T760 92V170H0Z"/>
     for (x, y, size) in trees key x { <Tree x={x} y={y} size={size}/> }
     <path class="ground" d="M0 136Q380 104 760 136V{height}H0Z"/>

@@ -2,9 +2,12 @@
 import router
 import ./counting { Ring }
 import ./game { Game }
+import ./guess { Guess }
 import ./yard { SecretNumber, Yard, secret_numbers }
 
 pub var current = linked_game() else Game(:school, Random.below(secret_numbers))
+
+pub var guess = Guess {}
 
 pub live clues = @current.clues()
 
@@ -14,5 +17,7 @@ fn linked_game() -> Game? {
   number = try (try router.query("secret")).to_int()
   Game(yard, try SecretNumber.of(number))
 }
+
+pub fn set_guess(chosen: Guess) { @guess = chosen }
 
 pub fn try_ring(ring: Ring) { @current.try_ring(ring) }
