@@ -90,7 +90,7 @@ view Player(child: Child, place: Int, ...g) {
     ...
   >
     <rect class="halo" x="-28" y="-80" width="56" height="90" rx="14"/>
-    <Figure child={child} wears_hat={child.wears_hat} number={place + 1}/>
+    <Figure child={child} number={place + 1}/>
   </g>
 }
 
@@ -135,7 +135,7 @@ pub view Bench() {
         on.click={if has_joined { @lineup.leave(child) } else { @lineup.join(child) }}
       >
         <svg viewBox="-26 -78 52 84" aria-hidden="true">
-          <Figure child={child} wears_hat={child.wears_hat}/>
+          <Figure child={child}/>
         </svg>
         {child.title}
       </button>

@@ -21,7 +21,7 @@ pub view Spot(layout: Layout, angle: F64, reach: F64 = 1.0, children: view(), ..
 
 pub type Pose = standing | sitting | cheering
 
-pub view Figure(child: Child, wears_hat: Bool, number: Int? = none, pose: Pose = :standing) {
+pub view Figure(child: Child, number: Int? = none, pose: Pose = :standing) {
   <g class="figure look-{child.name} pose-{pose.name}">
     <ellipse class="shadow" rx="17" ry="5"/>
     <path
@@ -39,7 +39,7 @@ pub view Figure(child: Child, wears_hat: Bool, number: Int? = none, pose: Pose =
     if number is some(shown) { <text class="bib" y="-17">"{shown}"</text> }
     <g transform="translate(0 -50)">
       <Head hair={child.hair}/>
-      if wears_hat { <Hat/> }
+      if child.wears_hat { <Hat/> }
     </g>
   </g>
 }

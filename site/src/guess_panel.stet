@@ -1,5 +1,7 @@
 // Where the player names the rhyme's length and its customs.
+import ./arranging
 import ./guess { Guess }
+import ./rehearse { RehearseButton }
 import ./rhyme { Beats, fewest_beats, most_beats }
 import ./session
 
@@ -8,7 +10,10 @@ pub view GuessPanel() {
   live chosen = session.guess
 
   <section class="panel" aria-label="Your guess">
-    <header><h2>"Your guess"</h2></header>
+    <header>
+      <h2>"Your guess"</h2>
+      <RehearseButton class="small" ring={arranging.lineup.ring()} label="Rehearse it"/>
+    </header>
     <Lengths
       label={if @yard.may_alternate { "Beats in the first verse" } else { "Beats in the rhyme" }}
       noun="beats"

@@ -51,3 +51,14 @@ pub fn Lineup.ring(self) -> Ring? {
   if @children.size < smallest_ring { return none }
   Ring { hats: @children.map(child => child.wears_hat) }
 }
+
+// Returns children who would make this ring. In a large one, their looks have to be used again.
+pub fn cast_of(ring: Ring) -> List<Child> {
+  var cast = List<Child>()
+  for wears_hat in ring.hats {
+    alike = Child.all.filter(child => child.wears_hat == wears_hat)
+    cast.push(alike[cast.count(child => child.wears_hat == wears_hat) % alike.size])
+  }
+
+  cast
+}

@@ -27,3 +27,7 @@ test "a child who moves takes the new place, and the others keep their order" (
   expect after.children.filter(other => other != child)
     == before.children.filter(other => other != child)
 }
+
+test "a ring's cast wears its hats" (ring: Ring) {
+  expect cast_of(ring).map(child => child.wears_hat) == ring.hats
+}

@@ -16,7 +16,9 @@
 
 .seen { font-size: 0.85rem; font-weight: 600; text-align: end; }
 
-.check { display: flex; grid-column: 1 / -1; align-items: center; gap: 0.3rem; font-size: 0.85rem; }
+.check { display: flex; grid-area: 2 / 1 / 3 / 3; padding-inline-end: 6.5rem; align-items: center; gap: 0.3rem; font-size: 0.85rem; }
+
+.check + :global(button) { grid-area: 2 / 2; justify-self: end; }
 
 .beads { width: min(100%, 14.6rem); height: auto; }
 .beads circle { fill: var(--muted); stroke: var(--border); }

@@ -3,6 +3,7 @@ import icons { Icon }
 import ./clue { Clue, Glimpse, glimpse }
 import ./counting { Ring }
 import ./peek
+import ./rehearse { RehearseButton }
 import ./session
 
 pub view Notebook() {
@@ -21,7 +22,7 @@ pub view Notebook() {
       </p>
     }
     <ol class="clues">
-      for i, seen in peek.clues_seen key i { <ClueRow clue={seen}/> }
+      for i, seen in peek.clues_seen key i { <ClueRow clue={seen} number={i + 1}/> }
     </ol>
     <p class="fitting">
       <meter
@@ -39,7 +40,7 @@ pub view Notebook() {
   </section>
 }
 
-view ClueRow(clue: Clue) {
+view ClueRow(clue: Clue, number: Int) {
   <li>
     <Beads clue={clue}/>
     <p class="seen">
@@ -50,6 +51,12 @@ view ClueRow(clue: Clue) {
         <Icon name={if clue.fits(theory) { icons.check } else { icons.x }}/>
         {comparison(clue.seen, glimpse(clue.ring, theory))}
       </p>
+      <RehearseButton
+        class="ghost small end"
+        ring={clue.ring}
+        label="Rehearse"
+        aria-label="Rehearse ring {number}"
+      />
     }
   </li>
 }

@@ -18,3 +18,16 @@ pub fn Rhyme.beats_in(self, turn: Int) -> Beats {
 
 // Returns whether the count runs down the places, and not up them, on this turn.
 pub fn Rhyme.runs_backward(self, turn: Int) -> Bool { @reverses and turn % 2 == 1 }
+
+// Gives words such as "5 then 3 beats, skipping hats".
+pub fn Rhyme.description(self) -> Text {
+  var words = if @has_two_verses() { "{@first} then {@second} beats" } else { "{@first} beats" }
+  if @skips_hats { words.add(", skipping hats") }
+  if @reverses { words.add(", reversing") }
+  words
+}
+
+expect Rhyme { first: 7, second: 7, reverses: true }.description() == "7 beats, reversing"
+
+expect Rhyme { first: 5, second: 3, skips_hats: true }.description()
+  == "5 then 3 beats, skipping hats"

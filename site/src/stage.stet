@@ -3,6 +3,7 @@ import ./arranging { ArrangedRing, Bench, PlayButton }
 import ./figures { ArchArms, ArchKeepers }
 import ./layout
 import ./peek { Eyelids, PeekControls, PeekedRing }
+import ./replay { ReplayControls, ReplayedRing }
 import ./scenery { Scenery }
 import ./session
 
@@ -10,15 +11,27 @@ pub view Stage() {
   <section class="playground" aria-label="The yard">
     <div class="picture">
       <Picture/>
-      if peek.showing is none { <PlayButton/> }
+      if peek.showing is none and replay.showing is none { <PlayButton/> }
     </div>
     <div class="controls">
-      if peek.showing is some(showing) { <PeekControls peek={showing}/> } else { <Bench/> }
+      if peek.showing is some(showing) {
+        <PeekControls peek={showing}/>
+      } else if replay.showing is some(showing) and replay.frame is some(frame) {
+        <ReplayControls replay={showing} current={frame}/>
+      } else {
+        <Bench/>
+      }
     </div>
   </section>
 }
 
 view Picture() {
+  live scene = if peek.showing is some(showing) {
+    some(showing.scene())
+  } else {
+    replay.frame?.scene
+  }
+
   <svg
     id="stage"
     class="yard-{session.current.yard.name}"
@@ -29,8 +42,14 @@ view Picture() {
   >
     <Scenery yard={session.current.yard} layout={layout.small}/>
     <ArchKeepers layout={layout.small}/>
-    if peek.showing is some(showing) { <PeekedRing peek={showing}/> } else { <ArrangedRing/> }
-    <ArchArms layout={layout.small} is_down={peek.showing?.scene().is_arch_down == true}/>
+    if peek.showing is some(showing) {
+      <PeekedRing peek={showing}/>
+    } else if replay.showing is some(showing) and replay.frame is some(frame) {
+      <ReplayedRing replay={showing} current={frame}/>
+    } else {
+      <ArrangedRing/>
+    }
+    <ArchArms layout={layout.small} is_down={@scene?.is_arch_down == true}/>
     <Eyelids/>
   </svg>
 }

@@ -1,0 +1,132 @@
+// Showing a count in the open, beat by beat.
+import icons { Icon }
+import ./counted_ring { CountedRing }
+import ./counting { Ring }
+import ./film { Frame, frames_of }
+import ./layout { center_x }
+import ./lineup { Child }
+import ./peek
+import ./rhyme { Rhyme }
+
+pub data Replay { ring: Ring, children: List<Child>, rhyme: Rhyme }
+
+pub var showing: Replay? = none
+var at = 0
+var is_running = false
+
+// A new value redraws the ring, so that it doesn't spin back through all the laps that it walked.
+var jumps = 0
+
+live frames: List<Frame> = if @showing is some(replay) {
+  frames_of(replay.ring, replay.rhyme)
+} else {
+  []
+}
+
+pub live frame: Frame? = @frames.get(@at)
+live is_at_end = @at >= @frames.size - 1
+
+pub fn start(replay: Replay) {
+  peek.stop()
+  @showing = replay
+  jump_to(0)
+  @is_running = true
+  Window.scroll_into_view("stage")
+}
+
+pub fn stop() {
+  @showing = none
+  @is_running = false
+}
+
+fn jump_to(index: Int) {
+  @at = index
+  @jumps += 1
+  @is_running = false
+}
+
+fn play_or_pause() {
+  if @is_at_end { jump_to(0) }
+  @is_running = not @is_running
+}
+
+task advance {
+  run while @is_running
+  restart on @jumps
+
+  while not @is_at_end {
+    size = @showing?.ring.size() else return
+    await sleep(@frames[@at].duration(size))
+    @at += 1
+  }
+
+  @is_running = false
+}
+
+pub view ReplayedRing(replay: Replay, current: Frame) {
+  // The walk is over a little before the frame is, which gives each beat a step of its own.
+  <g key={@jumps} style.--pace="{current.duration(replay.ring.size()).ms() * 4 / 5}ms">
+    <CountedRing layout={layout.small} children={replay.children} scene={current.scene}/>
+  </g>
+  <BeatCounter rhyme={replay.rhyme} current={current} y={layout.small.center_y}/>
+}
+
+// There's a dot for each beat of the verse, and those that have been said are filled in.
+view BeatCounter(rhyme: Rhyme, current: Frame, y: F64) {
+  length = rhyme.beats_in(current.turn)
+  said = match current.happening {
+    :ready => 0
+    :beat(number) => number
+    :caught(_) => length
+    :left(_) => return
+  }
+
+  <g class="counter" transform="translate({center_x} {y})" aria-hidden="true">
+    if said > 0 { <text y="-4">"{said}"</text> }
+    for beat in 1..=length {
+      <circle class.said={beat <= said} cx={(2 * beat - length - 1) * 9} cy="20" r="6"/>
+    }
+  </g>
+}
+
+pub view ReplayControls(replay: Replay, current: Frame) {
+  <div class="replay">
+    <p class="narration" role="status">{narration(current)}</p>
+    <p class="about muted">"A rehearsal of {replay.rhyme.description()}"</p>
+    <div class="transport">
+      <button
+        class="icon"
+        autofocus
+        aria-label={if @is_running { "Pause" } else { "Play" }}
+        on.click={play_or_pause()}
+      >
+        <Icon name={if @is_running { icons.pause } else { icons.play }}/>
+      </button>
+      <input
+        type="range"
+        aria-label="Moment in the count"
+        min="0"
+        max={@frames.size - 1}
+        value={@at}
+        on.input={jump_to(value)}
+      />
+      <button disabled={@is_at_end} on.click={jump_to(@frames.size - 1)}>"To the end"</button>
+      <button on.click={stop()}>"Done"</button>
+    </div>
+  </div>
+}
+
+// This changes only at a catch, so that a screen reader isn't told of every beat.
+fn narration(current: Frame) -> Text {
+  caught = match current.happening {
+    :left(place) => return "Number {place + 1} is the last one left."
+    :caught(place) => some(place)
+    :ready | :beat(_) => current.scene.seated.last()
+  }
+
+  if caught is some(place) {
+    "Number {place + 1} is caught."
+  } else {
+    "The count begins at number 1."
+  }
+}
