@@ -51,5 +51,9 @@
 .tag.safe rect { fill: var(--safe); }
 .tag.safe text { fill: var(--ink); }
 
+.you { pointer-events: none; }
+.you path { fill: #fff; stroke: #c2412d; stroke-width: 3; }
+.you text { fill: #a3301e; font-size: 23px; font-weight: 700; text-anchor: middle; }
+
 .arch { pointer-events: none; }
 .arch path { stroke: var(--skin); stroke-width: 6.5; transition: d 160ms ease-in; }

@@ -82,9 +82,17 @@ pub view Tag(text: Str, tone: Literal) {
   </g>
 }
 
+// Points out the player in the big game.
+pub view YouTag() {
+  <g class="you">
+    <path d="M-24 -112h48a8 8 0 0 1 8 8v14a8 8 0 0 1 -8 8H8L0 -73L-8 -82H-24a8 8 0 0 1 -8 -8v-14a8 8 0 0 1 8 -8Z"/>
+    <text y="-90">"you"</text>
+  </g>
+}
+
 // The two who make the arch stand behind the ring, and their arms are drawn over it.
 pub view ArchKeepers(layout: Layout) {
-  <g transform="translate({center_x} {layout.arch_y()}) scale({layout.scale})">
+  <g transform="translate({center_x} {layout.arch_y()}) scale({layout.arch_scale})">
     <g transform="translate(-42 -16)"><Keeper hair={:bob}/></g>
     <g class="second-keeper" transform="translate(42 -16) scale(-1 1)"><Keeper hair={:curls}/></g>
   </g>
@@ -105,7 +113,7 @@ pub view ArchArms(layout: Layout, is_down: Bool) {
   <g
     class="arch"
     class.down={is_down}
-    transform="translate({center_x} {layout.arch_y()}) scale({layout.scale})"
+    transform="translate({center_x} {layout.arch_y()}) scale({layout.arch_scale})"
   >
     <path class="keeper" d="M-33 -67Q{-bow} {elbow} 0 {hand}"/>
     <path class="keeper second-keeper" d="M33 -67Q{bow} {elbow} 0 {hand}"/>

@@ -1,5 +1,6 @@
 // Where the player names the rhyme's length and its customs.
 import ./arranging
+import ./big_game { JoinButton }
 import ./guess { Guess }
 import ./rehearse { RehearseButton }
 import ./rhyme { Beats, fewest_beats, most_beats }
@@ -12,7 +13,11 @@ pub view GuessPanel() {
   <section class="panel" aria-label="Your guess">
     <header>
       <h2>"Your guess"</h2>
-      <RehearseButton class="small" ring={arranging.lineup.ring()} label="Rehearse it"/>
+      <RehearseButton
+        class="small"
+        ring={if session.final_ring is some(ring) { some(ring) } else { arranging.lineup.ring() }}
+        label="Rehearse it"
+      />
     </header>
     <Lengths
       label={if @yard.may_alternate { "Beats in the first verse" } else { "Beats in the rhyme" }}
@@ -44,6 +49,7 @@ pub view GuessPanel() {
         on.switch={session.set_guess(Guess { ..session.guess, reverses: value })}
       />
     }
+    if session.current.phase == :trying_rings { <JoinButton/> }
   </section>
 }
 

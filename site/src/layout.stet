@@ -1,15 +1,34 @@
 // Where things stand in the drawing. The ring is a circle that's seen from above at a slant.
 import math { tau }
+import ./lineup { Child }
 
 pub const width = 760.0
 pub const height = 640.0
 
 // `squash` is the ring's height over its width, and `scale` is how large a child is drawn.
-pub data Layout { center_y: F64, radius: F64, squash: F64, scale: F64 }
+pub data Layout { center_y: F64, radius: F64, squash: F64, scale: F64, arch_scale: F64 }
 
 pub const center_x = width / 2.0
 
-pub const small = Layout { center_y: 410.0, radius: 270.0, squash: 0.64, scale: 1.5 }
+pub const small = Layout {
+  center_y: 410.0,
+  radius: 270.0,
+  squash: 0.64,
+  scale: 1.5,
+  arch_scale: 1.5,
+}
+
+// In the big game, the children are as large as they can be without hiding each other's numbers.
+pub fn for_size(size: Int) -> Layout {
+  if size <= Child.all.size { return small }
+  Layout {
+    center_y: 382.0,
+    radius: 326.0,
+    squash: 0.72,
+    scale: min(0.9, 24.0 / F64(size)),
+    arch_scale: 1.05,
+  }
+}
 
 pub fn Layout.arch_y(self) -> F64 { @center_y - @radius * @squash }
 

@@ -14,7 +14,9 @@ pub view Notebook() {
   <section class="panel" aria-label="Your rings">
     <header>
       <h2>"What you saw"</h2>
-      <span class="rings-left muted">"{@left.with_noun("ring", "rings")} left"</span>
+      if session.current.phase == :trying_rings {
+        <span class="rings-left muted">"{@left.with_noun("ring", "rings")} left"</span>
+      }
     </header>
     if peek.clues_seen.is_empty() {
       <p class="muted">

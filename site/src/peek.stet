@@ -89,7 +89,7 @@ fn Peek.name_at(self, place: Int) -> Text { "{@children[place].title}, in place 
 // The key redraws the ring for each step, since walking there would show which way it had gone.
 pub view PeekedRing(peek: Peek) {
   <g key={peek.step}>
-    <CountedRing layout={layout.small} children={peek.children} scene={peek.scene()}/>
+    <CountedRing children={peek.children} scene={peek.scene()}/>
   </g>
 }
 

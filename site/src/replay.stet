@@ -66,9 +66,13 @@ task advance {
 pub view ReplayedRing(replay: Replay, current: Frame) {
   // The walk is over a little before the frame is, which gives each beat a step of its own.
   <g key={@jumps} style.--pace="{current.duration(replay.ring.size()).ms() * 4 / 5}ms">
-    <CountedRing layout={layout.small} children={replay.children} scene={current.scene}/>
+    <CountedRing children={replay.children} scene={current.scene}/>
   </g>
-  <BeatCounter rhyme={replay.rhyme} current={current} y={layout.small.center_y}/>
+  <BeatCounter
+    rhyme={replay.rhyme}
+    current={current}
+    y={layout.for_size(replay.ring.size()).center_y - 12.0}
+  />
 }
 
 // There's a dot for each beat of the verse, and those that have been said are filled in.

@@ -11,6 +11,12 @@ pub var guess = Guess {}
 
 pub live clues = @current.clues()
 
+pub live final_ring: Ring? = if @current.phase == :trying_rings {
+  none
+} else {
+  @current.final_ring()
+}
+
 // Reads an address such as ?yard=fair&secret=123.
 fn linked_game() -> Game? {
   yard = try Yard.from_name(try router.query("yard"))
@@ -19,5 +25,7 @@ fn linked_game() -> Game? {
 }
 
 pub fn set_guess(chosen: Guess) { @guess = chosen }
+
+pub fn join_big_game() { @current.join_big_game() }
 
 pub fn try_ring(ring: Ring) { @current.try_ring(ring) }

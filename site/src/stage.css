@@ -10,3 +10,4 @@
 #stage :global(.player:hover .halo) { fill: rgb(255 255 255 / 0.45); }
 #stage :global(.player:focus-visible .halo) { fill: rgb(255 255 255 / 0.6); stroke: #2b2233; stroke-width: 2; }
 #stage :global(.movable) { cursor: grab; touch-action: none; }
+#stage :global(.player.picked .halo) { fill: #fff; stroke: #c2412d; stroke-width: 4; }

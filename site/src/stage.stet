@@ -1,37 +1,57 @@
 // The picture of the yard, and the controls that go with what it's showing.
 import ./arranging { ArrangedRing, Bench, PlayButton }
+import ./big_game { PlaceControls, PlacePrompt, WaitingRing }
 import ./figures { ArchArms, ArchKeepers }
+import ./film { Frame }
 import ./layout
-import ./peek { Eyelids, PeekControls, PeekedRing }
-import ./replay { ReplayControls, ReplayedRing }
+import ./peek { Eyelids, Peek, PeekControls, PeekedRing }
+import ./replay { Replay, ReplayControls, ReplayedRing }
 import ./scenery { Scenery }
 import ./session
+
+type Show = arranging | peeking(Peek) | replaying(replay: Replay, frame: Frame) | choosing_place
+
+live show: Show = if peek.showing is some(showing) {
+  :peeking(showing)
+} else if replay.showing is some(showing) and replay.frame is some(frame) {
+  :replaying(showing, frame)
+} else if session.current.phase == :trying_rings {
+  :arranging
+} else {
+  :choosing_place
+}
+
+live shape = match @show {
+  :arranging | :peeking(_) => layout.small
+  :replaying(showing, _) => layout.for_size(showing.ring.size())
+  :choosing_place => layout.for_size(session.final_ring?.size() else 0)
+}
+
+live is_arch_down = match @show {
+  :peeking(showing) => showing.scene().is_arch_down
+  :replaying(_, frame) => frame.scene.is_arch_down
+  :arranging | :choosing_place => false
+}
 
 pub view Stage() {
   <section class="playground" aria-label="The yard">
     <div class="picture">
       <Picture/>
-      if peek.showing is none and replay.showing is none { <PlayButton/> }
+      if @show is :arranging { <PlayButton/> }
+      if @show is :choosing_place { <PlacePrompt/> }
     </div>
     <div class="controls">
-      if peek.showing is some(showing) {
-        <PeekControls peek={showing}/>
-      } else if replay.showing is some(showing) and replay.frame is some(frame) {
-        <ReplayControls replay={showing} current={frame}/>
-      } else {
-        <Bench/>
+      match @show {
+        :arranging => <Bench/>
+        :peeking(showing) => <PeekControls peek={showing}/>
+        :replaying(showing, frame) => <ReplayControls replay={showing} current={frame}/>
+        :choosing_place => <PlaceControls/>
       }
     </div>
   </section>
 }
 
 view Picture() {
-  live scene = if peek.showing is some(showing) {
-    some(showing.scene())
-  } else {
-    replay.frame?.scene
-  }
-
   <svg
     id="stage"
     class="yard-{session.current.yard.name}"
@@ -40,16 +60,15 @@ view Picture() {
     aria-label="The ring"
     tabindex="-1"
   >
-    <Scenery yard={session.current.yard} layout={layout.small}/>
-    <ArchKeepers layout={layout.small}/>
-    if peek.showing is some(showing) {
-      <PeekedRing peek={showing}/>
-    } else if replay.showing is some(showing) and replay.frame is some(frame) {
-      <ReplayedRing replay={showing} current={frame}/>
-    } else {
-      <ArrangedRing/>
+    <Scenery yard={session.current.yard} layout={@shape}/>
+    <ArchKeepers layout={@shape}/>
+    match @show {
+      :arranging => <ArrangedRing/>
+      :peeking(showing) => <PeekedRing peek={showing}/>
+      :replaying(showing, frame) => <ReplayedRing replay={showing} current={frame}/>
+      :choosing_place => <WaitingRing/>
     }
-    <ArchArms layout={layout.small} is_down={@scene?.is_arch_down == true}/>
+    <ArchArms layout={@shape} is_down={@is_arch_down}/>
     <Eyelids/>
   </svg>
 }

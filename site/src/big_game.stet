@@ -1,0 +1,90 @@
+// Joining the big game, and choosing a place in it.
+import ./figures { Figure, Spot, YouTag }
+import ./layout { resting_angle }
+import ./lineup { cast_of }
+import ./peek
+import ./replay
+import ./session
+
+var picked: Int? = none
+
+pub view JoinButton() {
+  live missing = if peek.clues_seen.is_empty() {
+    some("Play a ring first.")
+  } else if session.guess.rhyme() is none {
+    some("Choose a number of beats first.")
+  } else {
+    none
+  }
+
+  <div class="join">
+    <button class="primary" disabled={@missing is not none} on.click={join()}>
+      "Join the big game"
+    </button>
+    <small class="muted">{@missing else "There are no more practice rings after this."}</small>
+  </div>
+}
+
+fn join() {
+  peek.stop()
+  replay.stop()
+  @picked = none
+  session.join_big_game()
+  Window.scroll_into_view("stage")
+}
+
+// The keyboard uses the list of places below, which saves it some thirty tab stops.
+pub view WaitingRing() {
+  ring = session.final_ring else return
+  shape = layout.for_size(ring.size())
+  children = cast_of(ring)
+
+  for place in back_to_front(ring.size()) {
+    <Spot layout={shape} angle={resting_angle(place, ring.size())}>
+      <g
+        class="player"
+        class.picked={@picked == place}
+        role="presentation"
+        on.click={@picked = place}
+      >
+        <rect class="halo" x="-28" y="-78" width="56" height="86" rx="14"/>
+        <rect class="target" x="-36" y="-64" width="72" height="60"/>
+        <Figure child={children[place]} number={place + 1}/>
+      </g>
+    </Spot>
+  }
+  if @picked is some(place) {
+    <Spot layout={shape} angle={resting_angle(place, ring.size())} style.--pace="0s">
+      <YouTag/>
+    </Spot>
+  }
+}
+
+fn back_to_front(size: Size) -> List<Int> {
+  List<Int>.filled_by(size, place => place).sorted_by(place => min(place, size - 1 - place))
+}
+
+pub view PlacePrompt() {
+  ring = session.final_ring else return
+
+  <div class="ring-center big">
+    <p class="headline">"{ring.size()} children, one safe place"</p>
+    <p>"It's the same rhyme. Tap the place that will be left at the end."</p>
+  </div>
+}
+
+pub view PlaceControls() {
+  ring = session.final_ring else return
+
+  <label class="place">
+    "Your place"
+    <select
+      autofocus
+      value={@picked.map(place => "{place + 1}") else ""}
+      on.change={@picked = value.to_int().map(number => number - 1)}
+    >
+      <option value="">"Choose…"</option>
+      for place in 0..ring.size() { <option value="{place + 1}">"{place + 1}"</option> }
+    </select>
+  </label>
+}
