@@ -1,5 +1,8 @@
+import ./ending { VerdictPanel }
 import ./guess_panel { GuessPanel }
 import ./notebook { Notebook }
+import ./replay
+import ./session
 import ./stage { Stage }
 
 view Page() {
@@ -8,8 +11,13 @@ view Page() {
     <main>
       <Stage/>
       <div class="panels">
-        <Notebook/>
-        <GuessPanel/>
+        if session.current.phase is :over(answer) {
+          if not replay.is_in_suspense { <VerdictPanel answer={answer}/> }
+          <Notebook/>
+        } else {
+          <Notebook/>
+          <GuessPanel/>
+        }
       </div>
     </main>
   </div>

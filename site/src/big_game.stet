@@ -1,5 +1,7 @@
 // Joining the big game, and choosing a place in it.
+import ./ending
 import ./figures { Figure, Spot, YouTag }
+import ./game { Answer }
 import ./layout { resting_angle }
 import ./lineup { cast_of }
 import ./peek
@@ -31,6 +33,13 @@ fn join() {
   @picked = none
   session.join_big_game()
   Window.scroll_into_view("stage")
+}
+
+fn play() {
+  place = @picked else return
+  named = session.guess.rhyme() else return
+  session.answer(Answer { named, place })
+  ending.show_big_game(place, true)
 }
 
 // The keyboard uses the list of places below, which saves it some thirty tab stops.
@@ -87,4 +96,15 @@ pub view PlaceControls() {
       for place in 0..ring.size() { <option value="{place + 1}">"{place + 1}"</option> }
     </select>
   </label>
+  <button
+    class="primary"
+    disabled={@picked is none or session.guess.rhyme() is none}
+    on.click={play()}
+  >
+    if session.guess.rhyme() is some(named) {
+      "Play, naming {named.description()}"
+    } else {
+      "Name a rhyme to play"
+    }
+  </button>
 }

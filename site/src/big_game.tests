@@ -56,3 +56,72 @@ test "a rehearsal in the big ring follows the guess" {
   tab.click("Done")
   expect tab.value("Your place") == "17"
 }
+
+fn play_at(tab: BrowserTab, place: Int, naming: Str) {
+  tab.type("Your place", "{place}")
+  tab.click("Play, naming {naming}")
+}
+
+test "the right rhyme and the safe place earn three stars, once the count has played out" {
+  tab = joined(3)
+  size = tab.count(css(".player"))
+  expect tab.is_disabled("Play, naming 3 beats")
+  play_at(tab, josephus(size, 3), "3 beats")
+  wait(1200ms)
+  expect tab.texts(css(".counter")) == ["pop,"] and tab.is_visible("{size} still standing")
+  expect tab.count(css(".verdict")) == 0
+
+  wait(60s)
+  expect tab.is_visible("You are the last one left.") and tab.is_visible("You know the secret!")
+  expect tab.is_visible("Pip, pop, stop!") and tab.is_visible("The secret was 3 beats.")
+  expect tab.texts(css(".earned .report")) == [
+    "You stood at {josephus(size, 3)}, and outlasted {size - 1} children.",
+    "You guessed 3 beats.",
+    "Your rings ruled out every other rhyme.",
+  ]
+}
+
+test "a player who's caught is told when, and where it was safe" {
+  tab = joined(8)
+  size = tab.count(css(".player"))
+  play_at(tab, 6, "8 beats")
+  tab.click("Done")
+  expect tab.is_visible("Caught!") and tab.count(css(".earned")) == 0
+  expect tab.texts(css(".report")) == [
+    "You stood at 6, and were catch 2 of {size - 1}. The safe place was {josephus(size, 3)}.",
+    "You guessed 8 beats.",
+    "Your rings left only one rhyme, but you named another.",
+  ]
+  expect tab.texts(css(".standing .bib")) == ["{josephus(size, 3)}"]
+  expect tab.count(css(".seated .you")) == 1
+
+  tab.click("Watch again")
+  expect tab.is_visible("Caught!") and tab.count(css(".standing")) == size
+}
+
+test "a wrong rhyme that fits every clue still leads to the wrong place" {
+  tab = open_tab(address_of(:school, threes))
+  tab.click("Ada")
+  tab.click("Ben")
+  tab.click("Play this ring")
+  tab.click("Skip")
+  tab.click("9 beats")
+  expect tab.is_visible("Your guess fits this ring.")
+  tab.click("Join the big game")
+  play_at(tab, josephus(tab.count(css(".player")), 9), "9 beats")
+  tab.click("To the end")
+  expect tab.is_visible("Caught!")
+  expect tab.is_visible("Your rings left 1 wrong rhyme standing, and 1 would have got you caught.")
+}
+
+test "the guess can be changed in the big ring, and has to be filled in" {
+  tab = joined(8)
+  tab.type("Your place", "3")
+  tab.click("8 beats")
+  expect tab.is_disabled("Name a rhyme to play")
+  tab.click("3 beats")
+  play_at(tab, 3, "3 beats")
+  tab.click("To the end")
+  expect tab.is_visible("The right rhyme, but the wrong place")
+  expect tab.texts(css(".earned strong")) == ["Named", "Certain"]
+}

@@ -1,7 +1,7 @@
 // The game that's being played.
 import router
 import ./counting { Ring }
-import ./game { Game }
+import ./game { Answer, Game }
 import ./guess { Guess }
 import ./yard { SecretNumber, Yard, secret_numbers }
 
@@ -17,6 +17,8 @@ pub live final_ring: Ring? = if @current.phase == :trying_rings {
   @current.final_ring()
 }
 
+pub live verdict = @current.verdict()
+
 // Reads an address such as ?yard=fair&secret=123.
 fn linked_game() -> Game? {
   yard = try Yard.from_name(try router.query("yard"))
@@ -27,5 +29,7 @@ fn linked_game() -> Game? {
 pub fn set_guess(chosen: Guess) { @guess = chosen }
 
 pub fn join_big_game() { @current.join_big_game() }
+
+pub fn answer(given: Answer) { @current.answer(given) }
 
 pub fn try_ring(ring: Ring) { @current.try_ring(ring) }

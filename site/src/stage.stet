@@ -1,36 +1,45 @@
 // The picture of the yard, and the controls that go with what it's showing.
 import ./arranging { ArrangedRing, Bench, PlayButton }
 import ./big_game { PlaceControls, PlacePrompt, WaitingRing }
+import ./ending { FinishedControls, FinishedRing }
 import ./figures { ArchArms, ArchKeepers }
 import ./film { Frame }
+import ./game { Answer }
 import ./layout
 import ./peek { Eyelids, Peek, PeekControls, PeekedRing }
 import ./replay { Replay, ReplayControls, ReplayedRing }
 import ./scenery { Scenery }
 import ./session
 
-type Show = arranging | peeking(Peek) | replaying(replay: Replay, frame: Frame) | choosing_place
+type Show =
+  | arranging
+  | peeking(Peek)
+  | replaying(replay: Replay, frame: Frame)
+  | choosing_place
+  | finished(Answer)
 
 live show: Show = if peek.showing is some(showing) {
   :peeking(showing)
 } else if replay.showing is some(showing) and replay.frame is some(frame) {
   :replaying(showing, frame)
-} else if session.current.phase == :trying_rings {
-  :arranging
 } else {
-  :choosing_place
+  match session.current.phase {
+    :trying_rings => :arranging
+    :choosing_place => :choosing_place
+    :over(answer) => :finished(answer)
+  }
 }
 
 live shape = match @show {
   :arranging | :peeking(_) => layout.small
   :replaying(showing, _) => layout.for_size(showing.ring.size())
-  :choosing_place => layout.for_size(session.final_ring?.size() else 0)
+  :choosing_place | :finished(_) => layout.for_size(session.final_ring?.size() else 0)
 }
 
 live is_arch_down = match @show {
   :peeking(showing) => showing.scene().is_arch_down
   :replaying(_, frame) => frame.scene.is_arch_down
-  :arranging | :choosing_place => false
+  :arranging | :choosing_place | :finished(_) => false
 }
 
 pub view Stage() {
@@ -46,6 +55,7 @@ pub view Stage() {
         :peeking(showing) => <PeekControls peek={showing}/>
         :replaying(showing, frame) => <ReplayControls replay={showing} current={frame}/>
         :choosing_place => <PlaceControls/>
+        :finished(answer) => <FinishedControls answer={answer}/>
       }
     </div>
   </section>
@@ -67,6 +77,7 @@ view Picture() {
       :peeking(showing) => <PeekedRing peek={showing}/>
       :replaying(showing, frame) => <ReplayedRing replay={showing} current={frame}/>
       :choosing_place => <WaitingRing/>
+      :finished(answer) => <FinishedRing answer={answer}/>
     }
     <ArchArms layout={@shape} is_down={@is_arch_down}/>
     <Eyelids/>
