@@ -18,8 +18,14 @@ html, body { background: var(--paper); }
 .page > header { display: flex; flex-wrap: wrap; align-items: center; gap: 0.5rem 1.5rem; margin-bottom: 0.75rem; }
 h1 { margin: 0 auto 0 0; font-size: 1.75rem; }
 
+.yards { margin: 0; }
+.yards [role="tab"] { height: auto; padding-block: 0.3rem; }
+.tools { display: flex; }
+
+main { padding: 0; }
+
 /* The picture is as wide as it can be while it and its controls still fit the window's height. */
-main {
+.game {
   display: grid;
   grid-template-columns: minmax(0, max(36rem, (100dvh - 13.5rem) * 760 / 640)) minmax(23rem, 1fr);
   gap: 1.25rem;
@@ -86,7 +92,7 @@ p { margin: 0; }
 
 @media (max-width: 56rem) {
   .page { padding-inline: 0.6rem; }
-  main { grid-template-columns: minmax(0, 1fr); }
+  .game { grid-template-columns: minmax(0, 1fr); }
   .controls { justify-content: center; padding: 0.5rem 0.4rem 0.75rem; }
 }
 

@@ -1,24 +1,43 @@
+import icons { Icon }
+import widgets/dialog
+import widgets/tabs
 import ./ending { VerdictPanel }
 import ./guess_panel { GuessPanel }
 import ./notebook { Notebook }
 import ./replay
 import ./session
 import ./stage { Stage }
+import ./yard_bar { YardTabs }
 
 view Page() {
   <div class="page">
-    <header><h1>"The Counting-Out Secret"</h1></header>
-    <main>
-      <Stage/>
-      <div class="panels">
-        if session.current.phase is :over(answer) {
-          if not replay.is_in_suspense { <VerdictPanel answer={answer}/> }
-          <Notebook/>
-        } else {
-          <Notebook/>
-          <GuessPanel/>
-        }
+    <header>
+      <h1>"The Counting-Out Secret"</h1>
+      <YardTabs/>
+      <div class="tools">
+        <button class="ghost" on.click={yard_bar.new_secret()}>
+          <Icon name={icons.dices}/>"New secret"
+        </button>
       </div>
+    </header>
+    <main>
+      <tabs.Panel id="yards" class="game">
+        <Stage/>
+        <Panels/>
+      </tabs.Panel>
     </main>
+    <dialog.ConfirmDialog/>
+  </div>
+}
+
+view Panels() {
+  <div class="panels">
+    if session.current.phase is :over(answer) {
+      if not replay.is_in_suspense { <VerdictPanel answer={answer}/> }
+      <Notebook/>
+    } else {
+      <Notebook/>
+      <GuessPanel/>
+    }
   </div>
 }

@@ -10,6 +10,8 @@ import ./session
 
 var picked: Int? = none
 
+pub fn forget_place() { @picked = none }
+
 pub view JoinButton() {
   live missing = if peek.clues_seen.is_empty() {
     some("Play a ring first.")
@@ -30,7 +32,6 @@ pub view JoinButton() {
 fn join() {
   peek.stop()
   replay.stop()
-  @picked = none
   session.join_big_game()
   Window.scroll_into_view("stage")
 }

@@ -1,8 +1,10 @@
 // Counting out a ring. A place is a child's position in the ring, from 0, and it never changes.
+import json { Json }
 import ./rhyme { Rhyme }
 
 // All that the count knows of the children is who wears a hat.
 pub data Ring { hats: List<Bool> } where hats.size >= 2
+pub Ring is Json
 
 pub fn Ring.size(self) -> Size { @hats.size }
 

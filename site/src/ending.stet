@@ -9,6 +9,8 @@ import ./replay { Replay }
 import ./scene
 import ./session
 import ./verses { verse }
+import ./yard { Yard }
+import ./yard_bar
 
 pub fn show_big_game(place: Int, keeps_suspense: Bool) {
   ring = session.final_ring else return
@@ -57,6 +59,18 @@ pub view VerdictPanel(answer: Answer) {
       </Star>
       <Star is_earned={verdict.was_certain} title="Certain">{clue_report(ring, verdict)}</Star>
     </ul>
+    <div class="row">
+      next = Yard.all.get(Int(session.current.yard) + 1)
+      is_ready = verdict.is_named and next is not none
+      if next is some(yard) {
+        <button class.primary={is_ready} on.click={session.go_to(yard)}>
+          "On to {yard.title}"
+        </button>
+      }
+      <button class.primary={not is_ready} on.click={yard_bar.new_secret()}>
+        "Another secret here"
+      </button>
+    </div>
   </section>
 }
 

@@ -1,4 +1,5 @@
 // One secret, from the first ring that's tried to the end of the big game.
+import json { Json }
 import ./clue { Clue, glimpse }
 import ./counting { Ring }
 import ./final_ring
@@ -6,8 +7,10 @@ import ./rhyme { Rhyme }
 import ./yard { SecretNumber, Yard }
 
 pub data Answer { named: Rhyme, place: Int }
+pub Answer is Json
 
 pub type Phase = trying_rings | choosing_place | over(Answer)
+pub Phase is Json
 
 // A game keeps only what the player did. The secret, the clues and the final ring follow from it.
 pub type Game {
@@ -17,6 +20,8 @@ pub type Game {
   pub readonly phase: Phase,
 }
   claim @rings.size <= @yard.rings
+
+pub Game is Json
 
 pub fn Game.new(yard: Yard, number: SecretNumber) -> Game {
   Game { yard, number, rings: [], phase: :trying_rings }

@@ -1,4 +1,5 @@
 // The player's theory, which may be only partly filled in.
+import json { Json }
 import ./rhyme { Beats, Rhyme }
 
 pub data Guess {
@@ -7,6 +8,8 @@ pub data Guess {
   skips_hats: Bool = false,
   reverses: Bool = false,
 }
+
+pub Guess is Json
 
 // Returns none until a length has been chosen. With no second verse, the first is repeated.
 pub fn Guess.rhyme(self) -> Rhyme? {

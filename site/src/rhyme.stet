@@ -1,4 +1,5 @@
 // A rhyme, with the customs that go with it. The secret is one of these, and so is each theory.
+import json { Json }
 
 pub const fewest_beats = 3
 pub const most_beats = 12
@@ -8,6 +9,7 @@ pub type Beats = Int where fewest_beats <= it <= most_beats
 // The two verses take turns. A rhyme with one verse has the same length in both fields, so no two
 // values describe the same way of counting.
 pub data Rhyme { first: Beats, second: Beats, skips_hats: Bool = false, reverses: Bool = false }
+pub Rhyme is Json
 
 pub fn Rhyme.has_two_verses(self) -> Bool { @first != @second }
 

@@ -42,6 +42,17 @@ live is_arch_down = match @show {
   :arranging | :choosing_place | :finished(_) => false
 }
 
+live secret_shown = (session.current.yard, session.current.number)
+
+// The secret can also be changed from another tab.
+task clear_stage {
+  restart on @secret_shown
+
+  peek.stop()
+  replay.stop()
+  big_game.forget_place()
+}
+
 pub view Stage() {
   <section class="playground" aria-label="The yard">
     <div class="picture">

@@ -1,4 +1,5 @@
 // The yards are the game's levels. Each may have one more custom than the one before.
+import json { Json }
 import random
 import ./rhyme { Rhyme, fewest_beats, most_beats }
 
@@ -10,6 +11,8 @@ pub table Yard | title: Str | rings: Size | may_skip_hats: Bool | may_reverse: B
   fair   | "Harvest Fair"  | 4 | true  | true  | false
   night  | "Lantern Night" | 5 | true  | true  | true
 }
+
+pub Yard is Json
 
 // Together with a yard, this settles the secret, so a friend can be given the same one.
 pub type SecretNumber = Int where 0 <= it < secret_numbers

@@ -1,0 +1,72 @@
+// Moving between the yards, and from one secret to the next.
+import icons { Icon }
+import router
+import widgets/dialog
+import widgets/tabs
+import ./progress { number_after }
+import ./replay
+import ./session
+import ./yard { SecretNumber, Yard, secret_numbers }
+
+pub view YardTabs() {
+  <tabs.Tabs
+    id="yards"
+    class="yards"
+    aria-label="Yards"
+    items={Yard.all}
+    selected={session.current.yard}
+    on.select={session.go_to(value)}
+  >
+    view label(yard) {
+      stars = stars_shown(yard)
+      <span class="yard">
+        {yard.title}
+        <span class="yard-stars" role="img" aria-label="{stars} of 3 stars">
+          for star in 0..3 {
+            <span class.earned={star < stars}><Icon name={icons.star}/></span>
+          }
+        </span>
+      </span>
+    }
+  </tabs.Tabs>
+}
+
+fn stars_shown(yard: Yard) -> Int {
+  visit = session.visit_to(yard)
+  if replay.is_in_suspense and yard == session.current.yard {
+    visit.earlier_stars
+  } else {
+    visit.best_stars()
+  }
+}
+
+pub action new_secret() {
+  skip if running
+
+  await offer(session.current.yard, number_after(session.current, Random.below(secret_numbers)))
+}
+
+// Begins a secret, but asks first if that would end a game that's under way.
+fn offer(yard: Yard, number: SecretNumber) {
+  before = session.visit_to(yard)
+  if before.is_under_way() and before.game.number != number {
+    is_sure = await dialog.confirm(
+      "Give up on this secret?",
+      detail: "The rings that you've played in {yard.title} will be rubbed out.",
+      accept: "Give it up",
+      decline: "Keep going",
+    )
+    if not is_sure { return }
+  }
+
+  session.begin(yard, number)
+}
+
+// An address such as ?yard=fair&secret=123 opens that secret. It's then taken out of the address,
+// so that a reload doesn't go back to it.
+task open_link {
+  yard = Yard.from_name(router.query("yard") else return) else return
+  number = (router.query("secret") else return).to_int() else return
+  router.replace("/")
+  await offer(yard, SecretNumber.of(number) else return)
+}

@@ -1,0 +1,102 @@
+import test_tabs { BrowserTab, css, open_tab, wait }
+import ./helpers { address_of }
+import ./rhyme { Rhyme }
+
+with test_tabs
+
+const threes = Rhyme { first: 3, second: 3 }
+const first_clue = "Caught first: 3. Last left: 4."
+
+fn with_one_clue() -> BrowserTab {
+  tab = open_tab(address_of(:school, threes))
+  tab.click("Play this ring")
+  tab.click("Skip")
+  tab.click("3 beats")
+  tab
+}
+
+fn go_to(tab: BrowserTab, title: Str) { tab.click(css(".yard", text: title)) }
+
+test "each yard keeps its own game, through a reload" {
+  tab = with_one_clue()
+  go_to(tab, "Harvest Fair")
+  expect tab.count(css(".seen")) == 0 and tab.is_visible("4 rings left")
+  tab.reload()
+  expect tab.count(css(".yard-fair")) == 1
+  go_to(tab, "Schoolyard")
+  expect tab.texts(css(".seen")) == [first_clue] and tab.is_visible("Your guess fits this ring.")
+}
+
+test "a ring still counts if the page is reloaded, or the yard is left, while it's playing" {
+  tab = open_tab(address_of(:school, threes))
+  tab.click("Play this ring")
+  wait(2s)
+  tab.reload()
+  expect tab.texts(css(".seen")) == [first_clue]
+  tab.click("Elsa")
+  tab.click("Play this ring")
+  go_to(tab, "Village Green")
+  expect tab.is_visible("Play this ring") and tab.count(css(".eyelids.shut")) == 0
+  go_to(tab, "Schoolyard")
+  expect tab.is_visible("0 rings left")
+}
+
+test "a new secret, or a link to one, asks before it ends a game that's under way" {
+  tab = with_one_clue()
+  tab.click("New secret")
+  tab.click("Keep going")
+  tab.visit(address_of(:school, Rhyme { first: 4, second: 4 }))
+  tab.click("Keep going")
+  expect tab.texts(css(".seen")) == [first_clue]
+  tab.click("New secret")
+  tab.click("Give it up")
+  expect tab.is_visible("2 rings left") and tab.count(css(`.lengths [aria-pressed="true"]`)) == 0
+}
+
+test "a yard's stars wait for the end of the count, and outlast the game" {
+  tab = with_one_clue()
+  tab.click("Join the big game")
+  tab.type("Your place", "3")
+  tab.click("Play, naming 3 beats")
+  expect tab.count(css(".yard-stars .earned")) == 0
+  tab.click("To the end")
+  expect tab.count(css(".yard-stars .earned")) == 2
+  tab.click("Another secret here")
+  expect tab.count(css(".yard-stars .earned")) == 2 and tab.is_visible("Play this ring")
+}
+
+test "a place that's picked in one yard isn't carried to another" {
+  tab = with_one_clue()
+  tab.click("Join the big game")
+  tab.type("Your place", "3")
+  go_to(tab, "Village Green")
+  tab.click("Play this ring")
+  tab.click("Skip")
+  tab.click("3 beats")
+  tab.click("Join the big game")
+  expect tab.value("Your place") == ""
+}
+
+test "two tabs that play at once share one allowance of rings" {
+  one = open_tab(address_of(:school, threes))
+  two = open_tab("/")
+  two.click("Elsa")
+  one.click("Play this ring")
+  two.click("Play this ring")
+  wait(7s)
+  one.click("Femi")
+  one.click("Hana in a hat")
+  expect one.count(css("#play")) == 0
+  expect one.texts(css(".seen")) == [first_clue, "Caught first: 3. Last left: 1."]
+  expect two.texts(css(".seen")) == one.texts(css(".seen"))
+}
+
+test "the game can be played with a bad link, a damaged save or no room to save" {
+  tab = open_tab("/?yard=moon&secret=-4")
+  tab.store(:local, "counting-out-secret", `{"yard": "fair", "visits": [{"game": 7}]}`)
+  tab.reload()
+  tab.set_storage_full(true)
+  tab.click("Play this ring")
+  tab.click("Skip")
+  expect tab.is_visible("1 ring left")
+}
