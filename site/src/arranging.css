@@ -14,3 +14,5 @@
 .bench svg { width: min(100%, 2.2rem); height: auto; transition: opacity 200ms, filter 200ms; }
 .bench [aria-pressed="true"] { color: var(--muted-foreground); }
 .bench [aria-pressed="true"] svg { opacity: 0.25; filter: grayscale(1); }
+
+.shortcuts { display: flex; flex: 1 1 8.5rem; flex-wrap: wrap; justify-content: center; gap: 0.15rem; max-width: 20rem; }

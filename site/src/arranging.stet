@@ -1,9 +1,11 @@
 // The ring that the player is putting together, and the bench where the others wait.
+import icons { Icon }
 import page
 import extra/sortable/dragging
+import ./advice
 import ./figures { Figure, Spot, Tag }
 import ./layout { place_at, resting_angle }
-import ./lineup { Child, Lineup, smallest_ring }
+import ./lineup { Child, Lineup, cast_of, smallest_ring }
 import ./peek
 import ./session
 
@@ -141,6 +143,24 @@ pub view Bench() {
       </button>
     }
   </div>
+  <div class="shortcuts">
+    <button class="ghost small" disabled={not @can_learn_more} on.click={suggest()}>
+      <Icon name={icons.lightbulb}/>"Suggest a ring"
+    </button>
+    <button
+      class="ghost small"
+      disabled={@lineup.children.is_empty()}
+      on.click={@lineup = Lineup([])}
+    >
+      <Icon name={icons.eraser}/>"Clear the ring"
+    </button>
+  </div>
+}
+
+live can_learn_more = session.survivors.size > 1 and session.clues.size < session.current.yard.rings
+
+fn suggest() {
+  @lineup = Lineup(cast_of(advice.best_ring(session.survivors)))
 }
 
 fn name_of(child: Child) -> Text {

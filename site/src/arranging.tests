@@ -54,3 +54,22 @@ test "a finger drags a child, and a tap sends one to the bench" {
   tab.tap("Dev, place 5")
   expect tab.count(css(".player")) == 4
 }
+
+test "the ring can be cleared, and filled again in any order" {
+  tab = open_tab("/")
+  tab.click("Clear the ring")
+  expect tab.count(css(".player")) == 0 and tab.is_disabled("Clear the ring")
+  for name in ["Iris in a hat", "Femi", "Ada"] { tab.click(name) }
+  expect tab.is_visible("Iris in a hat, place 1") and tab.is_visible("Ada, place 3")
+}
+
+test "playing the suggested rings leaves one rhyme" {
+  tab = open_tab("/?yard=night&secret=5")
+  while not tab.is_disabled("Suggest a ring") {
+    tab.click("Suggest a ring")
+    tab.click("Play this ring")
+    tab.click("Skip")
+  }
+
+  expect tab.is_visible("Only one rhyme fits now.")
+}

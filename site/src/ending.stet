@@ -94,7 +94,7 @@ fn place_report(ring: Ring, place: Int) -> Text {
 
 fn clue_report(ring: Ring, verdict: Verdict) -> Text {
   secret = session.current.secret()
-  rivals = session.current.survivors().filter(theory => theory != secret)
+  rivals = session.survivors.filter(theory => theory != secret)
   if verdict.was_certain { return "Your rings ruled out every other rhyme." }
   if rivals.is_empty() {
     return "Your rings left only one rhyme, but you named another."

@@ -13,6 +13,7 @@ live visit = visit_to(@saved.value.yard)
 pub live current = @visit.game
 pub live guess = @visit.guess
 pub live clues = @current.clues()
+pub live survivors = @current.survivors()
 pub live verdict = @current.verdict()
 
 pub live final_ring: Ring? = if @current.phase == :trying_rings {

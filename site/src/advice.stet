@@ -1,0 +1,33 @@
+// Suggesting a ring to try. This is never told the secret, so it knows no more than the player.
+import ./clue { Glimpse, glimpse }
+import ./counting { Ring }
+import ./lineup { Child, smallest_ring }
+import ./rhyme { Rhyme }
+
+// Returns every ring that the children on the bench can make, smallest first.
+fn possible_rings() -> List<Ring> {
+  hatted = Child.all.count(child => child.wears_hat)
+  bare = Child.all.size - hatted
+  var rings = List<Ring>()
+  for size in smallest_ring..=Child.all.size {
+    for pattern in 0..(1 << size) {
+      hats = List.filled_by(size, place => (pattern >> place) & 1 == 1)
+      if size - bare <= hats.count(hat => hat) <= hatted { rings.push(Ring { hats }) }
+    }
+  }
+
+  rings
+}
+
+// Groups the theories by what each says would be seen.
+fn split(theories: [Rhyme], ring: Ring) -> List<List<Rhyme>> {
+  var groups = Map<Glimpse, List<Rhyme>>()
+  for theory in theories { groups.get_or_insert(glimpse(ring, theory), []).push(theory) }
+  groups.values()
+}
+
+// Picks the ring that leaves the fewest theories on average, and the smallest if several do.
+pub fn best_ring(theories: [Rhyme]) -> Ring {
+  possible_rings().min_by(ring => split(theories, ring).sum(group => group.size * group.size))
+    else panic("the bench can't make a ring")
+}
