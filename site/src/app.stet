@@ -1,8 +1,10 @@
 import icons { Icon }
 import widgets/dialog
 import widgets/tabs
+import widgets/toasts
 import ./ending { VerdictPanel }
 import ./guess_panel { GuessPanel }
+import ./help { HelpButton }
 import ./notebook { Notebook }
 import ./replay
 import ./session
@@ -18,6 +20,8 @@ view Page() {
         <button class="ghost" on.click={yard_bar.new_secret()}>
           <Icon name={icons.dices}/>"New secret"
         </button>
+        <button class="ghost" on.click={yard_bar.share()}><Icon name={icons.link}/>"Share"</button>
+        <HelpButton/>
       </div>
     </header>
     <main>
@@ -27,6 +31,7 @@ view Page() {
       </tabs.Panel>
     </main>
     <dialog.ConfirmDialog/>
+    <toasts.ToastList/>
   </div>
 }
 

@@ -1,8 +1,10 @@
 // Moving between the yards, and from one secret to the next.
+import browser
 import icons { Icon }
 import router
 import widgets/dialog
 import widgets/tabs
+import widgets/toasts
 import ./progress { number_after }
 import ./replay
 import ./session
@@ -60,6 +62,18 @@ fn offer(yard: Yard, number: SecretNumber) {
   }
 
   session.begin(yard, number)
+}
+
+pub action share() {
+  skip if running
+
+  page = "{window.location.origin}{window.location.pathname}"
+  link = "{page}?yard={session.current.yard.name}&secret={session.current.number}"
+  if await Clipboard.write(link) {
+    toasts.show("Link copied. Whoever opens it gets this same secret.", kind: :success)
+  } else {
+    toasts.show("Send a friend this link: {link}", duration: 0s)
+  }
 }
 
 // An address such as ?yard=fair&secret=123 opens that secret. It's then taken out of the address,
