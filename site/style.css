@@ -76,6 +76,8 @@ main { padding: 0; }
 p { margin: 0; }
 .narration { flex: 1 1 12rem; font: 1.3rem/1.25 var(--font-heading); }
 
+.chalkboard { background: #2f3d38; color: #fbf6e6; }
+
 .panels { display: grid; gap: 0.75rem; }
 
 .panel {

@@ -6,9 +6,11 @@ import ./ending { VerdictPanel }
 import ./guess_panel { GuessPanel }
 import ./help { HelpButton }
 import ./notebook { Notebook }
+import ./peek
 import ./replay
 import ./session
 import ./stage { Stage }
+import ./welcome { Welcome }
 import ./yard_bar { YardTabs }
 
 view Page() {
@@ -41,6 +43,7 @@ view Panels() {
       if not replay.is_in_suspense { <VerdictPanel answer={answer}/> }
       <Notebook/>
     } else {
+      if peek.clues_seen.is_empty() { <Welcome yard={session.current.yard}/> }
       <Notebook/>
       <GuessPanel/>
     }

@@ -73,6 +73,7 @@ test "the right rhyme and the safe place earn three stars, once the count has pl
 
   wait(60s)
   expect tab.is_visible("You are the last one left.") and tab.is_visible("You know the secret!")
+  expect tab.count(css(".confetti")) == 1
   expect tab.is_visible("Pip, pop, stop!") and tab.is_visible("The secret was 3 beats.")
   expect tab.texts(css(".earned .report")) == [
     "You stood at {josephus(size, 3)}, and outlasted {size - 1} children.",
@@ -85,7 +86,10 @@ test "a player who's caught is told when, and where it was safe" {
   tab = joined(8)
   size = tab.count(css(".player"))
   play_at(tab, 6, "8 beats")
+  wait(10s)
+  expect tab.is_visible("You are caught.")
   tab.click("Done")
+  expect tab.count(css(".confetti")) == 0
   expect tab.is_visible("Caught!") and tab.count(css(".earned")) == 0
   expect tab.texts(css(".report")) == [
     "You stood at 6, and were catch 2 of {size - 1}. The safe place was {josephus(size, 3)}.",

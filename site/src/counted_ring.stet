@@ -1,4 +1,5 @@
 // A ring in the middle of a count. Those who have been caught sit inside it.
+import ./confetti { Confetti }
 import ./figures { Figure, Spot, YouTag }
 import ./layout { resting_angle }
 import ./lineup { Child }
@@ -29,6 +30,7 @@ pub view CountedRing(children: [Child], scene: Scene, player: Int? = none) {
 
   // This is drawn last, so that no neighbor hides it.
   if player is some(place) {
+    if scene.last_left == place { <Confetti/> }
     if scene.seated.has(place) {
       <Spot
         class="seated"

@@ -2,7 +2,7 @@
 .verdict h2 { font-size: 1.6rem; }
 @keyframes arrive { from { opacity: 0; translate: 0 0.75rem; } }
 
-blockquote { margin: 0; padding: 0.9rem 1rem; border: 0; border-radius: 10px; background: #2f3d38; color: #fbf6e6; }
+blockquote { margin: 0; padding: 0.9rem 1rem; border: 0; border-radius: 10px; }
 blockquote p { font: italic 1.25rem/1.35 var(--font-heading); }
 blockquote footer { margin-top: 0.5rem; color: #d5dccb; font-size: 0.9rem; }
 

@@ -47,7 +47,7 @@ pub view VerdictPanel(answer: Answer) {
 
   <section class="panel verdict" aria-label="How you did">
     <h2>{headline(verdict)}</h2>
-    <blockquote>
+    <blockquote class="chalkboard">
       <p>{verse(secret.first)}</p>
       if secret.has_two_verses() { <p>{verse(secret.second)}</p> }
       <footer>"The secret was {secret.description()}."</footer>

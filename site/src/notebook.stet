@@ -20,7 +20,7 @@ pub view Notebook() {
     </header>
     if peek.clues_seen.is_empty() {
       <p class="muted">
-        "Nobody will say the rhyme aloud. Choose who joins the ring, and play it. You'll see just two things: who's caught first, and who's left at the end."
+        "Choose who joins the ring, and play it. You'll see only who's caught first, and who's left at the end."
       </p>
     }
     <ol class="clues">

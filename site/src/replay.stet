@@ -148,6 +148,7 @@ fn narration(current: Frame, player: Int?) -> Text {
     :ready | :beat(_) => current.scene.seated.last()
   }
 
+  if player is some(place) and current.scene.seated.has(place) { return "You are caught." }
   if caught is some(place) {
     "{subject(place, player)} caught."
   } else {
