@@ -4,9 +4,10 @@
 
 :root {
   --radius: 10px;
+  --font-size: 0.9375rem;
   --font-heading: "Iowan Old Style", "Palatino Linotype", Palatino, Georgia, "Liberation Serif", serif;
-  --paper: light-dark(#f8f1e3, #1c1917);
-  --sheet: light-dark(#fffdf7, #292524);
+  --paper: light-dark(#f8f1e3, #12100e);
+  --sheet: light-dark(#fffdf7, #1d1a17);
   --caught: #4b3577;
   --safe: #ffd04d;
   --ink: #2b2233;
@@ -27,13 +28,15 @@ main { padding: 0; }
 /* The picture is as wide as it can be while it and its controls still fit the window's height. */
 .game {
   display: grid;
-  grid-template-columns: minmax(0, max(36rem, (100dvh - 13.5rem) * 760 / 640)) minmax(23rem, 1fr);
+  grid-template-columns: minmax(0, max(36rem, (100dvh - 11.75rem) * 760 / 640)) minmax(23rem, 1fr);
   gap: 1.25rem;
   align-items: start;
   padding: 0;
 }
 
 .playground {
+  position: sticky;
+  top: 0.75rem;
   overflow: hidden;
   border: 1px solid var(--border);
   border-radius: 18px;
@@ -58,6 +61,7 @@ main { padding: 0; }
   top: 61%;
   left: 50%;
   display: grid;
+  grid-template-columns: minmax(0, 1fr);
   justify-items: center;
   gap: 1.2cqw;
   width: 42%;
@@ -70,8 +74,11 @@ main { padding: 0; }
   pointer-events: none;
 }
 
+/* A ring that has been played has labels inside it, which need the room. */
+.picture:has(.tag) .ring-center { width: 29%; }
+
 .ring-center button { pointer-events: auto; }
-.ring-center .play { padding: 1.6cqw 4cqw; height: auto; border-radius: 99px; font-size: clamp(0.9rem, 2.9cqw, 1.3rem); }
+.ring-center .play { white-space: nowrap; padding: 1.6cqw 4cqw; height: auto; border-radius: 99px; font-size: clamp(0.9rem, 2.9cqw, 1.3rem); }
 
 p { margin: 0; }
 .narration { flex: 1 1 12rem; font: 1.3rem/1.25 var(--font-heading); }
@@ -94,7 +101,13 @@ p { margin: 0; }
 
 @media (max-width: 56rem) {
   .page { padding-inline: 0.6rem; }
-  .game { grid-template-columns: minmax(0, 1fr); }
+  .page > header { justify-content: center; gap: 0.25rem 1rem; }
+  h1 { flex-basis: 100%; margin: 0; font-size: 1.6rem; text-align: center; }
+  .yards { gap: 0.75rem; }
+  .yards [role="tab"] { font-size: min(0.9rem, 3.3vw); }
+  .tools button { padding-inline: 0.5rem; }
+  .game { grid-template-columns: minmax(0, 1fr); gap: 0.75rem; }
+  .playground { position: static; }
   .controls { justify-content: center; padding: 0.5rem 0.4rem 0.75rem; }
 }
 

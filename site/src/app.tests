@@ -1,4 +1,4 @@
-import test_tabs { css, open_tab }
+import test_tabs { css, open_tab, wait }
 
 with test_tabs
 
@@ -23,4 +23,40 @@ test "a copied link gives a friend the same secret, and none of the clues" {
   friend.click("Play this ring")
   friend.click("Skip")
   expect friend.texts(css(".seen")) == tab.texts(css(".seen"))
+}
+
+test "a ring that ends doesn't take the focus from someone who's filling in a guess" {
+  tab = open_tab("/")
+  tab.click("Play this ring")
+  tab.click("5 beats")
+  wait(7s)
+  expect tab.is_focused("5 beats")
+}
+
+test "the page fits a phone, and its buttons stay put as the guess changes" {
+  tab = open_tab("/?yard=night&secret=5")
+  tab.resize(360, 740)
+  tab.click("Suggest a ring")
+  tab.click("Play this ring")
+  tab.click("Skip")
+  height = tab.bounding_box(css(".clues")).height
+  for beats in 3..=12 {
+    tab.click("{beats} beats")
+    expect tab.bounding_box(css(".clues")).height == height
+  }
+
+  expect not tab.overflows_horizontally(css("html"))
+    and not tab.overflows_horizontally(css(".yards"))
+  tab.click("Join the big game")
+  expect not tab.overflows_horizontally(css("html"))
+}
+
+test "nothing panics under random use, before or in the big game" {
+  set_time_limit(120s)
+  tab = open_tab("/?yard=night&secret=5")
+  if each(false, true) {
+    for label in ["Play this ring", "Skip", "5 beats", "Join the big game"] { tab.click(label) }
+  }
+
+  tab.run_random_steps(80)
 }

@@ -1,4 +1,4 @@
-.bench { display: grid; grid-template-columns: repeat(9, minmax(0, 3.4rem)); }
+.bench { display: grid; flex: 1 1 21rem; justify-content: center; grid-template-columns: repeat(9, minmax(0, 3.4rem)); }
 
 .bench button {
   display: grid;
@@ -15,4 +15,8 @@
 .bench [aria-pressed="true"] { color: var(--muted-foreground); }
 .bench [aria-pressed="true"] svg { opacity: 0.25; filter: grayscale(1); }
 
-.shortcuts { display: flex; flex: 1 1 8.5rem; flex-wrap: wrap; justify-content: center; gap: 0.15rem; max-width: 20rem; }
+.shortcuts { display: flex; flex: 0 1 9.5rem; flex-wrap: wrap; justify-content: center; gap: 0.15rem; }
+
+@media (max-width: 36rem) {
+  .shortcuts { flex-basis: 100%; }
+}

@@ -72,9 +72,15 @@ pub view ArrangedRing() {
         on.click={if not @has_dragged { @lineup.leave(child) }}
         on.touchmove={if @drag.is_pressed { event.prevent_default() }}
       />
-      if @seen?.first_caught == place { <Tag text="caught first" tone="caught"/> }
-      if @seen?.last_left == place { <Tag text="last left" tone="safe"/> }
     </Spot>
+  }
+  if @seen is some(known) {
+    <Tag
+      angle={resting_angle(known.first_caught, @shown.children.size)}
+      text="first out"
+      tone="caught"
+    />
+    <Tag angle={resting_angle(known.last_left, @shown.children.size)} text="last left" tone="safe"/>
   }
 }
 
@@ -112,14 +118,16 @@ pub view PlayButton() {
     match @lineup.ring() {
       none => <p>"A ring needs {smallest_ring} children. Call some from the bench."</p>
       some(ring) if session.current.rings.has(ring) => {
-        <p>"You've played this ring, and it always ends the same way."</p>
+        <p>
+          if @can_learn_more { "Change the ring to learn more." } else { "Now name the rhyme." }
+        </p>
         <button id="play" class="small" on.click={peek.play(@lineup)}>"Watch again"</button>
       }
       some(ring) if session.current.may_try(ring) => {
         <button id="play" class="primary play" on.click={peek.play(@lineup)}>
           "Play this ring"
         </button>
-        <p>"Drag a child to change places, or tap one to sit out."</p>
+        <p>"Drag to change places. Tap to sit out."</p>
       }
       some(_) => <p>"That's all the rings for this secret. Name the rhyme!"</p>
     }

@@ -1,6 +1,6 @@
 // Joining the big game, and choosing a place in it.
 import ./ending
-import ./figures { Figure, Spot, YouTag }
+import ./figures { Figure, Spot }
 import ./game { Answer }
 import ./layout { resting_angle }
 import ./lineup { cast_of }
@@ -33,6 +33,7 @@ fn join() {
   peek.stop()
   replay.stop()
   session.join_big_game()
+  Window.focus("stage")
   Window.scroll_into_view("stage")
 }
 
@@ -63,11 +64,6 @@ pub view WaitingRing() {
       </g>
     </Spot>
   }
-  if @picked is some(place) {
-    <Spot layout={shape} angle={resting_angle(place, ring.size())} style.--pace="0s">
-      <YouTag/>
-    </Spot>
-  }
 }
 
 fn back_to_front(size: Size) -> List<Int> {
@@ -79,7 +75,9 @@ pub view PlacePrompt() {
 
   <div class="ring-center big">
     <p class="headline">"{ring.size()} children, one safe place"</p>
-    <p>"It's the same rhyme. Tap the place that will be left at the end."</p>
+    <p>
+      "The rhyme is the same. Count it out, or rehearse your guess, and then tap where you'll stand."
+    </p>
   </div>
 }
 
@@ -89,7 +87,6 @@ pub view PlaceControls() {
   <label class="place">
     "Your place"
     <select
-      autofocus
       value={@picked.map(place => "{place + 1}") else ""}
       on.change={@picked = value.to_int().map(number => number - 1)}
     >

@@ -45,6 +45,7 @@
 .pose-cheering .right { rotate: -80deg; transform-origin: 10px -33px; }
 @keyframes jump { to { translate: 0 -7px; } }
 
+.tag { pointer-events: none; }
 .tag text { font-size: 11.5px; font-weight: 700; text-anchor: middle; }
 .tag.caught rect { fill: var(--caught); }
 .tag.caught text { fill: #fff; }

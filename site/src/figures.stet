@@ -1,4 +1,5 @@
 // The children and the arch. A child is drawn with their feet at the origin.
+import math { tau }
 import ./layout { Layout, center_x }
 import ./lineup { Child, Hair }
 
@@ -72,14 +73,17 @@ view Hat() {
   </g>
 }
 
-// A label at a child's feet.
-pub view Tag(text: Str, tone: Literal) {
-  half = 7.0 + 3.1 * F64(text.size)
+// A label at a child's feet. At the sides a neighbor's head is there, so it goes beside the child.
+pub view Tag(angle: F64, text: Str, tone: Literal) {
+  side = (angle * tau / 360.0).sin()
+  (x, y) = if side > 0.8 { (-54, -38) } else if side < -0.8 { (54, -38) } else { (0, 0) }
 
-  <g class="tag {tone}">
-    <rect x={-half} y="5" width={2.0 * half} height="18" rx="9"/>
-    <text y="18">{text}</text>
-  </g>
+  <Spot layout={layout.small} angle={angle}>
+    <g class="tag {tone}" transform="translate({x} {y})">
+      <rect x="-29" y="5" width="58" height="18" rx="9"/>
+      <text y="18">{text}</text>
+    </g>
+  </Spot>
 }
 
 // Points out the player in the big game.

@@ -26,13 +26,13 @@ test "the notebook checks each part of a guess against what was seen" {
   // Without the hat custom, fours catch 4, 3, 5 and 2.
   tab.click("Hats are skipped")
   tab.click("4 beats")
-  expect tab.texts(css(".check")) == ["Your guess gets the first catch, but would leave number 1."]
+  expect tab.texts(css(".check")) == ["Right first catch, but it would leave number 1."]
 
   // Reversing, they catch 4, 5, 1 and 2. With a second verse of six, it's 4, 2, 3 and 5.
   tab.click("The ring reverses")
   expect tab.texts(css(".check")) == ["Your guess fits this ring."]
   tab.click("6 beats in the second verse")
-  expect tab.texts(css(".check")) == ["Your guess gets the first catch, but would leave number 1."]
+  expect tab.texts(css(".check")) == ["Right first catch, but it would leave number 1."]
   tab.click("6 beats in the second verse")
   expect tab.texts(css(".check")) == ["Your guess fits this ring."]
 }

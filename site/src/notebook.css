@@ -3,9 +3,9 @@
 
 .clues li {
   display: grid;
-  grid-template-columns: minmax(0, 1fr) auto;
+  grid-template-columns: minmax(0, 1fr) auto auto;
   align-items: center;
-  gap: 0 0.5rem;
+  gap: 0.1rem 0.4rem;
   margin: 0;
   padding: 0.2rem 0 0.35rem;
   border-bottom: 1px dashed var(--border);
@@ -14,11 +14,16 @@
 
 @keyframes written { from { opacity: 0; translate: -1rem 0; } }
 
-.seen { font-size: 0.85rem; font-weight: 600; text-align: end; }
+.seen { display: grid; font-size: 0.8rem; font-weight: 600; line-height: 1.25; text-align: end; }
 
-.check { display: flex; grid-area: 2 / 1 / 3 / 3; padding-inline-end: 6.5rem; align-items: center; gap: 0.3rem; font-size: 0.85rem; }
-
-.check + :global(button) { grid-area: 2 / 2; justify-self: end; }
+.check, .unchecked {
+  display: flex;
+  grid-column: 1 / -1;
+  align-items: center;
+  gap: 0.3rem;
+  font-size: 0.82rem;
+  line-height: 1.25rem;
+}
 
 .beads { width: min(100%, 14.6rem); height: auto; }
 .beads circle { fill: var(--muted); stroke: var(--border); }

@@ -42,23 +42,28 @@ pub view Notebook() {
   </section>
 }
 
+// A row is the same height with or without a guess, so the buttons below it stay under the pointer.
 view ClueRow(clue: Clue, number: Int) {
   <li>
     <Beads clue={clue}/>
     <p class="seen">
-      "Caught first: {clue.seen.first_caught + 1}. Last left: {clue.seen.last_left + 1}."
+      <span>"Caught first: {clue.seen.first_caught + 1}."</span>
+      " "
+      <span>"Last left: {clue.seen.last_left + 1}."</span>
     </p>
+    <RehearseButton
+      class="ghost icon"
+      ring={clue.ring}
+      aria-label="Rehearse ring {number}"
+      data-tip="Rehearse your guess on this ring"
+    />
     if session.guess.rhyme() is some(theory) {
       <p class="check" class.success={clue.fits(theory)} class.danger={not clue.fits(theory)}>
         <Icon name={if clue.fits(theory) { icons.check } else { icons.x }}/>
         {comparison(clue.seen, glimpse(clue.ring, theory))}
       </p>
-      <RehearseButton
-        class="ghost small end"
-        ring={clue.ring}
-        label="Rehearse"
-        aria-label="Rehearse ring {number}"
-      />
+    } else {
+      <p class="unchecked muted">"Make a guess to check it against this ring."</p>
     }
   </li>
 }
@@ -67,7 +72,7 @@ fn comparison(seen: Glimpse, expected: Glimpse) -> Text {
   if expected.first_caught != seen.first_caught {
     "Your guess would catch number {expected.first_caught + 1} first."
   } else if expected.last_left != seen.last_left {
-    "Your guess gets the first catch, but would leave number {expected.last_left + 1}."
+    "Right first catch, but it would leave number {expected.last_left + 1}."
   } else {
     "Your guess fits this ring."
   }

@@ -1,4 +1,5 @@
 // Playing a ring with the secret rhyme. The player's eyes are shut for all but two moments.
+import page
 import ./clue { Glimpse, glimpse }
 import ./counted_ring { CountedRing }
 import ./counting { Ring }
@@ -57,9 +58,15 @@ fn blink_to(step: Step) {
   await sleep(1900ms)
 }
 
+// The Skip button is about to go, so if it has the focus, that goes back to the ring's own button.
 fn finish() {
+  if page.rect("#skip:focus") is not none { Window.focus("play") }
   @showing = none
-  Window.focus("play")
+}
+
+fn skip_to_end() {
+  play.stop()
+  finish()
 }
 
 pub fn stop() {
@@ -114,13 +121,5 @@ pub view Eyelids() {
 
 pub view PeekControls(peek: Peek) {
   <p class="narration" role="status">{peek.narration()}</p>
-  <button
-    autofocus
-    on.click={
-      stop()
-      finish()
-    }
-  >
-    "Skip"
-  </button>
+  <button id="skip" autofocus on.click={skip_to_end()}>"Skip"</button>
 }

@@ -28,8 +28,13 @@ test "a ring shows its first catch and its last child, with eyes shut in between
 
   wait(2s)
   expect tab.texts(css(".seen")) == ["Caught first: 3. Last left: 4."]
-  expect tab.texts(css(".spot:has(.tag.caught) .bib")) == ["3"]
-  expect tab.texts(css(".spot:has(.tag.safe) .bib")) == ["4"]
+  for (tag, child) in [("caught", "Gus in a hat, place 3"), ("safe", "Cleo, place 4")] {
+    beside = tab.attribute(css(".spot:has(.tag.{tag})"), "style") else panic("there's no tag")
+    expect (tab.attribute(css(".spot:has([aria-label='{child}'])"), "style") else "").contains(
+      beside
+    )
+  }
+
   expect tab.is_focused("Watch again")
 }
 

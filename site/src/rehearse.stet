@@ -6,7 +6,7 @@ import ./lineup { cast_of }
 import ./replay { Replay }
 import ./session
 
-pub view RehearseButton(ring: read Ring?, label: Str, ...button) {
+pub view RehearseButton(ring: read Ring?, label: Str = "", ...button) {
   <button
     disabled={ring is none or session.guess.rhyme() is none}
     on.click={rehearse(ring else return)}

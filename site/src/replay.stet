@@ -47,6 +47,11 @@ pub fn stop() {
   @is_running = false
 }
 
+fn close() {
+  stop()
+  Window.focus("stage")
+}
+
 fn go_to(index: Int) {
   @at = index
   if @is_at_end { @is_in_suspense = false }
@@ -135,7 +140,7 @@ pub view ReplayControls(replay: Replay, current: Frame) {
         on.input={jump_to(value)}
       />
       <button disabled={@is_at_end} on.click={jump_to(@frames.size - 1)}>"To the end"</button>
-      <button on.click={stop()}>"Done"</button>
+      <button on.click={close()}>"Done"</button>
     </div>
   </div>
 }
