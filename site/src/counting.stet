@@ -17,6 +17,10 @@ pub fn Turn.caught(self) -> Int { @beats[@beats.size - 1] }
 pub data Count { turns: List<Turn>, last_left: Int }
 
 pub fn count_out(ring: Ring, rhyme: Rhyme) -> Count {
+  // Every ring can be counted to the end.
+  claim never panics
+  claim terminates
+
   // Every turn has exactly its verse's number of beats, and each falls on one child of the ring.
   claim result.turns.size == ring.size() - 1
   claim every i, turn in result.turns { turn.beats.size == rhyme.beats_in(i) }
@@ -36,7 +40,11 @@ pub fn count_out(ring: Ring, rhyme: Rhyme) -> Count {
   var turns = List<Turn>()
   var at = -1
   for i in 0..ring.size() - 1 {
-    invariant turns.size == i
+    invariant turns.size == i and standing.size == ring.size() - i
+    invariant every later in 0..standing.size {
+      every earlier in 0..later { standing[earlier] < standing[later] }
+    }
+
     invariant every place in standing { 0 <= place < ring.size() }
     invariant every turn in turns { not standing.has(turn.caught()) }
     invariant every turn in turns {
@@ -50,7 +58,7 @@ pub fn count_out(ring: Ring, rhyme: Rhyme) -> Count {
     counted = who_is_counted(ring, rhyme, standing)
     turn = say_verse(counted, at, rhyme.beats_in(i), rhyme.runs_backward(i))
     at = turn.caught()
-    standing.retain(place => place != at)
+    _ = standing.remove(standing.find(at) else panic("a child was caught twice"))
     turns.push(turn)
   }
 
@@ -59,7 +67,9 @@ pub fn count_out(ring: Ring, rhyme: Rhyme) -> Count {
 
 // Hats are skipped only while someone is bareheaded, since the game could never end otherwise.
 fn who_is_counted(ring: Ring, rhyme: Rhyme, standing: [Int]) -> List<Int> {
+  require every place in standing { 0 <= place < ring.size() }
   claim every place in result { standing.has(place) }
+  claim result.is_empty() == standing.is_empty()
 
   // While hats are skipped, no beat falls on one unless everyone who's left wears one.
   claim if rhyme.skips_hats and result.any(place => ring.hats[place]) {
@@ -74,6 +84,7 @@ fn who_is_counted(ring: Ring, rhyme: Rhyme, standing: [Int]) -> List<Int> {
 }
 
 fn say_verse(counted: [Int], after: Int, length: Int, is_backward: Bool) -> Turn {
+  require length >= 1 and not counted.is_empty()
   claim result.beats.size == length
   claim every place in result.beats { counted.has(place) }
 
