@@ -73,3 +73,12 @@ test "playing the suggested rings leaves one rhyme" {
 
   expect tab.is_visible("Only one rhyme fits now.")
 }
+
+test "the places run clockwise from the arch" {
+  tab = open_tab("/")
+  arch = tab.bounding_box(css(".arch"))
+  first = tab.bounding_box("Ada, place 1")
+  second = tab.bounding_box("Ben, place 2")
+  last = tab.bounding_box("Dev, place 5")
+  expect last.x < arch.x < first.x < second.x and first.y < second.y
+}

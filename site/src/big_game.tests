@@ -1,5 +1,6 @@
 import test_tabs { BrowserTab, css, open_tab, wait }
-import ./helpers { address_of }
+import ./counting { Ring }
+import ./helpers { address_of, order_by_queue }
 import ./rhyme { Rhyme }
 
 with test_tabs
@@ -128,4 +129,32 @@ test "the guess can be changed in the big ring, and has to be filled in" {
   tab.click("To the end")
   expect tab.is_visible("The right rhyme, but the wrong place")
   expect tab.texts(css(".earned strong")) == ["Named", "Certain"]
+}
+
+test "with every custom, the safe place is the one that the ring on the screen gives" {
+  secret = Rhyme { first: 7, second: 4, skips_hats: true, reverses: true }
+  tab = open_tab(address_of(:night, secret))
+  steps = [
+    "Play this ring",
+    "Skip",
+    "7 beats",
+    "4 beats in the second verse",
+    "Hats are skipped",
+    "The ring reverses",
+    "Join the big game",
+  ]
+  for label in steps { tab.click(label) }
+
+  hatted = tab.texts(css(".player:has(.hat) .bib"))
+  ring = Ring {
+    hats: List.filled_by(tab.count(css(".player")), place => hatted.has("{place + 1}")),
+  }
+
+  safe = order_by_queue(ring, secret)[ring.size() - 1]
+  play_at(tab, safe, "7 then 4 beats, skipping hats, reversing")
+  tab.click("To the end")
+  expect tab.texts(css(".standing:has(.hat) .bib")) == ["{safe}"]
+  expect tab.texts(css(".earned strong")) == ["Safe", "Named"]
+  expect tab.texts(css("blockquote p"))
+    == ["Bell in the well, I won't tell!", "Salt, spoon, cat, moon!"]
 }

@@ -1,4 +1,4 @@
-import ./helpers { ring_of }
+import ./helpers { order_by_queue, ring_of }
 
 // Returns the places in the order that they're caught, and then the one that's left, counting from
 // 1 as a player does.
@@ -34,26 +34,6 @@ test "hats are skipped until nobody else is left" {
 
 test "hats make no difference without the custom" {
   expect order(ring_of("^.^..^."), threes) == [3, 6, 2, 7, 5, 1, 4]
-}
-
-// This plays as the children do. They queue up, and whoever passes the arch goes to the back.
-fn order_by_queue(ring: Ring, rhyme: Rhyme) -> List<Int> {
-  var queue = List<Int>.filled_by(ring.size(), place => place + 1)
-  var caught = List<Int>(), verses = (rhyme.first, rhyme.second)
-  while queue.size > 1 {
-    are_hats_safe = rhyme.skips_hats and not queue.all(child => ring.hats[child - 1])
-    var beats_left: Int = verses.0
-    while beats_left > 0 {
-      child = queue.remove(0)
-      if not (are_hats_safe and ring.hats[child - 1]) { beats_left -= 1 }
-      if beats_left == 0 { caught.push(child) } else { queue.push(child) }
-    }
-
-    verses = (verses.1, verses.0)
-    if rhyme.reverses { queue.reverse() }
-  }
-
-  caught + queue
 }
 
 test "the count agrees with a queue of children" (ring: Ring, rhyme: Rhyme) {

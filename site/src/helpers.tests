@@ -17,3 +17,23 @@ pub fn number_of(yard: Yard, secret: Rhyme) -> SecretNumber {
 pub fn address_of(yard: Yard, secret: Rhyme) -> Text {
   "/?yard={yard.name}&secret={number_of(yard, secret)}"
 }
+
+// This plays as the children do. They queue up, and whoever passes the arch goes to the back.
+pub fn order_by_queue(ring: Ring, rhyme: Rhyme) -> List<Int> {
+  var queue = List<Int>.filled_by(ring.size(), place => place + 1)
+  var caught = List<Int>(), verses = (rhyme.first, rhyme.second)
+  while queue.size > 1 {
+    are_hats_safe = rhyme.skips_hats and not queue.all(child => ring.hats[child - 1])
+    var beats_left: Int = verses.0
+    while beats_left > 0 {
+      child = queue.remove(0)
+      if not (are_hats_safe and ring.hats[child - 1]) { beats_left -= 1 }
+      if beats_left == 0 { caught.push(child) } else { queue.push(child) }
+    }
+
+    verses = (verses.1, verses.0)
+    if rhyme.reverses { queue.reverse() }
+  }
+
+  caught + queue
+}
