@@ -73,6 +73,7 @@ test "the right rhyme and the safe place earn three stars, once the count has pl
   expect tab.count(css(".verdict")) == 0
 
   wait(60s)
+  expect tab.is_visible("1 still standing")
   expect tab.is_visible("You are the last one left.") and tab.is_visible("You know the secret!")
   expect tab.count(css(".confetti")) == 1
   expect tab.is_visible("Pip, pop, stop!") and tab.is_visible("The secret was 3 beats.")
@@ -99,6 +100,7 @@ test "a player who's caught is told when, and where it was safe" {
   ]
   expect tab.texts(css(".standing .bib")) == ["{josephus(size, 3)}"]
   expect tab.count(css(".seated .you")) == 1
+  expect tab.is_visible("Number {josephus(size, 3)} is the last one left.")
 
   tab.click("Watch again")
   expect tab.is_visible("Caught!") and tab.count(css(".standing")) == size
@@ -129,6 +131,8 @@ test "the guess can be changed in the big ring, and has to be filled in" {
   tab.click("To the end")
   expect tab.is_visible("The right rhyme, but the wrong place")
   expect tab.texts(css(".earned strong")) == ["Named", "Certain"]
+  tab.click("On to Village Green")
+  expect tab.count(css(".yard-green")) == 1 and tab.is_visible("Play this ring")
 }
 
 test "with every custom, the safe place is the one that the ring on the screen gives" {

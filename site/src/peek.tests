@@ -17,6 +17,7 @@ test "a ring shows its first catch and its last child, with eyes shut in between
   expect tab.count(css(".eyelids.shut")) == 0 and tab.count(css(".arch.down")) == 1
   expect tab.texts(css(`.standing[style*="--angle: 0deg"] .bib`)) == ["3"]
   expect tab.count(css(".seated")) == 0 and tab.count(css(".clues li")) == 0
+  expect tab.is_visible("10 of 10 rhymes could be the secret.")
 
   wait(1500ms)
   expect tab.count(css(".eyelids.shut")) == 1 and tab.count(css(".seated")) == 0
