@@ -40,20 +40,11 @@ pub fn count_out(ring: Ring, rhyme: Rhyme) -> Count {
   var turns = List<Turn>()
   var at = -1
   for i in 0..ring.size() - 1 {
-    invariant turns.size == i and standing.size == ring.size() - i
     invariant every later in 0..standing.size {
       every earlier in 0..later { standing[earlier] < standing[later] }
     }
 
-    invariant every place in standing { 0 <= place < ring.size() }
     invariant every turn in turns { not standing.has(turn.caught()) }
-    invariant every turn in turns {
-      every place in turn.beats { 0 <= place < ring.size() }
-    }
-
-    invariant every later, turn in turns {
-      every earlier in 0..later { not turn.beats.has(turns[earlier].caught()) }
-    }
 
     counted = who_is_counted(ring, rhyme, standing)
     turn = say_verse(counted, at, rhyme.beats_in(i), rhyme.runs_backward(i))

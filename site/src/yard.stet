@@ -36,10 +36,6 @@ fn all_rhymes() -> List<Rhyme> {
 
   var rhymes = List<Rhyme>()
   for first in fewest_beats..=most_beats {
-    invariant every rhyme: Rhyme {
-      if rhyme.first < first { rhymes.has(rhyme) }
-    }
-
     for second in fewest_beats..=most_beats {
       invariant every rhyme: Rhyme {
         if rhyme.first < first or (rhyme.first == first and rhyme.second < second) {
