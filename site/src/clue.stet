@@ -8,6 +8,9 @@ pub data Glimpse { first_caught: Int, last_left: Int }
 pub data Clue { ring: Ring, seen: Glimpse }
 
 pub fn glimpse(ring: Ring, rhyme: Rhyme) -> Glimpse {
+  claim never panics
+  claim result.first_caught == count_out(ring, rhyme).turns[0].beats[rhyme.first - 1]
+  claim result.last_left == count_out(ring, rhyme).last_left
   claim result.first_caught != result.last_left
 
   count = count_out(ring, rhyme)

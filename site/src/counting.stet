@@ -1,5 +1,6 @@
 // Counting out a ring. A place is a child's position in the ring, from 0, and it never changes.
 import json { Json }
+import ./counting_rules { is_right_turn, is_standing, last_catch, takes_beats }
 import ./rhyme { Rhyme }
 
 // All that the count knows of the children is who wears a hat.
@@ -23,10 +24,16 @@ pub fn count_out(ring: Ring, rhyme: Rhyme) -> Count {
 
   // Every turn has exactly its verse's number of beats, and each falls on one child of the ring.
   claim result.turns.size == ring.size() - 1
-  claim every i, turn in result.turns { turn.beats.size == rhyme.beats_in(i) }
+  claim every i, turn in result.turns {
+    turn.beats.size == if i % 2 == 0 { rhyme.first } else { rhyme.second }
+  }
+
   claim every turn in result.turns {
     every place in turn.beats { 0 <= place < ring.size() }
   }
+
+  // Each beat falls on the child whom the rules name.
+  claim every i, turn in result.turns { is_right_turn(ring, rhyme, result.turns[..i], turn) }
 
   // A caught child is never counted again, and isn't the one who's left.
   claim every i, turn in result.turns {
@@ -35,19 +42,37 @@ pub fn count_out(ring: Ring, rhyme: Rhyme) -> Count {
 
   claim 0 <= result.last_left < ring.size()
   claim every turn in result.turns { turn.caught() != result.last_left }
+  claim every place in 0..ring.size() {
+    is_standing(ring, result.turns, place) == (place == result.last_left)
+  }
+
+  // With the custom, nobody bareheaded outlasts a hat.
+  claim if rhyme.skips_hats and ring.hats.has(true) { ring.hats[result.last_left] }
 
   var standing = List<Int>.filled_by(ring.size(), place => place)
   var turns = List<Turn>()
   var at = -1
   for i in 0..ring.size() - 1 {
-    invariant every later in 0..standing.size {
-      every earlier in 0..later { standing[earlier] < standing[later] }
+    invariant is_rising(standing)
+    invariant every turn in turns { not standing.has(turn.caught()) }
+    invariant every place in 0..ring.size() {
+      standing.has(place) == is_standing(ring, turns, place)
     }
 
-    invariant every turn in turns { not standing.has(turn.caught()) }
+    invariant if rhyme.skips_hats and ring.hats.has(true) {
+      standing.any(place => ring.hats[place])
+    }
+
+    invariant at == last_catch(turns) and -1 <= at < ring.size()
+    invariant every done, turn in turns { is_right_turn(ring, rhyme, turns[..done], turn) }
 
     counted = who_is_counted(ring, rhyme, standing)
+    prove every place in 0..ring.size() {
+      counted.has(place) == takes_beats(ring, rhyme, turns, place)
+    }
+
     turn = say_verse(counted, at, rhyme.beats_in(i), rhyme.runs_backward(i))
+    prove is_right_turn(ring, rhyme, turns, turn)
     at = turn.caught()
     _ = standing.remove(standing.find(at) else panic("a child was caught twice"))
     turns.push(turn)
@@ -61,6 +86,11 @@ fn who_is_counted(ring: Ring, rhyme: Rhyme, standing: [Int]) -> List<Int> {
   require every place in standing { 0 <= place < ring.size() }
   claim every place in result { standing.has(place) }
   claim result.is_empty() == standing.is_empty()
+  claim if is_rising(standing) { is_rising(result) }
+  claim every place in standing {
+    result.has(place)
+      or (rhyme.skips_hats and ring.hats[place] and standing.any(other => not ring.hats[other]))
+  }
 
   // While hats are skipped, no beat falls on one unless everyone who's left wears one.
   claim if rhyme.skips_hats and result.any(place => ring.hats[place]) {
@@ -78,9 +108,21 @@ fn say_verse(counted: [Int], after: Int, length: Int, is_backward: Bool) -> Turn
   require length >= 1 and not counted.is_empty()
   claim result.beats.size == length
   claim every place in result.beats { counted.has(place) }
+  claim if is_rising(counted) {
+    every beat, place in result.beats {
+      is_nearest(
+        counted,
+        if beat == 0 { after } else { result.beats[beat - 1] },
+        place,
+        is_backward,
+      )
+    }
+  }
 
   var beats = List<Int>(), at = after
   for _ in 0..length {
+    invariant at == (beats.last() else after)
+
     at = next_in_line(counted, at, is_backward)
     beats.push(at)
   }
@@ -90,9 +132,28 @@ fn say_verse(counted: [Int], after: Int, length: Int, is_backward: Bool) -> Turn
 
 // `counted` is in rising order, and needn't include `after`.
 fn next_in_line(counted: [Int], after: Int, is_backward: Bool) -> Int {
+  claim if is_rising(counted) { is_nearest(counted, after, result, is_backward) }
+
   if is_backward {
     counted.last_where(place => place < after) else counted[counted.size - 1]
   } else {
     counted.first_where(place => place > after) else counted[0]
+  }
+}
+
+spec fn is_rising(places: [Int]) -> Bool {
+  every later in 0..places.size {
+    every earlier in 0..later { places[earlier] < places[later] }
+  }
+}
+
+// Whether none of `counted` is passed on the way, which may be round the end of the ring.
+spec fn is_nearest(counted: [Int], from: Int, to: Int, is_backward: Bool) -> Bool {
+  every other in counted {
+    if is_backward {
+      if to < from { not (to < other < from) } else { from <= other <= to }
+    } else {
+      if from < to { not (from < other < to) } else { to <= other <= from }
+    }
   }
 }
