@@ -8,27 +8,47 @@ const largest = 36
 // Returns the rings that are tested. Each size comes with a hat on every second, third or fourth
 // child. `shift` only changes which size is listed first, and so which wins a tie.
 pub fn candidates(shift: Size) -> List<Ring> {
+  claim never panics
+  claim every ring: Ring { result.has(ring) == is_tested(ring) }
+  claim not result.is_empty()
+
   sizes = largest - smallest + 1
   var rings = List<Ring>()
   for i in 0..sizes {
-    size = smallest + (i + shift) % sizes
-    for gap in [3, 4, 2] {
-      rings.push(Ring { hats: List.filled_by(size, place => (place + 1) % gap == 0) })
+    invariant every ring: Ring {
+      rings.has(ring)
+        == (is_tested(ring) and (ring.hats.size - smallest - shift).floor_mod(sizes) < i)
     }
+
+    size = smallest + (i + shift) % sizes
+    rings.extend([ring_with(size, 3), ring_with(size, 4), ring_with(size, 2)])
   }
 
   rings
+}
+
+fn ring_with(size: Size, gap: Int) -> Ring {
+  require size >= 2 and gap >= 1
+  claim every ring: Ring {
+    (ring == result) == (ring.hats.size == size and has_hats_every(ring, gap))
+  }
+
+  Ring { hats: List.filled_by(size, place => (place + 1) % gap == 0) }
 }
 
 pub fn safe_place(ring: Ring, rhyme: Rhyme) -> Int { count_out(ring, rhyme).last_left }
 
 // Counts the wrong theories that would lead to the safe place anyway.
 fn lucky_theories(ring: Ring, secret: Rhyme, survivors: [Rhyme]) -> Int {
+  claim result == saved_by_luck(ring, secret, survivors)
+
   safe = safe_place(ring, secret)
   survivors.count(theory => theory != secret and safe_place(ring, theory) == safe)
 }
 
 fn places_predicted(ring: Ring, survivors: [Rhyme]) -> Int {
+  claim result == spread(ring, survivors)
+
   Set.of(survivors.map(theory => safe_place(ring, theory))).size
 }
 
@@ -36,10 +56,9 @@ fn places_predicted(ring: Ring, survivors: [Rhyme]) -> Int {
 // disagree with each other most.
 pub fn choose(rings: [Ring], secret: Rhyme, survivors: [Rhyme]) -> Ring {
   require not rings.is_empty()
+  claim never panics
   claim rings.has(result)
-  claim every ring in rings {
-    lucky_theories(result, secret, survivors) <= lucky_theories(ring, secret, survivors)
-  }
+  claim every ring in rings { is_as_good(result, ring, secret, survivors) }
 
   // Nobody is saved by a wrong theory, if any of the rings could have prevented that.
   claim if rings.any(ring => exposes(ring, secret, survivors)) {
@@ -56,4 +75,33 @@ pub spec fn exposes(ring: Ring, secret: Rhyme, survivors: [Rhyme]) -> Bool {
   every theory in survivors {
     theory == secret or count_out(ring, theory).last_left != count_out(ring, secret).last_left
   }
+}
+
+// The rest is for claims alone, and repeats the numbers above so that a slip there is noticed.
+pub spec fn is_tested(ring: Ring) -> Bool {
+  24 <= ring.hats.size <= 36
+    and (has_hats_every(ring, 2) or has_hats_every(ring, 3) or has_hats_every(ring, 4))
+}
+
+pub spec fn has_hats_every(ring: Ring, gap: Int) -> Bool {
+  every place, wears_hat in ring.hats { wears_hat == ((place + 1) % gap == 0) }
+}
+
+// Whether `ring` saves fewer wrong theories than `other`, or as few with as wide a spread.
+pub spec fn is_as_good(ring: Ring, other: Ring, secret: Rhyme, survivors: [Rhyme]) -> Bool {
+  here = saved_by_luck(ring, secret, survivors)
+  there = saved_by_luck(other, secret, survivors)
+  here < there or (here == there and spread(ring, survivors) >= spread(other, survivors))
+}
+
+pub spec fn saved_by_luck(ring: Ring, secret: Rhyme, survivors: [Rhyme]) -> Int {
+  survivors.count(
+    theory => theory != secret
+      and count_out(ring, theory).last_left == count_out(ring, secret).last_left
+  )
+}
+
+// How many different places the survivors take to be safe.
+pub spec fn spread(ring: Ring, survivors: [Rhyme]) -> Int {
+  Set.of(survivors.map(theory => count_out(ring, theory).last_left)).size
 }

@@ -1,5 +1,5 @@
 import ./clue { Clue, glimpse, survivors }
-import ./helpers { ring_of }
+import ./helpers { order_by_queue, ring_of }
 import ./yard { Yard }
 
 const threes = Rhyme { first: 3, second: 3 }
@@ -40,4 +40,49 @@ test "in the first three yards, no wrong theory that survives a ring finds the s
     ring = choose(candidates(0), secret, left)
     expect left.filter(theory => safe_place(ring, theory) == safe_place(ring, secret)) == [secret]
   }
+}
+
+fn night_survivors(picture: Str, secret: Rhyme) -> List<Rhyme> {
+  tried = ring_of(picture)
+  survivors(Yard.night.theories(), [Clue { ring: tried, seen: glimpse(tried, secret) }])
+}
+
+// Counts the wrong theories that find the safe place, by the queue of children.
+fn lucky_by_queue(ring: Ring, secret: Rhyme, left: [Rhyme]) -> Int {
+  safe = order_by_queue(ring, secret).last()
+  left.count(theory => theory != secret and order_by_queue(ring, theory).last() == safe)
+}
+
+test "on Lantern Night, no wrong theory that survives a ring of nine finds the safe place" {
+  set_time_limit(120s)
+  first = each(3..=12)
+  for secret in Yard.night.theories().filter(theory => theory.first == first) {
+    left = night_survivors(".^..^..^.", secret)
+    expect lucky_by_queue(choose(candidates(0), secret, left), secret, left) == 0
+  }
+}
+
+test "on Lantern Night, a wrong theory is saved after a ring of six only if that can't be helped" {
+  set_time_limit(120s)
+  first = each(3..=12)
+  for secret in Yard.night.theories().filter(theory => theory.first == first) {
+    left = night_survivors("..^..^", secret)
+    lucky = lucky_by_queue(choose(candidates(0), secret, left), secret, left)
+    expect lucky == 0 or candidates(0).all(ring => lucky_by_queue(ring, secret, left) >= lucky)
+  }
+}
+
+// This ring says little about a rhyme that skips hats, and leaves more theories than there are
+// places.
+test "when no tested ring exposes every wrong theory, the final one saves the fewest" {
+  set_time_limit(120s)
+  (secret, fewest) = each(
+    (Rhyme { first: 3, second: 3, skips_hats: true }, 4),
+    (Rhyme { first: 3, second: 6, skips_hats: true, reverses: true }, 1),
+  )
+
+  left = night_survivors("^..^", secret)
+  expect left.size == 112
+  expect candidates(0).map(ring => lucky_by_queue(ring, secret, left)).min() == fewest
+  expect lucky_by_queue(choose(candidates(0), secret, left), secret, left) == fewest
 }

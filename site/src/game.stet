@@ -2,7 +2,7 @@
 import json { Json }
 import ./clue { Clue, glimpse }
 import ./counting { Ring }
-import ./final_ring
+import ./final_ring { exposes, is_as_good, is_tested }
 import ./rhyme { Rhyme }
 import ./yard { SecretNumber, Yard }
 
@@ -44,14 +44,25 @@ pub fn Game.survivors(self) -> List<Rhyme> {
 
   // The clues never rule out the truth.
   claim result.has(@secret())
+  claim result.all_distinct(theory => theory)
 
   clue.survivors(@yard.theories(), @clues())
 }
 
 pub fn Game.final_ring(self) -> Ring {
-  claim if final_ring.candidates(@number)
-      .any(ring => final_ring.exposes(ring, @secret(), @survivors())) {
-    final_ring.exposes(result, @secret(), @survivors())
+  claim never panics
+  claim is_tested(result)
+
+  // No wrong theory leads to the safe place, if any tested ring could have prevented that.
+  claim every ring: Ring {
+    if is_tested(ring) and exposes(ring, @secret(), @survivors()) {
+      exposes(result, @secret(), @survivors())
+    }
+  }
+
+  // Even when none could, no tested ring would have been better.
+  claim every ring: Ring {
+    if is_tested(ring) { is_as_good(result, ring, @secret(), @survivors()) }
   }
 
   final_ring.choose(final_ring.candidates(@number), @secret(), @survivors())

@@ -27,20 +27,21 @@ pub fn Yard.allows(self, rhyme: Rhyme) -> Bool {
 // Returns every rhyme that could be this yard's secret.
 pub fn Yard.theories(self) -> List<Rhyme> {
   claim every rhyme: Rhyme { result.has(rhyme) == @allows(rhyme) }
+  claim result.all_distinct(rhyme => rhyme)
 
   all_rhymes().filter(rhyme => @allows(rhyme))
 }
 
 fn all_rhymes() -> List<Rhyme> {
   claim every rhyme: Rhyme { result.has(rhyme) }
+  claim result.all_distinct(rhyme => rhyme)
 
   var rhymes = List<Rhyme>()
   for first in fewest_beats..=most_beats {
     for second in fewest_beats..=most_beats {
       invariant every rhyme: Rhyme {
-        if rhyme.first < first or (rhyme.first == first and rhyme.second < second) {
-          rhymes.has(rhyme)
-        }
+        rhymes.has(rhyme)
+          == (rhyme.first < first or (rhyme.first == first and rhyme.second < second))
       }
 
       rhymes.push(Rhyme { first, second })
@@ -54,9 +55,11 @@ fn all_rhymes() -> List<Rhyme> {
 }
 
 pub fn Yard.secret(self, number: SecretNumber) -> Rhyme {
+  claim never panics
   claim @allows(result)
 
   var rng = random.stream(number, Int(self))
   theories = @theories()
+  prove theories.has(Rhyme { first: fewest_beats, second: fewest_beats })
   theories[rng.below(theories.size)]
 }
