@@ -1,7 +1,7 @@
 // One secret, from the first ring that's tried to the end of the big game.
 import json { Json }
 import ./clue { Clue, glimpse }
-import ./counting { Ring }
+import ./counting { Ring, count_out }
 import ./final_ring { exposes, is_as_good, is_tested }
 import ./rhyme { Rhyme }
 import ./yard { SecretNumber, Yard }
@@ -21,6 +21,21 @@ pub type Game {
 }
   claim @rings.size <= @yard.rings
 
+  // The secret never changes, and a ring that has been spent is never given back.
+  claim every method { @yard == old @yard and @number == old @number }
+  claim every method {
+    @rings.size >= old @rings.size and @rings[..old @rings.size] == old @rings
+  }
+
+  // There are no more rings after joining the big game, and no way back out of it.
+  claim every method {
+    if old @phase != :trying_rings { @rings == old @rings and @phase != :trying_rings }
+  }
+
+  claim every method {
+    if old @phase is :over(_) { @phase == old @phase }
+  }
+
 pub Game is Json
 
 pub fn Game.new(yard: Yard, number: SecretNumber) -> Game {
@@ -36,17 +51,18 @@ pub fn Game.clues(self) -> List<Clue> {
 
 // Returns the theories that fit everything that the player has seen.
 pub fn Game.survivors(self) -> List<Rhyme> {
-  claim every theory: Rhyme {
-    result.has(theory)
-      == (@yard.allows(theory)
-        and @rings.all(ring => glimpse(ring, theory) == glimpse(ring, @secret())))
-  }
+  claim every theory: Rhyme { result.has(theory) == @is_possible(theory) }
 
   // The clues never rule out the truth.
   claim result.has(@secret())
   claim result.all_distinct(theory => theory)
 
   clue.survivors(@yard.theories(), @clues())
+}
+
+// Whether the yard allows this theory, and it would have shown the same in every ring.
+pub spec fn Game.is_possible(self, theory: Rhyme) -> Bool {
+  @yard.allows(theory) and @rings.all(ring => glimpse(ring, theory) == glimpse(ring, @secret()))
 }
 
 pub fn Game.final_ring(self) -> Ring {
@@ -75,16 +91,27 @@ pub fn Game.may_try(self, ring: Ring) -> Bool {
 
 pub fn Game.try_ring(edit self, ring: Ring) {
   claim identical(self, Game { ..old self, rings: @rings })
-  claim if old @may_try(ring) and not old @rings.has(ring) {
+  claim if old @phase == :trying_rings
+      and old @rings.size < @yard.rings
+      and not old @rings.has(ring) {
     @rings == old @rings + [ring]
   } else {
     @rings == old @rings
   }
 
+  // The page asks `may_try` first, and is told the truth.
+  claim old @may_try(ring) == (@phase == :trying_rings and @rings.has(ring))
+
   if @may_try(ring) and not @rings.has(ring) { @rings.push(ring) }
 }
 
 pub fn Game.join_big_game(edit self) {
+  claim if old @phase == :trying_rings and old @rings.size >= 1 {
+    identical(self, Game { ..old self, phase: :choosing_place })
+  } else {
+    identical(self, old self)
+  }
+
   if @phase == :trying_rings and not @rings.is_empty() { @phase = :choosing_place }
 }
 
@@ -102,13 +129,42 @@ pub fn Game.answer(edit self, answer: Answer) {
 // There's a star for each of these. `was_certain` is naming the one rhyme that the clues allowed.
 pub data Verdict { is_safe: Bool, is_named: Bool, was_certain: Bool }
 
-pub fn Verdict.stars(self) -> Int { [@is_safe, @is_named, @was_certain].count(star => star) }
+pub fn Verdict.stars(self) -> Int {
+  claim result == Int(@is_safe) + Int(@is_named) + Int(@was_certain)
+
+  [@is_safe, @is_named, @was_certain].count(star => star)
+}
 
 pub fn Game.verdict(self) -> Verdict? {
+  claim never panics
+  claim (result is none) == (@phase is not :over(_))
+  claim if @phase is :over(answer) and result is some(verdict) {
+    verdict.is_safe == (answer.place == count_out(@final_ring(), @secret()).last_left)
+  }
+
+  claim if @phase is :over(answer) and result is some(verdict) {
+    verdict.is_named == (answer.named == @secret())
+  }
+
+  claim if @phase is :over(answer) and result is some(verdict) {
+    verdict.was_certain
+      == (verdict.is_named and every theory: Rhyme {
+        if @is_possible(theory) { theory == answer.named }
+      })
+  }
+
   :over(answer) = @phase else return none
   Verdict {
     is_safe: answer.place == final_ring.safe_place(@final_ring(), @secret()),
     is_named: answer.named == @secret(),
-    was_certain: @survivors() == [answer.named],
+    was_certain: is_only(answer.named, @survivors()),
   }
+}
+
+fn is_only(named: Rhyme, theories: [Rhyme]) -> Bool {
+  proved require theories.all_distinct(theory => theory)
+  claim result == (theories.has(named) and every theory in theories { theory == named })
+
+  prove if theories.size >= 2 { theories[0] != theories[1] }
+  theories == [named]
 }

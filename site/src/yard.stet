@@ -19,6 +19,13 @@ pub type SecretNumber = Int where 0 <= it < secret_numbers
 pub const secret_numbers = 100_000
 
 pub fn Yard.allows(self, rhyme: Rhyme) -> Bool {
+  claim result == match self {
+    :school => rhyme.first == rhyme.second and not rhyme.reverses and not rhyme.skips_hats
+    :green => rhyme.first == rhyme.second and not rhyme.reverses
+    :fair => rhyme.first == rhyme.second
+    :night => true
+  }
+
   (@may_skip_hats or not rhyme.skips_hats)
     and (@may_reverse or not rhyme.reverses)
     and (@may_alternate or not rhyme.has_two_verses())

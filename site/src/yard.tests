@@ -1,4 +1,5 @@
 expect Yard.all.map(yard => yard.theories().size) == [10, 20, 40, 400]
+expect Yard.all.map(yard => Int(yard.rings)) == [2, 3, 4, 5]
 
 test "every theory is some number's secret" {
   yard = each(Yard.school, Yard.green, Yard.fair, Yard.night)
