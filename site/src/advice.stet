@@ -1,18 +1,18 @@
 // Suggesting a ring to try. This is never told the secret, so it knows no more than the player.
 import ./clue { Glimpse, glimpse }
 import ./counting { Ring }
-import ./lineup { Child, smallest_ring }
+import ./lineup { Child, is_practice_ring, smallest_ring }
 import ./rhyme { Rhyme }
 
 // Returns every ring that the children on the bench can make, smallest first.
 fn possible_rings() -> List<Ring> {
-  hatted = Child.all.count(child => child.wears_hat)
-  bare = Child.all.size - hatted
+  claim result.all(ring => is_practice_ring(ring))
+
   var rings = List<Ring>()
   for size in smallest_ring..=Child.all.size {
     for pattern in 0..(1 << size) {
-      hats = List.filled_by(size, place => (pattern >> place) & 1 == 1)
-      if size - bare <= hats.count(hat => hat) <= hatted { rings.push(Ring { hats }) }
+      ring = Ring { hats: List.filled_by(size, place => (pattern >> place) & 1 == 1) }
+      if is_practice_ring(ring) { rings.push(ring) }
     }
   }
 
@@ -28,6 +28,8 @@ fn split(theories: [Rhyme], ring: Ring) -> List<List<Rhyme>> {
 
 // Picks the ring that leaves the fewest theories on average, and the smallest if several do.
 pub fn best_ring(theories: [Rhyme]) -> Ring {
+  claim is_practice_ring(result)
+
   possible_rings().min_by(ring => split(theories, ring).sum(group => group.size * group.size))
     else panic("the bench can't make a ring")
 }

@@ -3,6 +3,7 @@ import json { Json }
 import ./clue { Clue, glimpse }
 import ./counting { Ring, count_out }
 import ./final_ring { exposes, is_as_good, is_tested }
+import ./lineup { is_practice_ring }
 import ./rhyme { Rhyme }
 import ./yard { SecretNumber, Yard }
 
@@ -19,7 +20,19 @@ pub type Game {
   pub readonly rings: List<Ring>,
   pub readonly phase: Phase,
 }
+  // A saved game is checked against these as it's read.
   claim @rings.size <= @yard.rings
+  claim @rings.all(ring => is_practice_ring(ring))
+
+  // allow(slow-guard): the first claim has limited the rings to five.
+  claim every later in 0..@rings.size {
+    every earlier in 0..later { @rings[earlier] != @rings[later] }
+  }
+  claim @phase == :trying_rings or not @rings.is_empty()
+  claim if @phase is :over(answer) { @yard.allows(answer.named) }
+  claim if @phase is :over(answer) {
+    0 <= answer.place < ring_after(@yard, @number, @rings).size()
+  }
 
   // The secret never changes, and a ring that has been spent is never given back.
   claim every method { @yard == old @yard and @number == old @number }
@@ -44,9 +57,10 @@ pub fn Game.new(yard: Yard, number: SecretNumber) -> Game {
 
 pub fn Game.secret(self) -> Rhyme { @yard.secret(@number) }
 
-pub fn Game.clues(self) -> List<Clue> {
-  secret = @secret()
-  @rings.map(ring => Clue { ring, seen: glimpse(ring, secret) })
+pub fn Game.clues(self) -> List<Clue> { clues_from(@rings, @secret()) }
+
+fn clues_from(rings: [Ring], secret: Rhyme) -> List<Clue> {
+  rings.map(ring => Clue { ring, seen: glimpse(ring, secret) })
 }
 
 // Returns the theories that fit everything that the player has seen.
@@ -81,18 +95,31 @@ pub fn Game.final_ring(self) -> Ring {
     if is_tested(ring) { is_as_good(result, ring, @secret(), @survivors()) }
   }
 
-  final_ring.choose(final_ring.candidates(@number), @secret(), @survivors())
+  ring_after(@yard, @number, @rings)
+}
+
+// This takes a game's fields, so that a saved one can be checked before it's a Game.
+fn ring_after(yard: Yard, number: SecretNumber, rings: [Ring]) -> Ring {
+  claim never panics
+  claim terminates
+
+  secret = yard.secret(number)
+  survivors = clue.survivors(yard.theories(), clues_from(rings, secret))
+  final_ring.choose(final_ring.candidates(number), secret, survivors)
 }
 
 // A ring that has been tried would come out the same, so seeing it again is free.
 pub fn Game.may_try(self, ring: Ring) -> Bool {
-  @phase == :trying_rings and (@rings.has(ring) or @rings.size < @yard.rings)
+  @phase == :trying_rings
+    and is_practice_ring(ring)
+    and (@rings.has(ring) or @rings.size < @yard.rings)
 }
 
 pub fn Game.try_ring(edit self, ring: Ring) {
   claim identical(self, Game { ..old self, rings: @rings })
   claim if old @phase == :trying_rings
       and old @rings.size < @yard.rings
+      and is_practice_ring(ring)
       and not old @rings.has(ring) {
     @rings == old @rings + [ring]
   } else {
@@ -117,13 +144,16 @@ pub fn Game.join_big_game(edit self) {
 
 pub fn Game.answer(edit self, answer: Answer) {
   // An answer can't be changed once the big game has been played.
-  claim if old @phase == :choosing_place {
+  claim if old @phase == :choosing_place
+      and @yard.allows(answer.named)
+      and 0 <= answer.place < old @final_ring().size() {
     @phase == :over(answer)
   } else {
     identical(self, old self)
   }
 
-  if @phase == :choosing_place { @phase = :over(answer) }
+  if @phase != :choosing_place or not @yard.allows(answer.named) { return }
+  if 0 <= answer.place < @final_ring().size() { @phase = :over(answer) }
 }
 
 // There's a star for each of these. `was_certain` is naming the one rhyme that the clues allowed.

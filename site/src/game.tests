@@ -54,3 +54,50 @@ test "in a game's final ring, only the secret leads to the safe place" (number: 
   expect game.survivors().filter(theory => final_ring.safe_place(final, theory) == safe)
     == [game.secret()]
 }
+
+test "a ring that the bench can't make is refused" {
+  picture = each("..", "^^^^", ".......", "......^^^^", "......^^^.")
+  expect game_after([picture]).rings.is_empty() and not game_after([]).may_try(ring_of(picture))
+  expect game_after(["^^^", "......^^^"]).rings.size == 2
+}
+
+test "an answer needs a place in the final ring, and a rhyme that the yard allows" {
+  var game = game_after(["..."])
+  game.join_big_game()
+  size = game.final_ring().size()
+  game.answer(Answer { named: threes, place: -1 })
+  game.answer(Answer { named: threes, place: size })
+  game.answer(Answer { named: Rhyme { ..threes, reverses: true }, place: 0 })
+  expect game.phase == :choosing_place
+  game.answer(Answer { named: threes, place: size - 1 })
+  expect game.phase == :over(Answer { named: threes, place: size - 1 })
+}
+
+fn can_load(pictures: [Str], phase: Phase) -> Bool {
+  rings = json.encode(pictures.map(picture => ring_of(picture)))
+  number = number_of(:school, threes)
+  text =
+    "\{\"yard\":\"school\",\"number\":{number},\"rings\":{rings},\"phase\":{json.encode(phase)}}"
+  json.try_decode<Game>(text) is not none
+}
+
+test "a saved game loads only if its rings could have been played" {
+  expect can_load([], :trying_rings) and can_load(["^^^", "......^^^"], :choosing_place)
+  expect not can_load([], :choosing_place)
+  expect not can_load(["...", "....", "....."], :trying_rings)
+  expect not can_load(["...", "..."], :trying_rings)
+  for picture in ["..", "^^^^", ".......", ".".repeat(5000)] {
+    expect not can_load([picture], :trying_rings)
+  }
+}
+
+test "a saved game loads only if its answer could have been given" {
+  size = game_after(["..."]).final_ring().size()
+  expect size < 36
+  for place in -1..=36 {
+    expect can_load(["..."], :over(Answer { named: threes, place })) == (0 <= place < size)
+  }
+
+  expect not can_load([], :over(Answer { named: threes, place: 0 }))
+  expect not can_load(["..."], :over(Answer { named: Rhyme { first: 3, second: 4 }, place: 0 }))
+}

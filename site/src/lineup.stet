@@ -18,6 +18,17 @@ pub table Child | title: Str | wears_hat: Bool | hair: Hair {
 // With only two, the last child left would tell nothing that the first catch hadn't.
 pub const smallest_ring = 3
 
+const hatted = Child.all.count(child => child.wears_hat)
+const bareheaded = Child.all.size - hatted
+
+// Whether the children on the bench can make this ring.
+pub fn is_practice_ring(ring: Ring) -> Bool {
+  claim if result { 3 <= ring.size() <= 9 }
+
+  hats = ring.hats.count(hat => hat)
+  ring.size() >= smallest_ring and hats <= hatted and ring.size() - hats <= bareheaded
+}
+
 // Nobody stands in two places.
 pub type Lineup { pub readonly children: List<Child> }
   claim every later in 0..@children.size {
@@ -48,7 +59,18 @@ pub fn Lineup.move(edit self, child: Child, to: Int) {
 
 // Returns none if there are too few to play.
 pub fn Lineup.ring(self) -> Ring? {
+  claim (result is none) == (@children.size < 3)
+  claim if result is some(ring) {
+    is_practice_ring(ring) and ring.hats == @children.map(child => child.wears_hat)
+  }
+
   if @children.size < smallest_ring { return none }
+  proof pigeonhole(@children.filter(child => child.wears_hat), child => child, [:gus, :hana, :iris])
+  proof pigeonhole(@children.filter(child => not child.wears_hat), child => child, [
+    :ada, :ben, :cleo, :dev, :elsa, :femi,
+  ])
+  prove @children.count(child => child.wears_hat) + @children.count(child => not child.wears_hat)
+    == @children.size
   Ring { hats: @children.map(child => child.wears_hat) }
 }
 
