@@ -191,6 +191,14 @@ pub fn Game.verdict(self) -> Verdict? {
   }
 }
 
+pub fn Game.stars(self) -> Int {
+  claim never panics
+  claim 0 <= result <= 3
+  claim if @phase is not :over(_) { result == 0 }
+
+  @verdict()?.stars() else 0
+}
+
 fn is_only(named: Rhyme, theories: [Rhyme]) -> Bool {
   proved require theories.all_distinct(theory => theory)
   claim result == (theories.has(named) and every theory in theories { theory == named })

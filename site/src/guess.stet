@@ -1,6 +1,7 @@
 // The player's theory, which may be only partly filled in.
 import json { Json }
 import ./rhyme { Beats, Rhyme }
+import ./yard { Yard }
 
 pub data Guess {
   first: Beats? = none,
@@ -15,4 +16,13 @@ pub Guess is Json
 pub fn Guess.rhyme(self) -> Rhyme? {
   first = try @first
   Rhyme { first, second: @second else first, skips_hats: @skips_hats, reverses: @reverses }
+}
+
+// Whether the yard has a control for each thing that's filled in.
+pub fn Guess.is_offered_in(self, yard: Yard) -> Bool {
+  claim if result and @rhyme() is some(named) { yard.allows(named) }
+
+  (yard.may_skip_hats or not @skips_hats)
+    and (yard.may_reverse or not @reverses)
+    and (yard.may_alternate or @second is none)
 }

@@ -1,40 +1,115 @@
 // What's kept between visits to the page, which is a game in each yard and its best result.
 import json { Json }
+import ./counting { Ring }
 import ./game { Answer, Game }
 import ./guess { Guess }
 import ./yard { SecretNumber, Yard, secret_numbers }
 
+// This is all that a player can do to a game.
+pub type Move = guess(Guess) | try_ring(Ring) | join_big_game | answer(Answer)
+
 // `stars` is for this game, and `earlier_stars` is the best of those before it in the same yard.
-pub data Visit { game: Game, guess: Guess = Guess {}, stars: Int = 0, earlier_stars: Int = 0 }
+pub type Visit {
+  pub readonly game: Game,
+  pub readonly guess: Guess = Guess {},
+  pub readonly stars: Int = 0,
+  pub readonly earlier_stars: Int = 0,
+}
+  // A saved visit is checked against these as it's read.
+  claim 0 <= @stars <= 3 and 0 <= @earlier_stars <= 3
+  claim @guess.is_offered_in(@game.yard)
+  claim @stars == @game.stars()
+
 pub Visit is Json
 
 pub fn Visit.best_stars(self) -> Int { max(@stars, @earlier_stars) }
 
-pub fn Visit.answer(edit self, answer: Answer) {
-  @game.answer(answer)
-  @stars = @game.verdict()?.stars() else 0
+fn Visit.play(edit self, move: Move) {
+  claim @game.yard == old @game.yard and @game.number == old @game.number
+  claim @stars >= old @stars and @earlier_stars == old @earlier_stars
+
+  match move {
+    :guess(chosen) => if chosen.is_offered_in(@game.yard) { @guess = chosen }
+    :try_ring(ring) => @game.try_ring(ring)
+    :join_big_game => @game.join_big_game()
+    :answer(given) => {
+      @game.answer(given)
+      @stars = @game.stars()
+    }
+  }
 }
 
 // Whether starting another game would throw away some of the player's work.
 pub fn Visit.is_under_way(self) -> Bool {
+  claim result
+    == (@game.phase == :choosing_place or (@game.phase == :trying_rings and @game.rings.size > 0))
+
   not @game.rings.is_empty() and @game.phase is not :over(_)
 }
 
-pub data Progress { yard: Yard = :school, visits: List<Visit> = [] }
+pub type Progress { pub readonly yard: Yard = :school, visits: List<Visit> = [] }
+  // A yard has one game.
+  // allow(slow-guard): there are four yards, so a longer list fails by its fifth item.
+  claim every later in 0..@visits.size {
+    every earlier in 0..later { @visits[earlier].game.yard != @visits[later].game.yard }
+  }
+
+  // A yard's best never falls.
+  claim every pub method {
+    every yard: Yard { @best_stars(yard) >= (old self).best_stars(yard) }
+  }
+
 pub Progress is Json
+
+pub fn Progress.new() -> Progress { Progress {} }
 
 // A yard that hasn't been played in yet gets the secret with the `fresh` number.
 pub fn Progress.visit(self, yard: Yard, fresh: SecretNumber) -> Visit {
   @visits.first_where(visit => visit.game.yard == yard) else Visit { game: Game(yard, fresh) }
 }
 
-pub fn Progress.put(edit self, visit: Visit) {
-  @visits.retain(other => other.game.yard != visit.game.yard)
-  @visits.push(visit)
+pub fn Progress.best_stars(self, yard: Yard) -> Int { @visit(yard, 0).best_stars() }
+
+pub fn Progress.go_to(edit self, yard: Yard) { @yard = yard }
+
+pub fn Progress.play(edit self, yard: Yard, number: SecretNumber, move: Move) {
+  claim @best_stars(yard) == max((old self).best_stars(yard), @visit(yard, number).game.stars())
+  claim every other: Yard {
+    other == yard or @visit(other, 0) == (old self).visit(other, 0)
+  }
+
+  var visit = @visit(yard, number)
+  visit.play(move)
+  @put(visit)
+}
+
+fn Progress.put(edit self, visit: Visit) {
+  claim @yard == old @yard
+  claim every yard: Yard {
+    every fresh: SecretNumber {
+      @visit(yard, fresh)
+        == if yard == visit.game.yard { visit } else { (old self).visit(yard, fresh) }
+    }
+  }
+
+  if @visits.find_where(other => other.game.yard == visit.game.yard) is some(at) {
+    @visits[at] = visit
+  } else {
+    @visits.push(visit)
+  }
 }
 
 // Goes to a yard and begins this secret there, unless it's the one that's already being played.
 pub fn Progress.begin(edit self, yard: Yard, number: SecretNumber) {
+  claim every any_yard: Yard { @best_stars(any_yard) == (old self).best_stars(any_yard) }
+  claim every other: Yard {
+    other == yard or @visit(other, 0) == (old self).visit(other, 0)
+  }
+
+  // Opening a link to the secret that's being played doesn't give its rings back.
+  spec was = (old self).visit(yard, number).game
+  claim @visit(yard, 0).game == if was.number == number { was } else { Game(yard, number) }
+
   @yard = yard
   before = @visit(yard, number)
   @put(
@@ -48,7 +123,14 @@ pub fn Progress.begin(edit self, yard: Yard, number: SecretNumber) {
 
 // Returns the first number, going on from `start`, whose secret isn't this game's.
 pub fn number_after(game: Game, start: SecretNumber) -> SecretNumber {
+  claim game.yard.secret(result) != game.secret()
+
   var number = start
   while game.yard.secret(number) == game.secret() { number = (number + 1) % secret_numbers }
   number
+}
+
+// The checks on a save never refuse one that the game itself made.
+pub proof fn a_save_reads_back(progress: Progress) {
+  claim json.try_decode<Progress>(json.encode(progress)) == progress
 }
