@@ -41,7 +41,7 @@ fn play() {
   place = @picked else return
   named = session.guess.rhyme() else return
   session.answer(Answer { named, place })
-  ending.show_big_game(place, true)
+  ending.show_big_game(true)
 }
 
 // The keyboard uses the list of places below, which saves it some thirty tab stops.

@@ -12,10 +12,11 @@ import ./verses { verse }
 import ./yard { Yard }
 import ./yard_bar
 
-pub fn show_big_game(place: Int, keeps_suspense: Bool) {
+pub fn show_big_game(keeps_suspense: Bool) {
+  :over(answer) = session.current.phase else return
   ring = session.final_ring else return
   replay.start(
-    Replay { ring, children: cast_of(ring), rhyme: session.current.secret(), player: place },
+    Replay { ring, children: cast_of(ring), rhyme: session.current.secret(), player: answer.place },
     keeps_suspense: keeps_suspense,
   )
 }
@@ -31,13 +32,13 @@ pub view FinishedRing(answer: Answer) {
   />
 }
 
-pub view FinishedControls(answer: Answer) {
+pub view FinishedControls() {
   ring = session.final_ring else return
 
   <p class="narration">
     "Number {safe_place(ring, session.current.secret()) + 1} is the last one left."
   </p>
-  <button on.click={show_big_game(answer.place, false)}>"Watch again"</button>
+  <button on.click={show_big_game(false)}>"Watch again"</button>
 }
 
 pub view VerdictPanel(answer: Answer) {

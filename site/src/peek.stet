@@ -1,6 +1,6 @@
 // Playing a ring with the secret rhyme. The player's eyes are shut for all but two moments.
 import page
-import ./clue { Glimpse, glimpse }
+import ./clue { Glimpse }
 import ./counted_ring { CountedRing }
 import ./counting { Ring }
 import ./layout { center_x, height, width }
@@ -32,16 +32,9 @@ pub action play(lineup: Lineup) {
   skip if running
 
   ring = lineup.ring() else return
-  if not session.current.may_try(ring) { return }
-  seen = glimpse(ring, session.current.secret())
-  @showing = Peek {
-    ring,
-    children: lineup.children,
-    seen,
-    is_new: not session.current.rings.has(ring),
-  }
-
-  session.try_ring(ring)
+  is_new = not session.current.rings.has(ring)
+  seen = session.try_ring(ring) else return
+  @showing = Peek { ring, children: lineup.children, seen, is_new }
   await blink_to(:first_catch)
   await blink_to(:last_child)
   finish()

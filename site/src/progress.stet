@@ -72,13 +72,17 @@ pub fn Progress.best_stars(self, yard: Yard) -> Int { @visit(yard, 0).best_stars
 
 pub fn Progress.go_to(edit self, yard: Yard) { @yard = yard }
 
+// `number` is the secret that the player was looking at, which another tab may have replaced.
 pub fn Progress.play(edit self, yard: Yard, number: SecretNumber, move: Move) {
   claim @best_stars(yard) == max((old self).best_stars(yard), @visit(yard, number).game.stars())
   claim every other: Yard {
     other == yard or @visit(other, 0) == (old self).visit(other, 0)
   }
 
+  claim if (old self).visit(yard, number).game.number != number { identical(self, old self) }
+
   var visit = @visit(yard, number)
+  if visit.game.number != number { return }
   visit.play(move)
   @put(visit)
 }

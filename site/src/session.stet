@@ -1,5 +1,6 @@
 // The game that's being played. Every change is saved in the browser as it's made.
 import storage
+import ./clue { Glimpse }
 import ./counting { Ring }
 import ./game { Answer }
 import ./guess { Guess }
@@ -30,7 +31,13 @@ pub fn begin(yard: Yard, number: SecretNumber) { @saved.change(it => it.begin(ya
 
 pub fn set_guess(chosen: Guess) { play(:guess(chosen)) }
 
-pub fn try_ring(ring: Ring) { play(:try_ring(ring)) }
+// Returns what may be seen of the ring. That's read back from the save, so it has been paid for.
+pub fn try_ring(ring: Ring) -> Glimpse? {
+  number = @current.number
+  play(:try_ring(ring))
+  if @current.number != number or not @current.may_try(ring) { return none }
+  @clues.first_where(clue => clue.ring == ring)?.seen
+}
 
 pub fn join_big_game() { play(:join_big_game) }
 

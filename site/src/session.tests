@@ -1,4 +1,4 @@
-import test_tabs { BrowserTab, css, open_blank_tab }
+import test_tabs { BrowserTab, css, open_blank_tab, open_tab, wait }
 
 with test_tabs
 
@@ -62,4 +62,73 @@ test "a save that breaks a rule of play is set aside, and the game starts afresh
   tab.click("Play this ring")
   tab.click("Skip")
   expect tab.is_visible("1 ring left") and tab.stored(:local, "{key}.unread") == damaged
+}
+
+fn play_ring(tab: BrowserTab) {
+  tab.click("Play this ring")
+  tab.click("Skip")
+}
+
+// A tab that's frozen, or in the back/forward cache, misses another tab's saves like this.
+fn miss_save(stale: BrowserTab, other: BrowserTab) {
+  stale.store(:local, key, other.stored(:local, key), is_heard: false)
+}
+
+test "a tab that missed the last ring being spent doesn't show one more" {
+  stale = open_tab("/?yard=school&secret=5")
+  other = open_tab("/?yard=school&secret=5", browser: "other")
+  for name in ["Elsa", "Femi"] {
+    other.click(name)
+    play_ring(other)
+  }
+
+  miss_save(stale, other)
+  stale.click("Play this ring")
+  wait(2s)
+  expect stale.count(css(".arch.down")) == 0 and stale.is_visible("0 rings left")
+  expect stale.texts(css(".seen")) == other.texts(css(".seen"))
+}
+
+test "a tab that missed a new secret doesn't spend its rings" {
+  stale = open_tab("/?yard=school&secret=5")
+  other = open_tab("/?yard=school&secret=0", browser: "other")
+  miss_save(stale, other)
+  stale.click("Play this ring")
+  wait(7s)
+  expect stale.is_visible("2 rings left")
+}
+
+test "a tab that missed a new secret doesn't answer it" {
+  stale = open_tab("/?yard=school&secret=5")
+  other = open_tab("/?yard=school&secret=0", browser: "other")
+  for tab in [stale, other] {
+    play_ring(tab)
+    tab.click("5 beats")
+    tab.click("Join the big game")
+  }
+
+  stale.type("Your place", "3")
+  miss_save(stale, other)
+  stale.click("Play, naming 5 beats")
+  expect stale.stored(:local, key) == other.stored(:local, key)
+  expect stale.value("Your place") == "" and stale.count(css(".replay, .verdict")) == 0
+}
+
+test "a tab that missed the answer shows the place that was really taken" {
+  stale = open_tab("/?yard=school&secret=5")
+  other = open_tab("/?yard=school&secret=5", browser: "other")
+  for (tab, place) in [(stale, "3"), (other, "5")] {
+    play_ring(tab)
+    tab.click("5 beats")
+    tab.click("Join the big game")
+    tab.type("Your place", place)
+  }
+
+  other.click("Play, naming 5 beats")
+  miss_save(stale, other)
+  stale.click("Play, naming 5 beats")
+
+  // Five beats catch number 5 first.
+  wait(4s)
+  expect stale.is_visible("You are caught.")
 }

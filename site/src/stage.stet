@@ -66,7 +66,7 @@ pub view Stage() {
         :peeking(showing) => <PeekControls peek={showing}/>
         :replaying(showing, frame) => <ReplayControls replay={showing} current={frame}/>
         :choosing_place => <PlaceControls/>
-        :finished(answer) => <FinishedControls answer={answer}/>
+        :finished(_) => <FinishedControls/>
       }
     </div>
   </section>
