@@ -2,7 +2,6 @@
 import icons { Icon }
 import page
 import extra/sortable/dragging
-import ./advice
 import ./figures { Figure, Spot, Tag }
 import ./layout { place_at, resting_angle }
 import ./lineup { Child, Lineup, cast_of, smallest_ring }
@@ -167,9 +166,7 @@ pub view Bench() {
 
 live can_learn_more = session.survivors.size > 1 and session.clues.size < session.current.yard.rings
 
-fn suggest() {
-  @lineup = Lineup(cast_of(advice.best_ring(session.survivors)))
-}
+fn suggest() { @lineup = Lineup(cast_of(session.current.suggestion())) }
 
 fn name_of(child: Child) -> Text {
   if child.wears_hat { "{child.title} in a hat" } else { child.title }

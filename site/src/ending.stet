@@ -6,6 +6,7 @@ import ./final_ring { safe_place }
 import ./game { Answer, Verdict }
 import ./lineup { cast_of }
 import ./replay { Replay }
+import ./rhyme { Rhyme }
 import ./scene
 import ./session
 import ./verses { verse }
@@ -15,15 +16,16 @@ import ./yard_bar
 pub fn show_big_game(keeps_suspense: Bool) {
   :over(answer) = session.current.phase else return
   ring = session.final_ring else return
+  secret = session.current.revealed() else return
   replay.start(
-    Replay { ring, children: cast_of(ring), rhyme: session.current.secret(), player: answer.place },
+    Replay { ring, children: cast_of(ring), rhyme: secret, player: answer.place },
     keeps_suspense: keeps_suspense,
   )
 }
 
 pub view FinishedRing(answer: Answer) {
   ring = session.final_ring else return
-  safe = safe_place(ring, session.current.secret())
+  safe = safe_place(ring, session.current.revealed() else return)
 
   <CountedRing
     children={cast_of(ring)}
@@ -34,17 +36,16 @@ pub view FinishedRing(answer: Answer) {
 
 pub view FinishedControls() {
   ring = session.final_ring else return
+  safe = safe_place(ring, session.current.revealed() else return)
 
-  <p class="narration">
-    "Number {safe_place(ring, session.current.secret()) + 1} is the last one left."
-  </p>
+  <p class="narration">"Number {safe + 1} is the last one left."</p>
   <button on.click={show_big_game(false)}>"Watch again"</button>
 }
 
 pub view VerdictPanel(answer: Answer) {
   ring = session.final_ring else return
   verdict = session.verdict else return
-  secret = session.current.secret()
+  secret = session.current.revealed() else return
 
   <section class="panel verdict" aria-label="How you did">
     <h2>{headline(verdict)}</h2>
@@ -54,11 +55,15 @@ pub view VerdictPanel(answer: Answer) {
       <footer>"The secret was {secret.description()}."</footer>
     </blockquote>
     <ul class="stars">
-      <Star is_earned={verdict.is_safe} title="Safe">{place_report(ring, answer.place)}</Star>
+      <Star is_earned={verdict.is_safe} title="Safe">
+        {place_report(ring, secret, answer.place)}
+      </Star>
       <Star is_earned={verdict.is_named} title="Named">
         "You guessed {answer.named.description()}."
       </Star>
-      <Star is_earned={verdict.was_certain} title="Certain">{clue_report(ring, verdict)}</Star>
+      <Star is_earned={verdict.was_certain} title="Certain">
+        {clue_report(ring, secret, verdict)}
+      </Star>
     </ul>
     <div class="row">
       next = Yard.all.get(Int(session.current.yard) + 1)
@@ -84,8 +89,8 @@ fn headline(verdict: Verdict) -> Str {
   }
 }
 
-fn place_report(ring: Ring, place: Int) -> Text {
-  count = count_out(ring, session.current.secret())
+fn place_report(ring: Ring, secret: Rhyme, place: Int) -> Text {
+  count = count_out(ring, secret)
   if count.turns.find_where(turn => turn.caught() == place) is some(turn) {
     "You stood at {place + 1}, and were catch {turn + 1} of {count.turns.size}. The safe place was {count.last_left + 1}."
   } else {
@@ -93,8 +98,7 @@ fn place_report(ring: Ring, place: Int) -> Text {
   }
 }
 
-fn clue_report(ring: Ring, verdict: Verdict) -> Text {
-  secret = session.current.secret()
+fn clue_report(ring: Ring, secret: Rhyme, verdict: Verdict) -> Text {
   rivals = session.survivors.filter(theory => theory != secret)
   if verdict.was_certain { return "Your rings ruled out every other rhyme." }
   if rivals.is_empty() {

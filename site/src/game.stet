@@ -1,5 +1,6 @@
 // One secret, from the first ring that's tried to the end of the big game.
 import json { Json }
+import ./advice
 import ./clue { Clue, glimpse }
 import ./counting { Ring, count_out }
 import ./final_ring { exposes, is_as_good, is_tested }
@@ -55,7 +56,14 @@ pub fn Game.new(yard: Yard, number: SecretNumber) -> Game {
   Game { yard, number, rings: [], phase: :trying_rings }
 }
 
-pub fn Game.secret(self) -> Rhyme { @yard.secret(@number) }
+// Other modules can't ask for this. If you add a method that they can call, give it a claim in
+// only_the_clues_show.
+fn Game.secret(self) -> Rhyme { @yard.secret(@number) }
+
+// Returns the secret, once the answer has been given.
+pub fn Game.revealed(self) -> Rhyme? {
+  if @phase is :over(_) { @secret() } else { none }
+}
 
 pub fn Game.clues(self) -> List<Clue> { clues_from(@rings, @secret()) }
 
@@ -79,7 +87,16 @@ pub spec fn Game.is_possible(self, theory: Rhyme) -> Bool {
   @yard.allows(theory) and @rings.all(ring => glimpse(ring, theory) == glimpse(ring, @secret()))
 }
 
-pub fn Game.final_ring(self) -> Ring {
+pub fn Game.suggestion(self) -> Ring { advice.best_ring(@survivors()) }
+
+// The final ring is chosen by the secret, so it isn't shown until the big game has been joined.
+pub fn Game.big_ring(self) -> Ring? {
+  claim if @phase != :trying_rings { result == @final_ring() }
+
+  if @phase == :trying_rings { none } else { @final_ring() }
+}
+
+fn Game.final_ring(self) -> Ring {
   claim never panics
   claim is_tested(result)
 
@@ -205,4 +222,28 @@ fn is_only(named: Rhyme, theories: [Rhyme]) -> Bool {
 
   prove if theories.size >= 2 { theories[0] != theories[1] }
   theories == [named]
+}
+
+// While rings are being tried, two secrets that had the same first catch and last child in each
+// can't be told apart by anything that another module may ask of a game, but for its number.
+pub proof fn only_the_clues_show(ours: Game, theirs: Game) {
+  require ours.phase == :trying_rings and theirs.phase == :trying_rings
+  require ours.yard == theirs.yard and ours.rings == theirs.rings
+  require every ring in ours.rings {
+    here = count_out(ring, ours.secret())
+    there = count_out(ring, theirs.secret())
+    here.turns[0].caught() == there.turns[0].caught() and here.last_left == there.last_left
+  }
+
+  claim ours.clues() == theirs.clues()
+  claim ours.survivors() == theirs.survivors()
+  claim ours.suggestion() == theirs.suggestion()
+  claim every ring: Ring { ours.may_try(ring) == theirs.may_try(ring) }
+  claim ours.big_ring() is none and ours.stars() == 0
+}
+
+// Joining the big game shows its ring, but the secret and the verdict wait for the answer.
+pub proof fn the_secret_waits_for_the_answer(game: Game) {
+  claim game.revealed() == if game.phase is :over(_) { some(game.secret()) } else { none }
+  claim (game.verdict() is none) == (game.revealed() is none)
 }

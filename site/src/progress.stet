@@ -127,10 +127,11 @@ pub fn Progress.begin(edit self, yard: Yard, number: SecretNumber) {
 
 // Returns the first number, going on from `start`, whose secret isn't this game's.
 pub fn number_after(game: Game, start: SecretNumber) -> SecretNumber {
-  claim game.yard.secret(result) != game.secret()
+  claim game.yard.secret(result) != game.yard.secret(game.number)
 
+  before = game.yard.secret(game.number)
   var number = start
-  while game.yard.secret(number) == game.secret() { number = (number + 1) % secret_numbers }
+  while game.yard.secret(number) == before { number = (number + 1) % secret_numbers }
   number
 }
 

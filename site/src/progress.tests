@@ -9,9 +9,9 @@ test "a new secret is never the one before" (yard: Yard, number: SecretNumber) {
 fn name_the_secret(edit progress: Progress, yard: Yard, number: SecretNumber) {
   progress.play(yard, number, :try_ring(ring_of("^^^")))
   progress.play(yard, number, :join_big_game)
-  game = progress.visit(yard, number).game
-  place = safe_place(game.final_ring(), game.secret())
-  progress.play(yard, number, :answer(Answer { named: game.secret(), place }))
+  ring = progress.visit(yard, number).game.big_ring() else panic("the big game hasn't begun")
+  named = yard.secret(number)
+  progress.play(yard, number, :answer(Answer { named, place: safe_place(ring, named) }))
 }
 
 test "a new game keeps the yard's best stars, and leaves the other yards alone" {

@@ -16,12 +16,7 @@ pub live guess = @visit.guess
 pub live clues = @current.clues()
 pub live survivors = @current.survivors()
 pub live verdict = @current.verdict()
-
-pub live final_ring: Ring? = if @current.phase == :trying_rings {
-  none
-} else {
-  @current.final_ring()
-}
+pub live final_ring = @current.big_ring()
 
 pub fn visit_to(yard: Yard) -> Visit { @saved.value.visit(yard, @fresh_number) }
 
