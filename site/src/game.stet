@@ -65,7 +65,12 @@ pub fn Game.revealed(self) -> Rhyme? {
   if @phase is :over(_) { @secret() } else { none }
 }
 
-pub fn Game.clues(self) -> List<Clue> { clues_from(@rings, @secret()) }
+pub fn Game.clues(self) -> List<Clue> {
+  claim result.size == @rings.size
+  claim every i, ring in @rings { result[i] == Clue { ring, seen: glimpse(ring, @secret()) } }
+
+  clues_from(@rings, @secret())
+}
 
 fn clues_from(rings: [Ring], secret: Rhyme) -> List<Clue> {
   rings.map(ring => Clue { ring, seen: glimpse(ring, secret) })
@@ -211,7 +216,7 @@ pub fn Game.verdict(self) -> Verdict? {
 pub fn Game.stars(self) -> Int {
   claim never panics
   claim 0 <= result <= 3
-  claim if @phase is not :over(_) { result == 0 }
+  claim if @verdict() is some(verdict) { result == verdict.stars() } else { result == 0 }
 
   @verdict()?.stars() else 0
 }

@@ -76,6 +76,8 @@ pub fn Lineup.ring(self) -> Ring? {
 
 // Returns children who would make this ring. In a large one, their looks have to be used again.
 pub fn cast_of(ring: Ring) -> List<Child> {
+  claim result.map(child => child.wears_hat) == ring.hats
+
   var cast = List<Child>()
   for wears_hat in ring.hats {
     alike = Child.all.filter(child => child.wears_hat == wears_hat)
