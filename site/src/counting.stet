@@ -64,6 +64,8 @@ pub fn count_out(ring: Ring, rhyme: Rhyme) -> Count {
     }
 
     invariant at == last_catch(turns) and -1 <= at < ring.size()
+
+    // Each turn so far was the right one, given those before it.
     invariant every done, turn in turns { is_right_turn(ring, rhyme, turns[..done], turn) }
 
     counted = who_is_counted(ring, rhyme, standing)

@@ -225,7 +225,6 @@ fn is_only(named: Rhyme, theories: [Rhyme]) -> Bool {
   proved require theories.all_distinct(theory => theory)
   claim result == (theories.has(named) and every theory in theories { theory == named })
 
-  prove if theories.size >= 2 { theories[0] != theories[1] }
   theories == [named]
 }
 

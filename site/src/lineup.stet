@@ -65,12 +65,12 @@ pub fn Lineup.ring(self) -> Ring? {
   }
 
   if @children.size < smallest_ring { return none }
+
+  // Nobody stands twice, so there are no more hats, or bare heads, than the bench has.
   proof pigeonhole(@children.filter(child => child.wears_hat), child => child, [:gus, :hana, :iris])
   proof pigeonhole(@children.filter(child => not child.wears_hat), child => child, [
     :ada, :ben, :cleo, :dev, :elsa, :femi,
   ])
-  prove @children.count(child => child.wears_hat) + @children.count(child => not child.wears_hat)
-    == @children.size
   Ring { hats: @children.map(child => child.wears_hat) }
 }
 
