@@ -8,4 +8,9 @@ limits site
   only site/src/game, site/src/progress may use site/src/yard.Yard.secret
   only site/src/yard_bar may use site/src/progress.number_after
 
+  // Nor may they play on a copy of the game, where a ring or an answer would cost nothing.
+  only site/src/progress may use site/src/game.Game.try_ring, site/src/game.Game.join_big_game
+  only site/src/progress may use site/src/game.Game.answer
+  only site/src/session may use site/src/progress.Progress.play
+
 ui site/
