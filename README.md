@@ -19,7 +19,7 @@ It's written in Stet, whose pages are experimental. This one has been tried only
 ## Two readings of the spec
 
 - **"Skip anyone in a hat"** doesn't say what happens when only hats are left. Here they then count like anyone else, so that every game ends. With that custom, the last child left wears a hat if anyone does.
-- **"A tested size"** is taken to mean a size that's tried when the final ring is chosen, and not one that the player tried, since the final ring has to be much larger. Each size from 24 to 36 is tried with a hat on every second, third and fourth child.
+- **"A tested size"** is taken to mean a size that's tried when the final ring is chosen, and not one that the player tried, since the final ring has to be much larger. Each size from 24 to 36 is tried with a hat on every second, third and fourth child. After a ring that says little, on Lantern Night, none of those 39 may expose every wrong theory, so one can still lead to the safe place.
 
 ## The rules
 
@@ -28,28 +28,60 @@ It's written in Stet, whose pages are experimental. This one has been tried only
 - The same ring always gives the same order. Only the number of children and the places of the hats matter, so a ring that's played again costs nothing.
 - The yards allow 2, 3, 4 and 5 rings. A ring is spent as soon as it starts. The big game needs at least one, and no more can be played after joining it.
 - The final ring is the tested one where the fewest surviving wrong theories lead to the safe place. In a tie, it's the one where the survivors predict the most different places.
-- There's a star for being safe, one for naming the rhyme, and one for naming it when the clues allowed no other.
+- There's a star for being safe, one for naming the rhyme, and one for naming it when the clues allowed no other. A yard's best never falls.
+- Until the big game is joined, the page shows nothing of the secret but each ring's first catch and last child.
+- A saved game has to be one that could have been played. If any part of a save isn't, all of it is set aside, under the key `counting-out-secret.unread`, and every yard starts afresh.
+- If another tab has replaced a yard's secret, a move that was meant for the old one is dropped.
 
 ## What's proved
 
-- Every ring can be counted to the end, and all but one of its children are caught.
-- Each turn has exactly its verse's number of whole beats. Which verse a turn uses is only tested.
-- A caught child is never counted again, and is never the one who's left.
-- The theories that survive are exactly those that the yard allows and that give the same first catch and last child as the secret in every ring played. The secret is always one of them.
-- If any tested ring makes every surviving wrong theory disagree with the secret about the safe place, then the final ring does. Otherwise it has as few that agree as any of the rings that it was chosen from.
-- A game never has more rings than its yard allows, and trying a ring again doesn't use one up.
-- Nobody stands in two places in the ring that you arrange.
+The proofs are about the files of rules, and about calls that return. None says what a view draws, or that a button makes the right move.
 
-The count is a function of the hats and the rhyme alone, with no clock or random numbers, which is why the same ring gives the same order.
+**The count**
+
+- Every ring can be counted to the end, and all but one of its children are caught.
+- The count starts at number 1, and each beat falls on the nearest child who's standing and isn't skipped for a hat. The verses take turns, each with exactly its number of beats, and a ring that reverses does so after every catch. counting_rules.stet states this apart from the code.
+- Those rules allow only one count, so the same ring always gives the same order.
+- A caught child is never counted again, and is never the one who's left. If hats are skipped and anyone wears one, the last child left does.
+
+**The clues**
+
+- A ring's clue is its first catch and its last child, by the secret rhyme.
+- The theories that survive are exactly those that the yard allows and that give the same clue in every ring played. Each is listed once, and the secret is always one of them.
+- While rings are being tried, two secrets with the same clues have the same survivors, get the same suggestion and allow the same rings. A game gives out its final ring only once it's joined, and its secret and verdict only once it's answered. The compiler also keeps the views from asking for the secret, or playing on a copy of the game (see package.stet). What they do with the rest is only tested.
+
+**The final ring**
+
+- It's one of the 39 tested rings, so it has 24 to 36 children.
+- If any tested ring makes every surviving wrong theory disagree with the secret about the safe place, then the final ring does. In any case, no tested ring has fewer that agree, or as few with more different places predicted.
+
+**Playing**
+
+- Nobody stands in two places in the ring that you arrange. With three or more it's accepted, if the big game hasn't been joined and a ring is left.
+- A game never has more rings than its yard allows. Each has three to nine children, trying one again doesn't use another up, and none is given back.
+- The big game can be joined just when a ring has been played. After that there are no more rings, and no way back.
+- An answer is accepted just when it's the first in the big game, has a place in the final ring and names a rhyme that the yard allows.
+- Each of the three stars is given just when its rule says, and a game's stars are their number.
+- No move, new secret or change of yard lowers a yard's best, or touches another yard's game. The best rises to a game's stars if they're more.
+- Opening the secret that's being played doesn't restart it, and New secret never picks the rhyme that it replaces.
+- Whatever the game saves passes the checks below, and reads back the same.
+
+## What's checked as a save is read
+
+It has one game to a yard. A game's rings are within the allowance, all different, and ones that the bench can make, and there's at least one if the big game was joined. Its guess and its answer have only customs that the yard offers, its place is in the final ring, and its stars are those that its answer earns. The best of earlier games can only be checked to be from 0 to 3.
+
+The check works out the final ring of each finished game, once as the page opens. That took about a quarter of a second for a Lantern Night game with 112 survivors, and grows with their number. It also ties saves to the code that counts and chooses, so `stet check` asks before that changes (`stet doc SCHEMAS`). A change that gave a finished game another ring could make its save unreadable.
 
 ## What's only tested
 
-- Which child each beat falls on, and so skipping hats, reversing and alternating. The count is compared with answers worked by hand, with Josephus's, and with a separate model that plays as a queue of children.
-- That the tested rings are the sizes above, and how a tie between them is broken.
-- That all 470 secrets of the four yards can be pinned down with a ring to spare, by following Suggest a ring, which isn't told the secret.
-- The stars, saving, links, and everything that's drawn, including that a ring shows only its two moments.
+- Everything that's drawn, the links, and that each control makes the right move and saves it, including from two tabs and from one that missed a save.
+- That two secrets with the same clues give the same page. Seven pairs are compared by their words, suggestions, timing, and the classes and styles in the picture.
+- That the proved rules are the ones that children would play. The count is compared with answers worked by hand, with Josephus's, and with a separate model that plays as a queue. That model also checks the final ring for all 400 secrets of Lantern Night.
+- That the yards allow 2, 3, 4 and 5 rings, that every rhyme is some number's secret, and that a number keeps its secret between releases.
+- That the bench can make every ring that's accepted or suggested, and how a child moves round the ring.
+- That all 470 secrets of the four yards can be pinned down with a ring to spare, by following Suggest a ring.
 
-The secret is worked out in the browser, so anyone who reads the code can cheat.
+The secret is worked out in the browser, from the number in its link, so anyone who reads the code can cheat. The final ring is chosen by the secret, so it may hint at it.
 
 ## The code
 
@@ -57,7 +89,7 @@ It's all in site/src, with each file's tests and styles beside it.
 
 | Part | Files |
 |-|-|
-| The rules, with no vars or views | rhyme, counting, yard, clue, final_ring, game, guess, lineup, advice, progress |
+| The rules, with no vars or views | rhyme, counting, counting_rules, yard, clue, final_ring, game, guess, lineup, advice, progress |
 | What to draw, also as plain functions | scene, film, layout, verses |
 | The saved state | session |
 | The picture | stage, which shows one of arranging, peek, replay, big_game and ending. They draw with scenery, figures, counted_ring and confetti |
