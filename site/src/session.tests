@@ -132,3 +132,68 @@ test "a tab that missed the answer shows the place that was really taken" {
   wait(4s)
   expect stale.is_visible("You are caught.")
 }
+
+test "a tab that missed a ring being played doesn't end that game without asking" {
+  stale = open_tab("/?yard=school&secret=5")
+  other = open_tab("/?yard=school&secret=5", browser: "other")
+  play_ring(other)
+  miss_save(stale, other)
+  stale.click("New secret")
+  expect stale.stored(:local, key) == other.stored(:local, key)
+  expect stale.is_visible("1 ring left")
+
+  stale.click("New secret")
+  stale.click("Give it up")
+  expect stale.is_visible("2 rings left")
+}
+
+test "giving up one secret doesn't end the game that another tab began meanwhile" {
+  one = open_tab("/?yard=school&secret=5")
+  play_ring(one)
+  one.click("New secret")
+  two = open_tab("/?yard=school&secret=0")
+  two.click("Give it up")
+  play_ring(two)
+  begun = two.stored(:local, key)
+  one.click("Give it up")
+  expect one.stored(:local, key) == begun and two.is_visible("1 ring left")
+}
+
+test "a tab that missed a guess doesn't rub it out" {
+  stale = open_tab("/?yard=fair&secret=5")
+  other = open_tab("/?yard=fair&secret=5", browser: "other")
+  for label in ["5 beats", "The ring reverses"] { other.click(label) }
+  miss_save(stale, other)
+  stale.click("Hats are skipped")
+  expect stale.is_checked("The ring reverses") and not stale.is_checked("Hats are skipped")
+  expect stale.texts(css(`.lengths [aria-pressed="true"]`)) == ["5"]
+}
+
+// This is the same secret in both, begun again with another ring, so the final rings differ.
+test "a tab that missed a fresh start doesn't take a place in a ring that it never showed" {
+  stale = open_tab("/?yard=night&secret=5")
+  other = open_tab("/?yard=night&secret=5", browser: "other")
+  other.click("Suggest a ring")
+  for tab in [stale, other] {
+    play_ring(tab)
+    tab.click("5 beats")
+    tab.click("Join the big game")
+  }
+
+  expect stale.count(css(".player")) != other.count(css(".player"))
+  stale.type("Your place", "3")
+  miss_save(stale, other)
+  stale.click("Play, naming 5 beats")
+  expect stale.stored(:local, key) == other.stored(:local, key)
+  expect stale.value("Your place") == ""
+}
+
+test "a tab that missed a change of yard shows the ring that it spends" {
+  stale = open_tab("/?yard=school&secret=5")
+  other = open_tab("/?yard=school&secret=5", browser: "other")
+  other.click(css(".yard", text: "Harvest Fair"))
+  miss_save(stale, other)
+  stale.click("Play this ring")
+  wait(2s)
+  expect stale.is_visible("Dev, in place 5, is caught first.")
+}
