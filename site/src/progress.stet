@@ -72,19 +72,21 @@ pub fn Progress.best_stars(self, yard: Yard) -> Int { @visit(yard, 0).best_stars
 
 pub fn Progress.go_to(edit self, yard: Yard) { @yard = yard }
 
-// `number` is the secret that the player was looking at, which another tab may have replaced.
-pub fn Progress.play(edit self, yard: Yard, number: SecretNumber, move: Move) {
-  claim @best_stars(yard) == max((old self).best_stars(yard), @visit(yard, number).game.stars())
+// `seen` is what the player was looking at. Returns false if another tab has changed that since.
+pub fn Progress.play(edit self, seen: Visit, move: Move) -> Bool {
+  spec yard = seen.game.yard
+  claim result == ((old self).visit(yard, seen.game.number) == seen)
+  claim if result { @yard == yard } else { identical(self, old self) }
+  claim @best_stars(yard) == max((old self).best_stars(yard), @visit(yard, 0).game.stars())
   claim every other: Yard {
     other == yard or @visit(other, 0) == (old self).visit(other, 0)
   }
 
-  claim if (old self).visit(yard, number).game.number != number { identical(self, old self) }
-
-  var visit = @visit(yard, number)
-  if visit.game.number != number { return }
+  var visit = @visit(seen.game.yard, seen.game.number)
+  if visit.game.number != seen.game.number { return false }
   visit.play(move)
   @put(visit)
+  true
 }
 
 fn Progress.put(edit self, visit: Visit) {
@@ -103,26 +105,32 @@ fn Progress.put(edit self, visit: Visit) {
   }
 }
 
-// Goes to a yard and begins this secret there, unless it's the one that's already being played.
-pub fn Progress.begin(edit self, yard: Yard, number: SecretNumber) {
+// Goes to the yard of `seen` and begins this secret in its place, unless it's the same one. Returns
+// false if another tab has changed that game since it was seen.
+pub fn Progress.begin(edit self, seen: Visit, number: SecretNumber) -> Bool {
+  spec yard = seen.game.yard
+  claim result == ((old self).visit(yard, seen.game.number) == seen)
+  claim if result { @yard == yard } else { identical(self, old self) }
   claim every any_yard: Yard { @best_stars(any_yard) == (old self).best_stars(any_yard) }
   claim every other: Yard {
     other == yard or @visit(other, 0) == (old self).visit(other, 0)
   }
 
   // Opening a link to the secret that's being played doesn't give its rings back.
-  spec was = (old self).visit(yard, number).game
-  claim @visit(yard, 0).game == if was.number == number { was } else { Game(yard, number) }
+  claim if result and seen.game.number == number { @visit(yard, 0) == seen }
+  claim if result and seen.game.number != number { @visit(yard, 0).game == Game(yard, number) }
 
-  @yard = yard
-  before = @visit(yard, number)
+  @yard = seen.game.yard
+  before = @visit(seen.game.yard, number)
   @put(
     if before.game.number == number {
       before
     } else {
-      Visit { game: Game(yard, number), earlier_stars: before.best_stars() }
+      Visit { game: Game(seen.game.yard, number), earlier_stars: before.best_stars() }
     }
   )
+
+  true
 }
 
 // Returns the first number, going on from `start`, whose secret isn't this game's.

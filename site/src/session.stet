@@ -22,7 +22,7 @@ pub fn visit_to(yard: Yard) -> Visit { @saved.value.visit(yard, @fresh_number) }
 
 pub fn go_to(yard: Yard) { @saved.change(it => it.go_to(yard)) }
 
-pub fn begin(yard: Yard, number: SecretNumber) { @saved.change(it => it.begin(yard, number)) }
+pub fn begin(seen: Visit, number: SecretNumber) { _ = @saved.change(it => it.begin(seen, number)) }
 
 pub fn set_guess(chosen: Guess) { play(:guess(chosen)) }
 
@@ -39,6 +39,6 @@ pub fn join_big_game() { play(:join_big_game) }
 pub fn answer(given: Answer) { play(:answer(given)) }
 
 fn play(move: Move) {
-  (yard, number) = (@current.yard, @current.number)
-  @saved.change(it => it.play(yard, number, move))
+  seen = @visit
+  _ = @saved.change(it => it.play(seen, move))
 }

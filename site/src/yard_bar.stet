@@ -61,7 +61,7 @@ fn offer(yard: Yard, number: SecretNumber) {
     if not is_sure { return }
   }
 
-  session.begin(yard, number)
+  session.begin(before, number)
 }
 
 pub action share() {
