@@ -31,7 +31,7 @@ It's written in Stet, whose pages are experimental. This one has been tried only
 - There's a star for being safe, one for naming the rhyme, and one for naming it when the clues allowed no other. A yard's best never falls.
 - Until the big game is joined, the page shows nothing of the secret but each ring's first catch and last child.
 - A saved game has to be one that could have been played. If any part of a save isn't, all of it is set aside, under the key `counting-out-secret.unread`, and every yard starts afresh.
-- If another tab has replaced a yard's secret, a move that was meant for the old one is dropped.
+- If another tab has changed a yard's game or guess since this one showed it, a move or a new secret is dropped, and the player is told. Tabs follow each other from yard to yard.
 
 ## What's proved
 
@@ -63,6 +63,7 @@ The proofs are about the files of rules, and about calls that return. None says 
 - An answer is accepted just when it's the first in the big game, has a place in the final ring and names a rhyme that the yard allows.
 - Each of the three stars is given just when its rule says, and a game's stars are their number.
 - No move, new secret or change of yard lowers a yard's best, or touches another yard's game. The best rises to a game's stars if they're more.
+- A move or a new secret goes ahead just when the save still holds the game and the guess that it was meant for. Otherwise nothing changes.
 - Opening the secret that's being played doesn't restart it, and New secret never picks the rhyme that it replaces.
 - Whatever the game saves passes the checks below, and reads back the same.
 

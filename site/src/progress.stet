@@ -82,15 +82,20 @@ pub fn Progress.play(edit self, seen: Visit, move: Move) -> Bool {
     other == yard or @visit(other, 0) == (old self).visit(other, 0)
   }
 
-  var visit = @visit(seen.game.yard, seen.game.number)
-  if visit.game.number != seen.game.number { return false }
+  if not @still_has(seen) { return false }
+  var visit = seen
   visit.play(move)
   @put(visit)
   true
 }
 
+fn Progress.still_has(self, seen: Visit) -> Bool {
+  @visit(seen.game.yard, seen.game.number) == seen
+}
+
+// Keeps this visit, and goes to its yard.
 fn Progress.put(edit self, visit: Visit) {
-  claim @yard == old @yard
+  claim @yard == visit.game.yard
   claim every yard: Yard {
     every fresh: SecretNumber {
       @visit(yard, fresh)
@@ -98,6 +103,7 @@ fn Progress.put(edit self, visit: Visit) {
     }
   }
 
+  @yard = visit.game.yard
   if @visits.find_where(other => other.game.yard == visit.game.yard) is some(at) {
     @visits[at] = visit
   } else {
@@ -120,13 +126,12 @@ pub fn Progress.begin(edit self, seen: Visit, number: SecretNumber) -> Bool {
   claim if result and seen.game.number == number { @visit(yard, 0) == seen }
   claim if result and seen.game.number != number { @visit(yard, 0).game == Game(yard, number) }
 
-  @yard = seen.game.yard
-  before = @visit(seen.game.yard, number)
+  if not @still_has(seen) { return false }
   @put(
-    if before.game.number == number {
-      before
+    if seen.game.number == number {
+      seen
     } else {
-      Visit { game: Game(seen.game.yard, number), earlier_stars: before.best_stars() }
+      Visit { game: Game(seen.game.yard, number), earlier_stars: seen.best_stars() }
     }
   )
 

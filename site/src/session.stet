@@ -1,5 +1,6 @@
 // The game that's being played. Every change is saved in the browser as it's made.
 import storage
+import widgets/toasts
 import ./clue { Glimpse }
 import ./counting { Ring }
 import ./game { Answer }
@@ -22,23 +23,29 @@ pub fn visit_to(yard: Yard) -> Visit { @saved.value.visit(yard, @fresh_number) }
 
 pub fn go_to(yard: Yard) { @saved.change(it => it.go_to(yard)) }
 
-pub fn begin(seen: Visit, number: SecretNumber) { _ = @saved.change(it => it.begin(seen, number)) }
+pub fn begin(seen: Visit, number: SecretNumber) {
+  if not @saved.change(it => it.begin(seen, number)) { say_dropped() }
+}
 
-pub fn set_guess(chosen: Guess) { play(:guess(chosen)) }
+pub fn set_guess(chosen: Guess) { _ = play(:guess(chosen)) }
 
 // Returns what may be seen of the ring. That's read back from the save, so it has been paid for.
 pub fn try_ring(ring: Ring) -> Glimpse? {
-  number = @current.number
-  play(:try_ring(ring))
-  if @current.number != number or not @current.may_try(ring) { return none }
+  if not play(:try_ring(ring)) or not @current.may_try(ring) { return none }
   @clues.first_where(clue => clue.ring == ring)?.seen
 }
 
-pub fn join_big_game() { play(:join_big_game) }
+pub fn join_big_game() { _ = play(:join_big_game) }
 
-pub fn answer(given: Answer) { play(:answer(given)) }
+pub fn answer(given: Answer) { _ = play(:answer(given)) }
 
-fn play(move: Move) {
+fn play(move: Move) -> Bool {
   seen = @visit
-  _ = @saved.change(it => it.play(seen, move))
+  is_made = @saved.change(it => it.play(seen, move))
+  if not is_made { say_dropped() }
+  is_made
+}
+
+fn say_dropped() {
+  toasts.show("That wasn't done, because another tab had changed this game.")
 }

@@ -141,6 +141,7 @@ test "a tab that missed a ring being played doesn't end that game without asking
   stale.click("New secret")
   expect stale.stored(:local, key) == other.stored(:local, key)
   expect stale.is_visible("1 ring left")
+  expect stale.is_visible("That wasn't done, because another tab had changed this game.")
 
   stale.click("New secret")
   stale.click("Give it up")

@@ -42,11 +42,11 @@ live is_arch_down = match @show {
   :arranging | :choosing_place | :finished(_) => false
 }
 
-live secret_shown = (session.current.yard, session.current.number)
+live game_shown = (session.current.yard, session.current.number, session.final_ring)
 
-// The secret can also be changed from another tab.
+// Another tab can change the secret too, or begin the same one again and reach another final ring.
 task clear_stage {
-  restart on @secret_shown
+  restart on @game_shown
 
   peek.stop()
   replay.stop()
