@@ -100,3 +100,15 @@ test "the game can be played with a bad link, a damaged save or no room to save"
   tab.click("Skip")
   expect tab.is_visible("1 ring left")
 }
+
+fn shared_link(tab: BrowserTab) -> Text {
+  tab.click("Share")
+  tab.copied() else panic("nothing was copied")
+}
+
+test "a secret that's shared before any ring is played is still there after a reload" {
+  tab = open_tab("/")
+  link = shared_link(tab)
+  tab.reload()
+  expect shared_link(tab) == link
+}
