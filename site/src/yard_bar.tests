@@ -1,6 +1,7 @@
 import test_tabs { BrowserTab, css, open_tab, wait }
 import ./helpers { address_of }
 import ./rhyme { Rhyme }
+import ./yard { Yard }
 
 with test_tabs
 
@@ -111,4 +112,38 @@ test "a secret that's shared before any ring is played is still there after a re
   link = shared_link(tab)
   tab.reload()
   expect shared_link(tab) == link
+}
+
+type Step = visit(Yard) | guess | play | reload | new_secret
+
+fn take_step(tab: BrowserTab, step: Step) {
+  match step {
+    :visit(yard) => go_to(tab, yard.title)
+    :guess => tab.click("3 beats")
+    :reload => tab.reload()
+    :play => {
+      tab.click(css("#play"))
+      tab.click("Skip")
+    }
+    :new_secret => {
+      tab.click("New secret")
+      if tab.is_visible("Give it up") { tab.click("Give it up") }
+    }
+  }
+}
+
+test "whatever came before, a link is to the secret that its sender goes on to play" (
+  steps: [Step; 3],
+) {
+  set_time_limit(120s)
+  tab = open_tab("/")
+  for step in steps { take_step(tab, step) }
+  link = shared_link(tab)
+  tab.close()
+
+  later = open_tab("/")
+  take_step(later, :play)
+  friend = open_tab("/?{link.cut('?').1 else ""}", browser: "friend")
+  take_step(friend, :play)
+  expect friend.texts(css(".seen")) == later.texts(css(".seen")) and shared_link(later) == link
 }
