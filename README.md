@@ -76,6 +76,7 @@ The check works out the final ring of each finished game, once as the page opens
 ## What's only tested
 
 - Everything that's drawn, the links, and that each control makes the right move and saves it, including from two tabs and from one that missed a save.
+- That a shared link is to the secret that its sender goes on to play, even if they hadn't begun it.
 - That two secrets with the same clues give the same page. Seven pairs are compared by their words, suggestions, timing, and the classes and styles in the picture.
 - That the proved rules are the ones that children would play. The count is compared with answers worked by hand, with Josephus's, and with a separate model that plays as a queue. That model also checks the final ring for all 400 secrets of Lantern Night.
 - That the yards allow 2, 3, 4 and 5 rings, that every rhyme is some number's secret, and that a number keeps its secret between releases.

@@ -23,9 +23,14 @@ pub fn visit_to(yard: Yard) -> Visit { @saved.value.visit(yard, @fresh_number) }
 
 pub fn go_to(yard: Yard) { @saved.change(it => it.go_to(yard)) }
 
-pub fn begin(seen: Visit, number: SecretNumber) {
-  if not @saved.change(it => it.begin(seen, number)) { say_dropped() }
+pub fn begin(seen: Visit, number: SecretNumber) -> Bool {
+  is_begun = @saved.change(it => it.begin(seen, number))
+  if not is_begun { say_dropped() }
+  is_begun
 }
+
+// Until a yard has been played in, its secret lasts only as long as the page, unless it's kept.
+pub fn keep_secret() -> Bool { begin(@visit, @current.number) }
 
 pub fn set_guess(chosen: Guess) { _ = play(:guess(chosen)) }
 

@@ -61,12 +61,13 @@ fn offer(yard: Yard, number: SecretNumber) {
     if not is_sure { return }
   }
 
-  session.begin(before, number)
+  _ = session.begin(before, number)
 }
 
 pub action share() {
   skip if running
 
+  if not session.keep_secret() { return }
   page = "{window.location.origin}{window.location.pathname}"
   link = "{page}?yard={session.current.yard.name}&secret={session.current.number}"
   if await Clipboard.write(link) {

@@ -132,12 +132,13 @@ fn take_step(tab: BrowserTab, step: Step) {
   }
 }
 
-test "whatever came before, a link is to the secret that its sender goes on to play" (
-  steps: [Step; 3],
-) {
+const steps: List<Step> = [:visit(:school), :visit(:fair), :guess, :play, :reload, :new_secret]
+
+test "whatever came before, a link is to the secret that its sender goes on to play" {
   set_time_limit(120s)
   tab = open_tab("/")
-  for step in steps { take_step(tab, step) }
+  take_step(tab, steps[each(0..6)])
+  take_step(tab, steps[each(0..6)])
   link = shared_link(tab)
   tab.close()
 
