@@ -64,6 +64,21 @@ test "a save that breaks a rule of play is set aside, and the game starts afresh
   expect tab.is_visible("1 ring left") and tab.stored(:local, "{key}.unread") == damaged
 }
 
+// The first release could save such a place, from a tab that had missed a new secret.
+test "one game that can't be read doesn't cost the other yards, or its own yard's best" {
+  damaged = first_release
+    .replace(`"place":28`, `"place":33`)
+    .replace(`"stars":1,"earlier_stars":0`, `"stars":1,"earlier_stars":3`)
+  tab = opened_with(damaged)
+  expect yard_labels(tab) == ["2 of 3 stars", "0 of 3 stars", "0 of 3 stars", "3 of 3 stars"]
+  expect tab.texts(css(".seen")) == ["Caught first: 1. Last left: 4."]
+
+  tab.click(css(".yard", text: "Lantern Night"))
+  tab.reload()
+  expect yard_labels(tab) == ["2 of 3 stars", "0 of 3 stars", "0 of 3 stars", "3 of 3 stars"]
+  expect tab.is_visible("5 rings left")
+}
+
 fn play_ring(tab: BrowserTab) {
   tab.click("Play this ring")
   tab.click("Skip")
