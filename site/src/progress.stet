@@ -148,7 +148,9 @@ pub fn number_after(game: Game, start: SecretNumber) -> SecretNumber {
   number
 }
 
+pub fn read_save(text: Str, _: SecretNumber) -> Progress? { json.try_decode<Progress>(text) }
+
 // The checks on a save never refuse one that the game itself made.
-pub proof fn a_save_reads_back(progress: Progress) {
-  claim json.try_decode<Progress>(json.encode(progress)) == progress
+pub proof fn a_save_reads_back(progress: Progress, fresh: SecretNumber) {
+  claim read_save(json.encode(progress), fresh) == progress
 }

@@ -49,3 +49,43 @@ test "a guess with a custom that the yard doesn't offer is refused" (yard: Yard,
 
   expect progress.visit(yard, 1).guess == if is_offered { chosen } else { Guess {} }
 }
+
+// Every yard has a best from an earlier game, and two of them have a finished game too.
+fn well_played() -> Progress {
+  var progress = Progress()
+  for yard in Yard.all {
+    progress.put(Visit { game: Game(yard, 1), earlier_stars: 3 - Int(yard) % 3 })
+    make_move(edit progress, yard, 1, :guess(Guess { first: 4 }))
+    make_move(edit progress, yard, 1, :try_ring(ring_of(".^..^..^.")))
+    if yard is :school | :fair { name_the_secret(edit progress, yard, 1) }
+  }
+
+  progress
+}
+
+const fields = ["yard", "number", "hats", "phase", "first", "guess", "stars", "earlier_stars"]
+
+test "damage to one yard's save costs only that game, and its best only if that's what is damaged" {
+  set_time_limit(120s)
+  harmed = each(Yard.school, Yard.green, Yard.fair, Yard.night)
+  junk = each(`"x"`, "-1", "100000")
+  played = well_played()
+  visit = json.encode(played.visit(harmed, 0))
+  for name in fields {
+    damaged = visit.replace("\"{name}\":", "\"{name}\":{junk},\"was\":")
+    loaded = read_save(json.encode(played).replace(visit, damaged), 7) else panic("all was lost")
+    expect loaded.yard == played.yard
+    for yard in Yard.all {
+      was = played.visit(yard, 0)
+      earlier_stars = if name == "yard" or name == "earlier_stars" { 0 } else { was.earlier_stars }
+      expect loaded.visit(yard, 7)
+        == if yard == harmed { Visit { game: Game(yard, 7), earlier_stars } } else { was }
+    }
+  }
+}
+
+test "a save that was left in an unknown yard keeps every game" {
+  played = well_played()
+  text = json.encode(played).replace(`{"yard":"night","visits"`, `{"yard":"moon","visits"`)
+  expect read_save(text, 7) == Progress { ..played, yard: :school }
+}

@@ -5,11 +5,11 @@ import ./clue { Glimpse }
 import ./counting { Ring }
 import ./game { Answer }
 import ./guess { Guess }
-import ./progress { Move, Progress, Visit }
+import ./progress { Move, Progress, Visit, read_save }
 import ./yard { SecretNumber, Yard, secret_numbers }
 
-live saved = storage.slot("counting-out-secret", Progress())
 var fresh_number: SecretNumber = Random.below(secret_numbers)
+live saved = storage.slot("counting-out-secret", Progress(), from_text: read_save(_, @fresh_number))
 
 live visit = visit_to(@saved.value.yard)
 pub live current = @visit.game
