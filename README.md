@@ -30,7 +30,7 @@ It's written in Stet, whose pages are experimental. This one has been tried only
 - The final ring is the tested one where the fewest surviving wrong theories lead to the safe place. In a tie, it's the one where the survivors predict the most different places.
 - There's a star for being safe, one for naming the rhyme, and one for naming it when the clues allowed no other. A yard's best never falls.
 - Until the big game is joined, the page shows nothing of the secret but each ring's first catch and last child.
-- A saved game has to be one that could have been played. If any part of a save isn't, all of it is set aside, under the key `counting-out-secret.unread`, and every yard starts afresh.
+- A saved game has to be one that could have been played. If one isn't, its yard gets a new secret and keeps the best of its earlier games, and the other yards are left alone. The old text is kept under the key `counting-out-secret.replaced`. A save in which no list of games can be found goes under `counting-out-secret.unread`, and every yard starts afresh.
 - If another tab has changed a yard's game or guess since this one showed it, a move or a new secret is dropped, and the player is told. Tabs follow each other from yard to yard.
 
 ## What's proved
@@ -71,11 +71,12 @@ The proofs are about the files of rules, and about calls that return. None says 
 
 It has one game to a yard. A game's rings are within the allowance, all different, and ones that the bench can make, and there's at least one if the big game was joined. Its guess and its answer have only customs that the yard offers, its place is in the final ring, and its stars are those that its answer earns. The best of earlier games can only be checked to be from 0 to 3.
 
-The check works out the final ring of each finished game, once as the page opens. That took about a quarter of a second for a Lantern Night game with 112 survivors, and grows with their number. It also ties saves to the code that counts and chooses, so `stet check` asks before that changes (`stet doc SCHEMAS`). A change that gave a finished game another ring could make its save unreadable.
+The check works out the final ring of each finished game, once as the page opens. That took about a quarter of a second for a Lantern Night game with 112 survivors, and grows with their number. It also ties saves to the code that counts and chooses, so `stet check` asks before that changes (`stet doc SCHEMAS`). A change that gave a finished game another ring could cost that game and its stars.
 
 ## What's only tested
 
 - Everything that's drawn, the links, and that each control makes the right move and saves it, including from two tabs and from one that missed a save.
+- That a damaged game costs no other yard anything, and leaves its own yard's earlier best.
 - That a shared link is to the secret that its sender goes on to play, even if they hadn't begun it.
 - That two secrets with the same clues give the same page. Seven pairs are compared by their words, suggestions, timing, and the classes and styles in the picture.
 - That the proved rules are the ones that children would play. The count is compared with answers worked by hand, with Josephus's, and with a separate model that plays as a queue. That model also checks the final ring for all 400 secrets of Lantern Night.

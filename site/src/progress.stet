@@ -148,7 +148,34 @@ pub fn number_after(game: Game, start: SecretNumber) -> SecretNumber {
   number
 }
 
-pub fn read_save(text: Str, _: SecretNumber) -> Progress? { json.try_decode<Progress>(text) }
+// A game that fails the checks is replaced by the secret with the `fresh` number, and the rest of
+// the save is kept. Returns none if there's no list of games to be found.
+pub fn read_save(text: Str, fresh: SecretNumber) -> Progress? {
+  if json.try_decode<Progress>(text) is some(whole) { return whole }
+
+  save = json.parse(text) catch _ { return none }
+  parts = save.at("visits").items() catch _ { return none }
+  var progress = Progress()
+  for part in parts {
+    visit = read_visit(part, fresh) else continue
+    if progress.visits.all(other => other.game.yard != visit.game.yard) { progress.put(visit) }
+  }
+
+  progress.go_to(save.at("yard").decode<Yard>() catch _ { :school })
+  progress
+}
+
+// A refused game's own stars can't be checked, so only those of earlier games are kept.
+fn read_visit(part: json.Node, fresh: SecretNumber) -> Visit? {
+  part.decode<Visit>() catch _ {
+    yard = part.at("game").at("yard").decode<Yard>() catch _ { return none }
+    earlier_stars = part.at("earlier_stars").int() catch _ { 0 }
+    Visit {
+      game: Game(yard, fresh),
+      earlier_stars: if 0 <= earlier_stars <= 3 { earlier_stars } else { 0 },
+    }
+  }
+}
 
 // The checks on a save never refuse one that the game itself made.
 pub proof fn a_save_reads_back(progress: Progress, fresh: SecretNumber) {

@@ -43,24 +43,39 @@ test "a save from the first release still loads" {
   expect tab.count(css(".standing, .seated:has(.figure)")) == 29
 }
 
-test "a save that breaks a rule of play is set aside, and the game starts afresh" {
-  (good, bad) = each(
-    (`"stars":2`, `"stars":99`),
-    (`"stars":2`, `"stars":3`),
-    (`"stars":0`, `"stars":1`),
-    (`"earlier_stars":0`, `"earlier_stars":4`),
-    (`"earlier_stars":0`, `"earlier_stars":-1`),
-    (`"place":28`, `"place":29`),
-    (`{"first":4,`, `{"first":4,"second":5,`),
-    (`"guess":{"first":5,"skips_hats":false`, `"guess":{"first":5,"skips_hats":true`),
-    (`"yard":"green","number"`, `"yard":"school","number"`),
+test "a saved game that breaks a rule of play is set aside, and its yard starts afresh" {
+  (good, bad, stars, left_on_green) = each(
+    (`"stars":2`, `"stars":99`, [0, 0, 0, 1], 2),
+    (`"stars":2`, `"stars":3`, [0, 0, 0, 1], 2),
+    (`"stars":0`, `"stars":1`, [2, 0, 0, 1], 3),
+    (`"earlier_stars":0`, `"earlier_stars":4`, [0, 0, 0, 0], 3),
+    (`"earlier_stars":0`, `"earlier_stars":-1`, [0, 0, 0, 0], 3),
+    (`"place":28`, `"place":29`, [2, 0, 0, 0], 2),
+    (`{"first":4,`, `{"first":4,"second":5,`, [2, 0, 0, 1], 3),
+    (
+      `"guess":{"first":5,"skips_hats":false`,
+      `"guess":{"first":5,"skips_hats":true`,
+      [0, 0, 0, 1],
+      2,
+    ),
+    (`"yard":"green","number"`, `"yard":"school","number"`, [2, 0, 0, 1], 3),
   )
 
   damaged = first_release.replace(good, bad)
   tab = opened_with(damaged)
+  expect yard_labels(tab) == stars.map(count => "{count} of 3 stars")
+  expect tab.is_visible("{left_on_green} rings left")
+  tab.click("Elsa")
+  play_ring(tab)
+  expect tab.count(css(".seen")) == 4 - left_on_green
+  expect tab.stored(:local, "{key}.replaced") == damaged
+}
+
+test "a save that's cut short is set aside, and every yard starts afresh" {
+  damaged = first_release.first_bytes(400)
+  tab = opened_with(damaged)
   expect yard_labels(tab).all(label => label == "0 of 3 stars")
-  tab.click("Play this ring")
-  tab.click("Skip")
+  play_ring(tab)
   expect tab.is_visible("1 ring left") and tab.stored(:local, "{key}.unread") == damaged
 }
 
