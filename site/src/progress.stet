@@ -39,6 +39,39 @@ fn Visit.play(edit self, move: Move) {
   }
 }
 
+// Whether `after` shows this move to have been made, if the rules allow it, and no other.
+spec fn is_outcome(before: Visit, move: Move, after: Visit) -> Bool {
+  (was, now) = (before.game, after.game)
+  keeps_guess = after.guess == before.guess
+  match move {
+    :guess(chosen) => now == was
+      and if chosen.is_offered_in(was.yard) { after.guess == chosen } else { keeps_guess }
+    :try_ring(ring) => keeps_guess
+      and now.phase == was.phase
+      and if was.may_try(ring) and not was.rings.has(ring) {
+        now.rings == was.rings + [ring]
+      } else {
+        now.rings == was.rings
+      }
+    :join_big_game => keeps_guess
+      and now.rings == was.rings
+      and if was.phase == :trying_rings and was.rings.size >= 1 {
+        now.phase == :choosing_place
+      } else {
+        now.phase == was.phase
+      }
+    :answer(given) => keeps_guess
+      and now.rings == was.rings
+      and if was.phase == :choosing_place
+          and was.yard.allows(given.named)
+          and 0 <= given.place < (was.big_ring()?.size() else 0) {
+            now.phase == :over(given)
+          } else {
+            now.phase == was.phase
+          }
+  }
+}
+
 // Whether starting another game would throw away some of the player's work.
 pub fn Visit.is_under_way(self) -> Bool {
   claim result
@@ -77,6 +110,7 @@ pub fn Progress.play(edit self, seen: Visit, move: Move) -> Bool {
   spec yard = seen.game.yard
   claim result == ((old self).visit(yard, seen.game.number) == seen)
   claim if result { @yard == yard } else { identical(self, old self) }
+  claim if result { is_outcome(seen, move, @visit(yard, 0)) }
   claim @best_stars(yard) == max((old self).best_stars(yard), @visit(yard, 0).game.stars())
   claim every other: Yard {
     other == yard or @visit(other, 0) == (old self).visit(other, 0)
