@@ -21,6 +21,13 @@ It's written in Stet, whose pages are experimental. This one has been tried only
 - **"Skip anyone in a hat"** doesn't say what happens when only hats are left. Here they then count like anyone else, so that every game ends. With that custom, the last child left wears a hat if anyone does.
 - **"A tested size"** is taken to mean a size that's tried when the final ring is chosen, and not one that the player tried, since the final ring has to be much larger. Each size from 24 to 36 is tried with a hat on every second, third and fourth child. After a ring that says little, on Lantern Night, none of those 39 may expose every wrong theory, so one can still lead to the safe place.
 
+## Questions for the owner
+
+- **Should more hat patterns be tested?** In the first three yards, some tested ring exposes every wrong theory after any one practice ring. On Lantern Night, after only the opening ring, none does for 148 of the 400 secrets, though another pattern at the same sizes would for all 148. Adding patterns would change the final ring of games that are saved.
+- **May the final ring hint at the secret?** It's chosen by the secret. On Lantern Night, after only the opening ring, someone who worked through the choice could name about 30 of the 400 secrets from it. A ring that's chosen by the clues alone would give no hint, but would save more wrong theories.
+- **Should a secret be playable twice?** After New secret, a link to the old one begins it afresh, with all its rings, even if its answer has been shown. Stopping that means remembering every secret played.
+- **Should an unplayed ring and a picked place be saved?** A reload forgets both, and a change of yard forgets the place.
+
 ## The rules
 
 - The count starts at number 1. A verse has 3 to 12 beats, each beat falls on one child, and the last one catches. The next verse starts with the next child.
@@ -48,7 +55,7 @@ The proofs are about the files of rules, and about calls that return. None says 
 
 - A ring's clue is its first catch and its last child, by the secret rhyme.
 - The theories that survive are exactly those that the yard allows and that give the same clue in every ring played. Each is listed once, and the secret is always one of them.
-- While rings are being tried, two secrets with the same clues have the same survivors, get the same suggestion and allow the same rings. A game gives out its final ring only once it's joined, and its secret and verdict only once it's answered. The compiler also keeps the views from asking for the secret, or playing on a copy of the game (see package.stet). What they do with the rest is only tested.
+- While rings are being tried, two secrets with the same clues have the same survivors, get the same suggestion and allow the same rings. A game gives out its final ring only once it's joined, and its secret and verdict only once it's answered. The compiler also keeps the views from calling the functions that give the secret or make a move on a copy of the game (see package.stet). A view could still get at the secret on purpose, as by reading a forged save, so what they show is only tested.
 
 **The final ring**
 
@@ -58,14 +65,14 @@ The proofs are about the files of rules, and about calls that return. None says 
 **Playing**
 
 - Nobody stands in two places in the ring that you arrange. With three or more it's accepted, if the big game hasn't been joined and a ring is left.
-- A game never has more rings than its yard allows. Each has three to nine children, trying one again doesn't use another up, and none is given back.
+- A game never has more rings than its yard allows. Each has three to nine children, trying one again doesn't use another up, and none is given back while that game lasts.
 - The big game can be joined just when a ring has been played. After that there are no more rings, and no way back.
 - An answer is accepted just when it's the first in the big game, has a place in the final ring and names a rhyme that the yard allows.
 - Each of the three stars is given just when its rule says, and a game's stars are their number.
 - No move, new secret or change of yard lowers a yard's best, or touches another yard's game. The best rises to a game's stars if they're more.
-- A move or a new secret goes ahead just when the save still holds the game and the guess that it was meant for. Otherwise nothing changes.
+- A move or a new secret goes ahead just when the save still holds the game and the guess that it was meant for. Otherwise nothing changes. A move that goes ahead does to the saved game just what these rules say.
 - Opening the secret that's being played doesn't restart it, and New secret never picks the rhyme that it replaces.
-- Whatever the game saves passes the checks below, and reads back the same.
+- Whatever the game saves passes the checks below, and reads back the same. What's kept of a damaged save is only tested.
 
 ## What's checked as a save is read
 
