@@ -99,7 +99,7 @@ test "the game can be played with a bad link, a damaged save or no room to save"
   tab.set_storage_full(true)
   tab.click("Play this ring")
   tab.click("Skip")
-  expect tab.is_visible("1 ring left")
+  expect tab.count(css(".yard-fair")) == 1 and tab.is_visible("3 rings left")
 }
 
 fn shared_link(tab: BrowserTab) -> Text {
