@@ -182,32 +182,36 @@ pub fn number_after(game: Game, start: SecretNumber) -> SecretNumber {
   number
 }
 
+// These take a save apart without checking it, so that each part can be read by itself.
+data SaveParts is Json { yard: json.RawJson? = none, visits: List<json.RawJson> }
+data VisitParts is Json { game: GameParts, earlier_stars: json.RawJson? = none }
+data GameParts is Json { yard: Yard }
+
 // A game that fails the checks is replaced by the secret with the `fresh` number, and the rest of
 // the save is kept. Returns none if there's no list of games to be found.
 pub fn read_save(text: Str, fresh: SecretNumber) -> Progress? {
   if json.try_decode<Progress>(text) is some(whole) { return whole }
 
-  save = json.parse(text) catch _ { return none }
-  parts = save.at("visits").items() catch _ { return none }
+  parts = try json.try_decode<SaveParts>(text)
   var progress = Progress()
-  for part in parts {
-    visit = read_visit(part, fresh) else continue
+  for part in parts.visits {
+    visit = read_visit(part.text(), fresh) else continue
     if progress.visits.all(other => other.game.yard != visit.game.yard) { progress.put(visit) }
   }
 
-  progress.go_to(save.at("yard").decode<Yard>() catch _ { :school })
+  progress.go_to(json.try_decode<Yard>(parts.yard?.text() else "") else :school)
   progress
 }
 
 // A refused game's own stars can't be checked, so only those of earlier games are kept.
-fn read_visit(part: json.Node, fresh: SecretNumber) -> Visit? {
-  part.decode<Visit>() catch _ {
-    yard = part.at("game").at("yard").decode<Yard>() catch _ { return none }
-    earlier_stars = part.at("earlier_stars").int() catch _ { 0 }
-    Visit {
-      game: Game(yard, fresh),
-      earlier_stars: if 0 <= earlier_stars <= 3 { earlier_stars } else { 0 },
-    }
+fn read_visit(text: Str, fresh: SecretNumber) -> Visit? {
+  if json.try_decode<Visit>(text) is some(whole) { return whole }
+
+  parts = try json.try_decode<VisitParts>(text)
+  earlier = parts.earlier_stars?.text().to_int() else 0
+  Visit {
+    game: Game(parts.game.yard, fresh),
+    earlier_stars: if 0 <= earlier <= 3 { earlier } else { 0 },
   }
 }
 

@@ -86,6 +86,7 @@ test "damage to one yard's save costs only that game, and its best only if that'
 
 test "a save that was left in an unknown yard keeps every game" {
   played = well_played()
-  text = json.encode(played).replace(`{"yard":"night","visits"`, `{"yard":"moon","visits"`)
+  start = each(`{"yard":"moon","visits"`, `{"yard":7,"visits"`)
+  text = json.encode(played).replace(`{"yard":"night","visits"`, start)
   expect read_save(text, 7) == Progress { ..played, yard: :school }
 }
