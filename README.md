@@ -18,15 +18,10 @@ It's written in Stet, whose pages are experimental. This one has been tried only
 
 ## Two readings of the spec
 
+The owner has agreed to both, so they are rules too.
+
 - **"Skip anyone in a hat"** doesn't say what happens when only hats are left. Here they then count like anyone else, so that every game ends. With that custom, the last child left wears a hat if anyone does.
 - **"A tested size"** is taken to mean a size that's tried when the final ring is chosen, and not one that the player tried, since the final ring has to be much larger. Each size from 24 to 36 is tried with a hat on every second, third and fourth child. After a ring that says little, on Lantern Night, none of those 39 may expose every wrong theory, so one can still lead to the safe place.
-
-## Questions for the owner
-
-- **Should more hat patterns be tested?** In the first three yards, some tested ring exposes every wrong theory after any one practice ring. On Lantern Night, after only the opening ring, none does for 148 of the 400 secrets, though another pattern at the same sizes would for all 148. Adding patterns would change the final ring of games that are saved.
-- **May the final ring hint at the secret?** It's chosen by the secret. On Lantern Night, after only the opening ring, someone who worked through the choice could name about 30 of the 400 secrets from it. A ring that's chosen by the clues alone would give no hint, but would save more wrong theories.
-- **Should a secret be playable twice?** After New secret, a link to the old one begins it afresh, with all its rings, even if its answer has been shown. Stopping that means remembering every secret played.
-- **Should an unplayed ring and a picked place be saved?** A reload forgets both, and a change of yard forgets the place.
 
 ## The rules
 
@@ -35,7 +30,10 @@ It's written in Stet, whose pages are experimental. This one has been tried only
 - The same ring always gives the same order. Only the number of children and the places of the hats matter, so a ring that's played again costs nothing.
 - The yards allow 2, 3, 4 and 5 rings. A ring is spent as soon as it starts. The big game needs at least one, and no more can be played after joining it.
 - The final ring is the tested one where the fewest surviving wrong theories lead to the safe place. In a tie, it's the one where the survivors predict the most different places.
+- The final ring is chosen by the secret, though that hints at it.
 - There's a star for being safe, one for naming the rhyme, and one for naming it when the clues allowed no other. A yard's best never falls.
+- An old secret may be played again from its link, with all its rings and for stars too, even if its answer has been shown.
+- An unplayed ring and a picked place aren't saved. A reload forgets both, and a change of yard forgets the place.
 - Until the big game is joined, the page shows nothing of the secret but each ring's first catch and last child.
 - A saved game has to be one that could have been played. If one isn't, its yard gets a new secret and keeps the best of its earlier games, and the other yards are left alone. The old text is kept under the key `counting-out-secret.replaced`. A save in which no list of games can be found goes under `counting-out-secret.unread`, and every yard starts afresh.
 - If another tab has changed a yard's game or guess since this one showed it, a move or a new secret is dropped, and the player is told. Tabs follow each other from yard to yard.
@@ -91,7 +89,7 @@ The check works out the final ring of each finished game, once as the page opens
 - That the bench can make every ring that's accepted or suggested, and how a child moves round the ring.
 - That all 470 secrets of the four yards can be pinned down with a ring to spare, by following Suggest a ring.
 
-The secret is worked out in the browser, from the number in its link, so anyone who reads the code can cheat. The final ring is chosen by the secret, so it may hint at it.
+The secret is worked out in the browser, from the number in its link, so anyone who reads the code can cheat.
 
 ## The code
 
