@@ -1,3 +1,4 @@
+import test_tabs { BrowserTab, css }
 import ./counting { Ring }
 import ./rhyme { Rhyme }
 import ./yard { SecretNumber, Yard, secret_numbers }
@@ -36,4 +37,15 @@ pub fn order_by_queue(ring: Ring, rhyme: Rhyme) -> List<Int> {
   }
 
   caught + queue
+}
+
+// Reads the big game's ring from the picture.
+pub fn ring_shown(tab: BrowserTab) -> Ring {
+  hatted = tab.texts(css(".figure:has(.hat) .bib"))
+  Ring { hats: List.filled_by(tab.count(css(".bib")), place => hatted.has("{place + 1}")) }
+}
+
+// Repeats a picture such as ".^" until there are this many children.
+pub fn ring_repeating(picture: Str, size: Size) -> Ring {
+  ring_of(picture.repeat(size).first_bytes(size))
 }

@@ -1,4 +1,5 @@
 import test_tabs { BrowserTab, css, open_blank_tab, open_tab, wait }
+import ./helpers { ring_repeating, ring_shown }
 
 with test_tabs
 
@@ -41,6 +42,41 @@ test "a save from the first release still loads" {
   expect tab.texts(css(".seen")) == ["Caught first: 1. Last left: 4."]
   tab.click(css(".yard", text: "Lantern Night"))
   expect tab.count(css(".standing, .seated:has(.figure)")) == 29
+}
+
+// These two were saved when the final ring was chosen from 39.
+const joined_earlier = """
+  \{"yard":"night","visits":[\{"game":\{"yard":"night","number":5,
+    "rings":[\{"hats":[false,false,true,false,false]}],"phase":"choosing_place"},
+    "guess":\{"first":12,"skips_hats":true,"reverses":false},"stars":0,"earlier_stars":0}]}
+  """
+
+const finished_earlier = """
+  \{"yard":"night","visits":[\{"game":\{"yard":"night","number":5,
+    "rings":[\{"hats":[false,false,true,false,false]}],
+    "phase":\{"over":\{"named":\{"first":12,"second":12,"skips_hats":true,"reverses":false},
+    "place":23}}},
+    "guess":\{"first":12,"skips_hats":true,"reverses":false},"stars":1,"earlier_stars":0}]}
+  """
+
+fn expect_safe_at_24(tab: BrowserTab) {
+  expect ring_shown(tab) == ring_repeating(".^", 29) and tab.count(css(".toast")) == 0
+  expect tab.is_visible("You stood at 24, and outlasted 28 children.")
+  expect tab.texts(css(".earned strong")) == ["Safe"] and yard_labels(tab)[3] == "1 of 3 stars"
+}
+
+test "a big game that an earlier release joined keeps its ring, and is played out in it" {
+  tab = opened_with(joined_earlier)
+  expect ring_shown(tab) == ring_repeating(".^", 29) and tab.count(css(".toast")) == 0
+  tab.type("Your place", "24")
+  tab.click("Play, naming 12 beats, skipping hats")
+  tab.click("To the end")
+  tab.reload()
+  expect_safe_at_24(tab)
+}
+
+test "a big game that an earlier release finished keeps its ring and its star" {
+  expect_safe_at_24(opened_with(finished_earlier))
 }
 
 test "a saved game that breaks a rule of play is set aside, and its yard starts afresh" {
