@@ -1,6 +1,5 @@
 import test_tabs { BrowserTab, css, open_tab, wait }
-import ./counting { Ring }
-import ./helpers { address_of, order_by_queue }
+import ./helpers { address_of, order_by_queue, ring_repeating, ring_shown }
 import ./rhyme { Rhyme }
 
 with test_tabs
@@ -149,11 +148,7 @@ test "with every custom, the safe place is the one that the ring on the screen g
   ]
   for label in steps { tab.click(label) }
 
-  hatted = tab.texts(css(".player:has(.hat) .bib"))
-  ring = Ring {
-    hats: List.filled_by(tab.count(css(".player")), place => hatted.has("{place + 1}")),
-  }
-
+  ring = ring_shown(tab)
   safe = order_by_queue(ring, secret)[ring.size() - 1]
   play_at(tab, safe, "7 then 4 beats, skipping hats, reversing")
   tab.click("To the end")
@@ -161,4 +156,49 @@ test "with every custom, the safe place is the one that the ring on the screen g
   expect tab.texts(css(".earned strong")) == ["Safe", "Named"]
   expect tab.texts(css("blockquote p"))
     == ["Bell in the well, I won't tell!", "Salt, spoon, cat, moon!"]
+}
+
+// Plays the ring that's standing, names 12 beats that skip hats, and joins the big game.
+fn play_and_join(tab: BrowserTab) {
+  for label in ["Play this ring", "Skip", "12 beats", "Hats are skipped", "Join the big game"] {
+    tab.click(label)
+  }
+}
+
+fn expect_ending(tab: BrowserTab, safe: Int, rivals: Int, misleading: Int) {
+  play_at(tab, 24, "12 beats, skipping hats")
+  tab.click("To the end")
+  tab.reload()
+  expect tab.is_visible("Caught!") and tab.is_visible("Number {safe} is the last one left.")
+  expect tab.is_visible(
+    "Your rings left {rivals} wrong rhymes standing, and {misleading} would have got you caught."
+  )
+}
+
+test "a ring that's nearly all hats catches the wrong rhymes that a few hats would save" {
+  tab = open_tab("/?yard=night&secret=5")
+  play_and_join(tab)
+  expect tab.texts(css(".seen")) == ["Caught first: 5. Last left: 3."]
+  expect ring_shown(tab) == ring_repeating("^^^^^^^^^^^.", 36)
+  tab.reload()
+  expect ring_shown(tab) == ring_repeating("^^^^^^^^^^^.", 36)
+  expect_ending(tab, 18, 64, 64)
+}
+
+test "a ring with few hats is kept if none with more would save fewer wrong rhymes" {
+  tab = open_tab("/?yard=night&secret=3")
+  play_and_join(tab)
+  expect ring_shown(tab) == ring_repeating(".^", 34)
+  play_at(tab, 2, "12 beats, skipping hats")
+  tab.click("To the end")
+  expect tab.is_visible("You stood at 2, and outlasted 33 children.")
+}
+
+test "a weak clue can still leave one lucky rhyme" {
+  tab = open_tab("/?yard=night&secret=4")
+  for label in ["Clear the ring", "Ada", "Gus in a hat", "Ben"] { tab.click(label) }
+  play_and_join(tab)
+  expect tab.texts(css(".seen")) == ["Caught first: 1. Last left: 2."]
+  expect ring_shown(tab) == ring_repeating("^^^.", 34)
+  expect_ending(tab, 30, 129, 128)
 }

@@ -79,6 +79,13 @@ test "a big game that an earlier release finished keeps its ring and its star" {
   expect_safe_at_24(opened_with(finished_earlier))
 }
 
+test "a game that an earlier release began, but didn't join, gets the new choice of ring" {
+  tab = opened_with(joined_earlier.replace("choosing_place", "trying_rings"))
+  expect tab.is_visible("4 rings left")
+  tab.click("Join the big game")
+  expect ring_shown(tab) == ring_repeating("^^^^^^^^^^^.", 36)
+}
+
 test "a saved game that breaks a rule of play is set aside, and its yard starts afresh" {
   (good, bad, stars, left_on_green) = each(
     (`"stars":2`, `"stars":99`, [0, 0, 0, 1], 2),
