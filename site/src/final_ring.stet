@@ -9,7 +9,7 @@ const largest = 36
 // child. `shift` only changes which size is listed first, and so which wins a tie.
 pub fn candidates(shift: Size) -> List<Ring> {
   claim never panics
-  claim every ring: Ring { result.has(ring) == is_tested(ring) }
+  claim every ring: Ring { result.has(ring) == has_few_hats(ring) }
   claim not result.is_empty()
 
   sizes = largest - smallest + 1
@@ -17,7 +17,7 @@ pub fn candidates(shift: Size) -> List<Ring> {
   for i in 0..sizes {
     invariant every ring: Ring {
       rings.has(ring)
-        == (is_tested(ring) and (ring.hats.size - smallest - shift).floor_mod(sizes) < i)
+        == (has_few_hats(ring) and (ring.hats.size - smallest - shift).floor_mod(sizes) < i)
     }
 
     size = smallest + (i + shift) % sizes
@@ -78,13 +78,23 @@ pub spec fn exposes(ring: Ring, secret: Rhyme, survivors: [Rhyme]) -> Bool {
 }
 
 // The rest is for claims alone, and repeats the numbers above so that a slip there is noticed.
-pub spec fn is_tested(ring: Ring) -> Bool {
+pub spec fn is_tested(ring: Ring) -> Bool { has_few_hats(ring) or has_many_hats(ring) }
+
+pub spec fn has_few_hats(ring: Ring) -> Bool {
   24 <= ring.hats.size <= 36
     and (has_hats_every(ring, 2) or has_hats_every(ring, 3) or has_hats_every(ring, 4))
 }
 
+pub spec fn has_many_hats(ring: Ring) -> Bool {
+  24 <= ring.hats.size <= 36 and any gap in 3..=12 { has_bare_heads_every(ring, gap) }
+}
+
 pub spec fn has_hats_every(ring: Ring, gap: Int) -> Bool {
   every place, wears_hat in ring.hats { wears_hat == ((place + 1) % gap == 0) }
+}
+
+pub spec fn has_bare_heads_every(ring: Ring, gap: Int) -> Bool {
+  every place, wears_hat in ring.hats { wears_hat == ((place + 1) % gap != 0) }
 }
 
 // Whether `ring` saves fewer wrong theories than `other`, or as few with as wide a spread.

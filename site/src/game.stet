@@ -3,7 +3,7 @@ import json { Json }
 import ./advice
 import ./clue { Clue, glimpse }
 import ./counting { Ring, count_out }
-import ./final_ring { exposes, is_as_good, is_tested }
+import ./final_ring { exposes, has_few_hats, is_as_good, is_tested }
 import ./lineup { is_practice_ring }
 import ./rhyme { Rhyme }
 import ./yard { SecretNumber, Yard }
@@ -103,18 +103,18 @@ pub fn Game.big_ring(self) -> Ring? {
 
 fn Game.final_ring(self) -> Ring {
   claim never panics
-  claim is_tested(result)
+  claim has_few_hats(result)
 
   // No wrong theory leads to the safe place, if any tested ring could have prevented that.
   claim every ring: Ring {
-    if is_tested(ring) and exposes(ring, @secret(), @survivors()) {
+    if has_few_hats(ring) and exposes(ring, @secret(), @survivors()) {
       exposes(result, @secret(), @survivors())
     }
   }
 
   // Even when none could, no tested ring would have been better.
   claim every ring: Ring {
-    if is_tested(ring) { is_as_good(result, ring, @secret(), @survivors()) }
+    if has_few_hats(ring) { is_as_good(result, ring, @secret(), @survivors()) }
   }
 
   ring_after(@yard, @number, @rings)
@@ -159,6 +159,15 @@ pub fn Game.join_big_game(edit self) {
     identical(self, Game { ..old self, phase: :choosing_place })
   } else {
     identical(self, old self)
+  }
+
+  // No wrong theory leads to the safe place, if any tested ring could have prevented that.
+  claim if @phase != old @phase {
+    every ring: Ring {
+      if is_tested(ring) and exposes(ring, @secret(), @survivors()) {
+        exposes(@final_ring(), @secret(), @survivors())
+      }
+    }
   }
 
   if @phase == :trying_rings and not @rings.is_empty() { @phase = :choosing_place }

@@ -1,4 +1,4 @@
-import ./helpers { number_of, ring_of, ring_repeating }
+import ./helpers { number_of, order_by_queue, ring_of, ring_repeating }
 
 const threes = Rhyme { first: 3, second: 3 }
 const nines = Rhyme { first: 9, second: 9 }
@@ -53,6 +53,20 @@ test "in a game's final ring, only the secret leads to the safe place" (number: 
   final = game.final_ring()
   expect game.survivors().filter(theory => final_ring.safe_place(final, theory) == safe)
     == [game.secret()]
+}
+
+test "after the opening ring, no wrong rhyme of Lantern Night leads to the safe place" {
+  set_time_limit(120s)
+  first = each(3..=12)
+  for secret in Yard.night.theories().filter(theory => theory.first == first) {
+    var game = Game(:night, number_of(:night, secret))
+    game.try_ring(ring_of("..^.."))
+    game.join_big_game()
+    final = game.final_ring()
+    safe = order_by_queue(final, secret).last()
+    expect game.survivors().filter(theory => order_by_queue(final, theory).last() == safe)
+      == [secret]
+  }
 }
 
 test "a ring that the bench can't make is refused" {
