@@ -21,7 +21,7 @@ It's written in Stet, whose pages are experimental. This one has been tried only
 The owner has agreed to both, so they are rules too.
 
 - **"Skip anyone in a hat"** doesn't say what happens when only hats are left. Here they then count like anyone else, so that every game ends. With that custom, the last child left wears a hat if anyone does.
-- **"A tested size"** is taken to mean a size that's tried when the final ring is chosen, and not one that the player tried, since the final ring has to be much larger. Each size from 24 to 36 is tried with a hat on every second, third and fourth child. After a ring that says little, on Lantern Night, none of those 39 may expose every wrong theory, so one can still lead to the safe place.
+- **"A tested size"** is taken to mean a size that's tried when the final ring is chosen, and not one that the player tried, since the final ring has to be much larger. Each size from 24 to 36 is tried with *few hats*, on every second, third or fourth child, and with *many hats*, on all but every third child, every fourth, and so on up to every twelfth. That's 39 rings and 130. No other patterns are tried, so a weak clue can still leave a lucky theory, which is a wrong one that leads to the safe place.
 
 ## The rules
 
@@ -29,7 +29,8 @@ The owner has agreed to both, so they are rules too.
 - A ring that reverses does so after every catch. Two verses take turns, starting with the first.
 - The same ring always gives the same order. Only the number of children and the places of the hats matter, so a ring that's played again costs nothing.
 - The yards allow 2, 3, 4 and 5 rings. A ring is spent as soon as it starts. The big game needs at least one, and no more can be played after joining it.
-- The final ring is the tested one where the fewest surviving wrong theories lead to the safe place. In a tie, it's the one where the survivors predict the most different places.
+- The best of some rings is the one with the fewest lucky theories among the survivors. In a tie, it's the one where the survivors predict the most different places. The final ring is the best with few hats, unless the best with many has fewer lucky theories.
+- Once the big game is joined, its ring never changes. A saved game that was joined when only few hats were tested keeps its ring, its safe place and its stars.
 - The final ring is chosen by the secret, though that hints at it.
 - There's a star for being safe, one for naming the rhyme, and one for naming it when the clues allowed no other. A yard's best never falls.
 - An old secret may be played again from its link, with all its rings and for stars too, even if its answer has been shown.
@@ -57,8 +58,10 @@ The proofs are about the files of rules, and about calls that return. None says 
 
 **The final ring**
 
-- It's one of the 39 tested rings, so it has 24 to 36 children.
-- If any tested ring makes every surviving wrong theory disagree with the secret about the safe place, then the final ring does. In any case, no tested ring has fewer that agree, or as few with more different places predicted.
+- It's one of the 169 tested rings, so it has 24 to 36 children.
+- If any of those makes every surviving wrong theory miss the safe place, then a newly joined big game has such a ring.
+- It has many hats just when that leaves fewer lucky theories than any ring with few. No tested ring of its own kind has fewer lucky theories, or as few with more different places predicted.
+- No move changes it once the big game is joined. A game that was joined when only few hats were tested has a best ring of those 39.
 
 **Playing**
 
@@ -84,7 +87,8 @@ The check works out the final ring of each finished game, once as the page opens
 - That a damaged game costs no other yard anything, and leaves its own yard's earlier best.
 - That a shared link is to the secret that its sender goes on to play, even if they hadn't begun it.
 - That two secrets with the same clues give the same page. Seven pairs are compared by their words, suggestions, timing, and the classes and styles in the picture.
-- That the proved rules are the ones that children would play. The count is compared with answers worked by hand, with Josephus's, and with a separate model that plays as a queue. That model also checks the final ring for all 400 secrets of Lantern Night.
+- That the proved rules are the ones that children would play. The count is compared with answers worked by hand, with Josephus's, and with a separate model that plays as a queue. That model also checks that the opening ring leaves no lucky theory for any of Lantern Night's 400 secrets, and which ring wins a full tie.
+- That a game which an earlier release joined has the very ring that it had then. 78 are compared.
 - That the yards allow 2, 3, 4 and 5 rings, that every rhyme is some number's secret, and that a number keeps its secret between releases.
 - That the bench can make every ring that's accepted or suggested, and how a child moves round the ring.
 - That all 470 secrets of the four yards can be pinned down with a ring to spare, by following Suggest a ring.

@@ -176,6 +176,7 @@ fn expect_ending(tab: BrowserTab, safe: Int, rivals: Int, misleading: Int) {
 }
 
 test "a ring that's nearly all hats catches the wrong rhymes that a few hats would save" {
+  set_time_limit(120s)
   tab = open_tab("/?yard=night&secret=5")
   play_and_join(tab)
   expect tab.texts(css(".seen")) == ["Caught first: 5. Last left: 3."]
@@ -195,6 +196,7 @@ test "a ring with few hats is kept if none with more would save fewer wrong rhym
 }
 
 test "a weak clue can still leave one lucky rhyme" {
+  set_time_limit(120s)
   tab = open_tab("/?yard=night&secret=4")
   for label in ["Clear the ring", "Ada", "Gus in a hat", "Ben"] { tab.click(label) }
   play_and_join(tab)

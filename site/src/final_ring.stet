@@ -1,13 +1,38 @@
 // Choosing the ring for the big game, so that a wrong theory doesn't lead to the safe place.
+import json { Json }
 import ./counting { Ring, count_out }
 import ./rhyme { Rhyme }
 
 const smallest = 24
 const largest = 36
 
-// Returns the rings that are tested. Each size comes with a hat on every second, third or fourth
-// child. `shift` only changes which size is listed first, and so which wins a tie.
-pub fn candidates(shift: Size) -> List<Ring> {
+// The rings that a final ring is chosen from. Earlier releases tested only those with few hats.
+pub type Patterns = few_hats | few_or_many_hats
+pub Patterns is Json
+
+// A ring with many hats is used only if it saves fewer wrong theories than the best with few.
+pub fn best(patterns: Patterns, shift: Size, secret: Rhyme, survivors: [Rhyme]) -> Ring {
+  claim never panics
+  claim terminates
+  claim is_best(result, patterns, secret, survivors)
+
+  // No wrong theory leads to the safe place, if any of these rings could have prevented that.
+  claim every ring: Ring {
+    if is_tested_with(ring, patterns) and exposes(ring, secret, survivors) {
+      exposes(result, secret, survivors)
+    }
+  }
+
+  usual = choose(candidates(shift), secret, survivors)
+  lucky = lucky_theories(usual, secret, survivors)
+  if patterns == :few_hats or lucky == 0 { return usual }
+  other = choose(candidates_with_many_hats(shift), secret, survivors)
+  if lucky_theories(other, secret, survivors) < lucky { other } else { usual }
+}
+
+// Returns the rings that are tested first. Each size comes with a hat on every second, third or
+// fourth child. `shift` only changes which size is listed first, and so which wins a tie.
+fn candidates(shift: Size) -> List<Ring> {
   claim never panics
   claim every ring: Ring { result.has(ring) == has_few_hats(ring) }
   claim not result.is_empty()
@@ -36,6 +61,40 @@ fn ring_with(size: Size, gap: Int) -> Ring {
   Ring { hats: List.filled_by(size, place => (place + 1) % gap == 0) }
 }
 
+// Each size comes with a hat on all but every third child, every fourth, and so on to every
+// twelfth.
+fn candidates_with_many_hats(shift: Size) -> List<Ring> {
+  claim never panics
+  claim every ring: Ring { result.has(ring) == has_many_hats(ring) }
+  claim not result.is_empty()
+
+  sizes = largest - smallest + 1
+  var rings = List<Ring>()
+  for i in 0..sizes {
+    size = smallest + (i + shift) % sizes
+    for gap in 3..=12 {
+      invariant every ring: Ring {
+        rings.has(ring)
+          == ((has_many_hats(ring) and (ring.hats.size - smallest - shift).floor_mod(sizes) < i)
+            or (ring.hats.size == size and any done in 3..gap { has_bare_heads_every(ring, done) }))
+      }
+
+      rings.push(ring_without(size, gap))
+    }
+  }
+
+  rings
+}
+
+fn ring_without(size: Size, gap: Int) -> Ring {
+  require size >= 2 and gap >= 1
+  claim every ring: Ring {
+    (ring == result) == (ring.hats.size == size and has_bare_heads_every(ring, gap))
+  }
+
+  Ring { hats: List.filled_by(size, place => (place + 1) % gap != 0) }
+}
+
 pub fn safe_place(ring: Ring, rhyme: Rhyme) -> Int { count_out(ring, rhyme).last_left }
 
 // Counts the wrong theories that would lead to the safe place anyway.
@@ -54,7 +113,7 @@ fn places_predicted(ring: Ring, survivors: [Rhyme]) -> Int {
 
 // Picks the ring with the fewest lucky theories, and of those, the one where the survivors
 // disagree with each other most.
-pub fn choose(rings: [Ring], secret: Rhyme, survivors: [Rhyme]) -> Ring {
+fn choose(rings: [Ring], secret: Rhyme, survivors: [Rhyme]) -> Ring {
   require not rings.is_empty()
   claim never panics
   claim rings.has(result)
@@ -79,6 +138,29 @@ pub spec fn exposes(ring: Ring, secret: Rhyme, survivors: [Rhyme]) -> Bool {
 
 // The rest is for claims alone, and repeats the numbers above so that a slip there is noticed.
 pub spec fn is_tested(ring: Ring) -> Bool { has_few_hats(ring) or has_many_hats(ring) }
+
+pub spec fn is_tested_with(ring: Ring, patterns: Patterns) -> Bool {
+  if patterns == :few_hats { has_few_hats(ring) } else { is_tested(ring) }
+}
+
+// Whether `ring` is the best with few hats, unless one with many saves fewer wrong theories, and
+// is then the best of those.
+pub spec fn is_best(ring: Ring, patterns: Patterns, secret: Rhyme, survivors: [Rhyme]) -> Bool {
+  lucky = saved_by_luck(ring, secret, survivors)
+  if has_few_hats(ring) {
+    every other: Ring {
+      (if has_few_hats(other) { is_as_good(ring, other, secret, survivors) })
+        and (if has_many_hats(other) and patterns == :few_or_many_hats {
+          lucky <= saved_by_luck(other, secret, survivors)
+        })
+    }
+  } else {
+    has_many_hats(ring) and patterns == :few_or_many_hats and every other: Ring {
+      (if has_many_hats(other) { is_as_good(ring, other, secret, survivors) })
+        and (if has_few_hats(other) { lucky < saved_by_luck(other, secret, survivors) })
+    }
+  }
+}
 
 pub spec fn has_few_hats(ring: Ring) -> Bool {
   24 <= ring.hats.size <= 36

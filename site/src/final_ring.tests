@@ -1,5 +1,5 @@
 import ./clue { Clue, glimpse, survivors }
-import ./helpers { order_by_queue, ring_of }
+import ./helpers { order_by_queue, ring_of, ring_repeating }
 import ./yard { Yard }
 
 const threes = Rhyme { first: 3, second: 3 }
@@ -11,6 +11,8 @@ fn bare(size: Size) -> Ring { ring_of(".".repeat(size)) }
 test "every size from 24 to 36 is tested, whatever the shift" (shift: u16) {
   sizes = candidates(shift).map(ring => Int(ring.size())).sorted()
   expect sizes == List<Int>.filled_by(39, i => 24 + i / 3)
+  more = candidates_with_many_hats(shift).map(ring => Int(ring.size())).sorted()
+  expect more == List<Int>.filled_by(130, i => 24 + i / 10)
 }
 
 // These are the safe places, counting from 1, by Josephus's recurrence.
@@ -74,7 +76,7 @@ test "on Lantern Night, a wrong theory is saved after a ring of six only if that
 
 // This ring says little about a rhyme that skips hats, and leaves more theories than there are
 // places.
-test "when no tested ring exposes every wrong theory, the final one saves the fewest" {
+test "when no ring with few hats exposes every wrong theory, the best of them saves the fewest" {
   set_time_limit(120s)
   (secret, fewest) = each(
     (Rhyme { first: 3, second: 3, skips_hats: true }, 4),
@@ -85,4 +87,31 @@ test "when no tested ring exposes every wrong theory, the final one saves the fe
   expect left.size == 112
   expect candidates(0).map(ring => lucky_by_queue(ring, secret, left)).min() == fewest
   expect lucky_by_queue(choose(candidates(0), secret, left), secret, left) == fewest
+}
+
+// Returns the first of the best rings that repeat one of these pictures, and how many it saves.
+fn best_by_queue(pictures: [Text], shift: Size, secret: Rhyme, left: [Rhyme]) -> (Ring, Int) {
+  sizes = List<Int>.filled_by(13, i => 24 + (shift + i) % 13)
+  rings = sizes.flat_map(size => pictures.map(picture => ring_repeating(picture, size)))
+  ranked = rings.sorted_by(
+    ring => (
+      lucky_by_queue(ring, secret, left),
+      -Set.of(left.map(theory => order_by_queue(ring, theory).last())).size,
+    )
+  )
+
+  (ranked[0], lucky_by_queue(ranked[0], secret, left))
+}
+
+test "the choice among all 169 rings is the one that the queue of children gives" {
+  set_time_limit(120s)
+  picture = each("..^..", ".^.", "^..^", "..^..^")
+  number = each(0..6)
+  secret = Yard.night.secret(number)
+  left = night_survivors(picture, secret)
+  few = best_by_queue(["..^", "...^", ".^"], number, secret, left)
+  many = best_by_queue(List.filled_by(10, i => "{"^".repeat(i + 2)}."), number, secret, left)
+  expect best(:few_hats, number, secret, left) == few.0
+  expect best(:few_or_many_hats, number, secret, left)
+    == if many.1 < few.1 { many.0 } else { few.0 }
 }

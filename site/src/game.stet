@@ -3,7 +3,7 @@ import json { Json }
 import ./advice
 import ./clue { Clue, glimpse }
 import ./counting { Ring, count_out }
-import ./final_ring { exposes, has_few_hats, is_as_good, is_tested }
+import ./final_ring { Patterns, exposes, is_best, is_tested, is_tested_with }
 import ./lineup { is_practice_ring }
 import ./rhyme { Rhyme }
 import ./yard { SecretNumber, Yard }
@@ -20,6 +20,9 @@ pub type Game {
   pub readonly number: SecretNumber,
   pub readonly rings: List<Ring>,
   pub readonly phase: Phase,
+
+  // Joining the big game settles this. The default is for a save from before there was a choice.
+  pub readonly patterns: Patterns = :few_hats,
 }
   // A saved game is checked against these as it's read.
   claim @rings.size <= @yard.rings
@@ -32,7 +35,7 @@ pub type Game {
   claim @phase == :trying_rings or not @rings.is_empty()
   claim if @phase is :over(answer) { @yard.allows(answer.named) }
   claim if @phase is :over(answer) {
-    0 <= answer.place < ring_after(@yard, @number, @rings).size()
+    0 <= answer.place < ring_after(@yard, @number, @rings, @patterns).size()
   }
 
   // The secret never changes, and a ring that has been spent is never given back.
@@ -44,6 +47,13 @@ pub type Game {
   // There are no more rings after joining the big game, and no way back out of it.
   claim every method {
     if old @phase != :trying_rings { @rings == old @rings and @phase != :trying_rings }
+  }
+
+  // Once the big game has been joined, its ring never changes.
+  claim every method {
+    if old @phase != :trying_rings {
+      @patterns == old @patterns and @final_ring() == old @final_ring()
+    }
   }
 
   claim every method {
@@ -103,31 +113,29 @@ pub fn Game.big_ring(self) -> Ring? {
 
 fn Game.final_ring(self) -> Ring {
   claim never panics
-  claim has_few_hats(result)
+  claim is_tested_with(result, @patterns)
 
   // No wrong theory leads to the safe place, if any tested ring could have prevented that.
   claim every ring: Ring {
-    if has_few_hats(ring) and exposes(ring, @secret(), @survivors()) {
+    if is_tested_with(ring, @patterns) and exposes(ring, @secret(), @survivors()) {
       exposes(result, @secret(), @survivors())
     }
   }
 
   // Even when none could, no tested ring would have been better.
-  claim every ring: Ring {
-    if has_few_hats(ring) { is_as_good(result, ring, @secret(), @survivors()) }
-  }
+  claim is_best(result, @patterns, @secret(), @survivors())
 
-  ring_after(@yard, @number, @rings)
+  ring_after(@yard, @number, @rings, @patterns)
 }
 
 // This takes a game's fields, so that a saved one can be checked before it's a Game.
-fn ring_after(yard: Yard, number: SecretNumber, rings: [Ring]) -> Ring {
+fn ring_after(yard: Yard, number: SecretNumber, rings: [Ring], patterns: Patterns) -> Ring {
   claim never panics
   claim terminates
 
   secret = yard.secret(number)
   survivors = clue.survivors(yard.theories(), clues_from(rings, secret))
-  final_ring.choose(final_ring.candidates(number), secret, survivors)
+  final_ring.best(patterns, number, secret, survivors)
 }
 
 // A ring that has been tried would come out the same, so seeing it again is free.
@@ -156,7 +164,7 @@ pub fn Game.try_ring(edit self, ring: Ring) {
 
 pub fn Game.join_big_game(edit self) {
   claim if old @phase == :trying_rings and old @rings.size >= 1 {
-    identical(self, Game { ..old self, phase: :choosing_place })
+    identical(self, Game { ..old self, phase: :choosing_place, patterns: :few_or_many_hats })
   } else {
     identical(self, old self)
   }
@@ -170,7 +178,9 @@ pub fn Game.join_big_game(edit self) {
     }
   }
 
-  if @phase == :trying_rings and not @rings.is_empty() { @phase = :choosing_place }
+  if @phase != :trying_rings or @rings.is_empty() { return }
+  @phase = :choosing_place
+  @patterns = :few_or_many_hats
 }
 
 pub fn Game.answer(edit self, answer: Answer) {

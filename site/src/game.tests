@@ -49,6 +49,7 @@ test "each star is earned separately" {
 test "in a game's final ring, only the secret leads to the safe place" (number: SecretNumber) {
   var game = Game(:fair, number)
   game.try_ring(ring_of("..^"))
+  game.join_big_game()
   safe = final_ring.safe_place(game.final_ring(), game.secret())
   final = game.final_ring()
   expect game.survivors().filter(theory => final_ring.safe_place(final, theory) == safe)

@@ -56,7 +56,7 @@ spec fn is_outcome(before: Visit, move: Move, after: Visit) -> Bool {
     :join_big_game => keeps_guess
       and now.rings == was.rings
       and if was.phase == :trying_rings and was.rings.size >= 1 {
-        now.phase == :choosing_place
+        now.phase == :choosing_place and now.patterns == :few_or_many_hats
       } else {
         now.phase == was.phase
       }
@@ -111,6 +111,10 @@ pub fn Progress.play(edit self, seen: Visit, move: Move) -> Bool {
   claim result == ((old self).visit(yard, seen.game.number) == seen)
   claim if result { @yard == yard } else { identical(self, old self) }
   claim if result { is_outcome(seen, move, @visit(yard, 0)) }
+  claim if result and seen.game.phase != :trying_rings {
+    @visit(yard, 0).game.big_ring() == seen.game.big_ring()
+  }
+
   claim @best_stars(yard) == max((old self).best_stars(yard), @visit(yard, 0).game.stars())
   claim every other: Yard {
     other == yard or @visit(other, 0) == (old self).visit(other, 0)
