@@ -79,7 +79,7 @@ The proofs are about the files of rules, and about calls that return. None says 
 
 It has one game to a yard. A game's rings are within the allowance, all different, and ones that the bench can make, and there's at least one if the big game was joined. Its guess and its answer have only customs that the yard offers, its place is in the final ring, and its stars are those that its answer earns. The best of earlier games can only be checked to be from 0 to 3.
 
-The check works out the final ring of each finished game, once as the page opens. That took about a quarter of a second for a Lantern Night game with 112 survivors, and grows with their number. It also ties saves to the code that counts and chooses, so `stet check` asks before that changes (`stet doc SCHEMAS`). A change that gave a finished game another ring could cost that game and its stars.
+The check works out the final ring of each finished game, once as the page opens. That grows with the number of survivors, which is at most 140. With that many, joining took about 0.15 seconds in Chromium, and reloading the finished game about 0.5. It also ties saves to the code that counts and chooses, so `stet check` asks before that changes (`stet doc SCHEMAS`). A change that gave a finished game another ring could cost that game and its stars.
 
 ## What's only tested
 

@@ -23,11 +23,11 @@ pub fn best(patterns: Patterns, shift: Size, secret: Rhyme, survivors: [Rhyme]) 
     }
   }
 
-  usual = choose(candidates(shift), secret, survivors)
-  lucky = lucky_theories(usual, secret, survivors)
-  if patterns == :few_hats or lucky == 0 { return usual }
-  other = choose(candidates_with_many_hats(shift), secret, survivors)
-  if lucky_theories(other, secret, survivors) < lucky { other } else { usual }
+  usual =
+    choose(candidates(shift), secret, survivors, survivors.size) else panic("there are no rings")
+  if patterns == :few_hats or usual.lucky == 0 { return usual.ring }
+  better = choose(candidates_with_many_hats(shift), secret, survivors, usual.lucky - 1)
+  (better else usual).ring
 }
 
 // Returns the rings that are tested first. Each size comes with a hat on every second, third or
@@ -66,7 +66,6 @@ fn ring_with(size: Size, gap: Int) -> Ring {
 fn candidates_with_many_hats(shift: Size) -> List<Ring> {
   claim never panics
   claim every ring: Ring { result.has(ring) == has_many_hats(ring) }
-  claim not result.is_empty()
 
   sizes = largest - smallest + 1
   var rings = List<Ring>()
@@ -97,12 +96,23 @@ fn ring_without(size: Size, gap: Int) -> Ring {
 
 pub fn safe_place(ring: Ring, rhyme: Rhyme) -> Int { count_out(ring, rhyme).last_left }
 
-// Counts the wrong theories that would lead to the safe place anyway.
-fn lucky_theories(ring: Ring, secret: Rhyme, survivors: [Rhyme]) -> Int {
-  claim result == saved_by_luck(ring, secret, survivors)
+// Counts the wrong theories that would lead to the safe place anyway. It gives up, and returns
+// none, once there are more than `most`, which saves about two thirds of the work of choosing.
+fn lucky_theories(ring: Ring, secret: Rhyme, survivors: [Rhyme], most: Size) -> Size? {
+  spec all = saved_by_luck(ring, secret, survivors)
+  claim if result is some(count) { count == all and all <= most } else { all > most }
 
   safe = safe_place(ring, secret)
-  survivors.count(theory => theory != secret and safe_place(ring, theory) == safe)
+  var lucky: Size = 0
+  for at, theory in survivors {
+    invariant lucky == saved_by_luck(ring, secret, survivors[..at]) and lucky <= most
+
+    if theory == secret or safe_place(ring, theory) != safe { continue }
+    if lucky == most { return none }
+    lucky += 1
+  }
+
+  lucky
 }
 
 fn places_predicted(ring: Ring, survivors: [Rhyme]) -> Int {
@@ -111,22 +121,43 @@ fn places_predicted(ring: Ring, survivors: [Rhyme]) -> Int {
   Set.of(survivors.map(theory => safe_place(ring, theory))).size
 }
 
-// Picks the ring with the fewest lucky theories, and of those, the one where the survivors
-// disagree with each other most.
-fn choose(rings: [Ring], secret: Rhyme, survivors: [Rhyme]) -> Ring {
-  require not rings.is_empty()
-  claim never panics
-  claim rings.has(result)
-  claim every ring in rings { is_as_good(result, ring, secret, survivors) }
+data Choice { ring: Ring, lucky: Size, places: Int }
 
-  // Nobody is saved by a wrong theory, if any of the rings could have prevented that.
-  claim if rings.any(ring => exposes(ring, secret, survivors)) {
-    exposes(result, secret, survivors)
+// Picks the ring with the fewest lucky theories, and of those, the first where the survivors
+// disagree with each other most. Returns none if every ring has more than `most`.
+fn choose(rings: [Ring], secret: Rhyme, survivors: [Rhyme], most: Size) -> Choice? {
+  claim never panics
+  claim is_choice(result, rings, secret, survivors, most)
+
+  var chosen: Choice? = none
+  for at, ring in rings {
+    invariant is_choice(chosen, rings[..at], secret, survivors, most)
+
+    lucky = lucky_theories(ring, secret, survivors, chosen?.lucky else most) else continue
+    places = places_predicted(ring, survivors)
+    if chosen is some(rival) and lucky == rival.lucky and places <= rival.places { continue }
+    chosen = Choice { ring, lucky, places }
   }
 
-  rings.min_by(
-    ring => (lucky_theories(ring, secret, survivors), -places_predicted(ring, survivors))
-  ) else panic("there are no rings")
+  chosen
+}
+
+spec fn is_choice(
+  chosen: Choice?,
+  rings: [Ring],
+  secret: Rhyme,
+  survivors: [Rhyme],
+  most: Int,
+) -> Bool {
+  if chosen is some(choice) {
+    rings.has(choice.ring)
+      and choice.lucky == saved_by_luck(choice.ring, secret, survivors)
+      and choice.lucky <= most
+      and choice.places == spread(choice.ring, survivors)
+      and every ring in rings { is_as_good(choice.ring, ring, secret, survivors) }
+  } else {
+    every ring in rings { saved_by_luck(ring, secret, survivors) > most }
+  }
 }
 
 // Whether every wrong theory disagrees with the secret about the safe place.

@@ -15,6 +15,10 @@ test "every size from 24 to 36 is tested, whatever the shift" (shift: u16) {
   expect more == List<Int>.filled_by(130, i => 24 + i / 10)
 }
 
+fn chosen_for_threes(rings: [Ring], most: Size = 2) -> Ring? {
+  choose(rings, threes, [threes, fours, fives], most)?.ring
+}
+
 // These are the safe places, counting from 1, by Josephus's recurrence.
 //
 //     children   3  4  5  6  7  8
@@ -22,15 +26,20 @@ test "every size from 24 to 36 is tested, whatever the shift" (shift: u16) {
 //     fours      2  2  1  5  2  6
 //     fives      1  2  2  1  6  3
 test "a ring where a wrong theory is lucky is passed over" {
-  expect choose([bare(3), bare(6), bare(4)], threes, [threes, fours, fives]) == bare(4)
+  expect chosen_for_threes([bare(3), bare(6), bare(4)]) == bare(4)
 }
 
 test "a ring where the wrong theories also disagree with each other is better still" {
-  expect choose([bare(4), bare(5)], threes, [threes, fours, fives]) == bare(5)
+  expect chosen_for_threes([bare(4), bare(5)]) == bare(5)
 }
 
 test "there's still a ring when every one has a lucky theory" {
-  expect choose([bare(3), bare(6)], threes, [threes, fours, fives]) == bare(3)
+  expect chosen_for_threes([bare(3), bare(6)]) == bare(3)
+}
+
+test "there's no choice if every ring has more lucky theories than are allowed" {
+  expect chosen_for_threes([bare(3), bare(6)], most: 0) is none
+  expect chosen_for_threes([bare(3), bare(6)], most: 1) == bare(3)
 }
 
 test "in the first three yards, no wrong theory that survives a ring finds the safe place" {
@@ -39,7 +48,7 @@ test "in the first three yards, no wrong theory that survives a ring finds the s
   tried = ring_of(each("...", "..^..^"))
   for secret in yard.theories() {
     left = survivors(yard.theories(), [Clue { ring: tried, seen: glimpse(tried, secret) }])
-    ring = choose(candidates(0), secret, left)
+    ring = best(:few_hats, 0, secret, left)
     expect left.filter(theory => safe_place(ring, theory) == safe_place(ring, secret)) == [secret]
   }
 }
@@ -60,7 +69,7 @@ test "on Lantern Night, no wrong theory that survives a ring of nine finds the s
   first = each(3..=12)
   for secret in Yard.night.theories().filter(theory => theory.first == first) {
     left = night_survivors(".^..^..^.", secret)
-    expect lucky_by_queue(choose(candidates(0), secret, left), secret, left) == 0
+    expect lucky_by_queue(best(:few_hats, 0, secret, left), secret, left) == 0
   }
 }
 
@@ -69,7 +78,7 @@ test "on Lantern Night, a wrong theory is saved after a ring of six only if that
   first = each(3..=12)
   for secret in Yard.night.theories().filter(theory => theory.first == first) {
     left = night_survivors("..^..^", secret)
-    lucky = lucky_by_queue(choose(candidates(0), secret, left), secret, left)
+    lucky = lucky_by_queue(best(:few_hats, 0, secret, left), secret, left)
     expect lucky == 0 or candidates(0).all(ring => lucky_by_queue(ring, secret, left) >= lucky)
   }
 }
@@ -86,7 +95,7 @@ test "when no ring with few hats exposes every wrong theory, the best of them sa
   left = night_survivors("^..^", secret)
   expect left.size == 112
   expect candidates(0).map(ring => lucky_by_queue(ring, secret, left)).min() == fewest
-  expect lucky_by_queue(choose(candidates(0), secret, left), secret, left) == fewest
+  expect lucky_by_queue(best(:few_hats, 0, secret, left), secret, left) == fewest
 }
 
 // Returns the first of the best rings that repeat one of these pictures, and how many it saves.
