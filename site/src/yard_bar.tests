@@ -102,6 +102,27 @@ test "the game can be played with a bad link, a damaged save or no room to save"
   expect tab.count(css(".yard-fair")) == 1 and tab.is_visible("3 rings left")
 }
 
+const bad_link = "That link isn't to a secret, so this is your own game."
+
+test "a bad link says so, and leaves the game that's under way as it was" {
+  tab = with_one_clue()
+  before = tab.stored(:local, "counting-out-secret")
+  tab.visit(
+    each(
+      "/?yard=night&secret=123.",
+      "/?yard=fair&secret=100000",
+      "/?yard=moon&secret=5",
+      "/?secret=5",
+    )
+  )
+
+  expect tab.is_visible(bad_link) and tab.address() == "/"
+  expect tab.texts(css(".seen")) == [first_clue]
+  expect tab.stored(:local, "counting-out-secret") == before
+  tab.reload()
+  expect not tab.is_visible(bad_link)
+}
+
 fn shared_link(tab: BrowserTab) -> Text {
   tab.click("Share")
   tab.copied() else panic("nothing was copied")
