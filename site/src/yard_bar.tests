@@ -123,6 +123,34 @@ test "a bad link says so, and leaves the game that's under way as it was" {
   expect not tab.is_visible(bad_link)
 }
 
+test "an address with a yard or a secret either opens just that secret, or says that it can't" {
+  set_time_limit(120s)
+  yard = each("", "yard", "yard=", "yard=moon", "yard=Fair", "yard=fair")
+  secret = each(
+    "",
+    "secret=",
+    "secret=x",
+    "secret=-1",
+    "secret=0",
+    "secret=99999",
+    "secret=100000",
+    "secret=1.5",
+    "secret=99999999999999999999",
+  )
+  address = "/?{["from=friend", yard, secret].filter(part => part != "").join("&")}"
+  is_link = yard != "" or secret != ""
+  is_good = yard == "yard=fair" and secret is "secret=0" | "secret=99999"
+
+  tab = open_tab(address)
+  expect tab.is_visible(bad_link) == (is_link and not is_good)
+  expect tab.address() == if is_link { "/" } else { address }
+  if is_good {
+    expect shared_link(tab).ends_with("/?{yard}&{secret}")
+  } else {
+    expect tab.stored_keys(:local).is_empty()
+  }
+}
+
 fn shared_link(tab: BrowserTab) -> Text {
   tab.click("Share")
   tab.copied() else panic("nothing was copied")
