@@ -80,8 +80,20 @@ pub action share() {
 // An address such as ?yard=fair&secret=123 opens that secret. It's then taken out of the address,
 // so that a reload doesn't go back to it.
 task open_link {
-  yard = Yard.from_name(router.query("yard") else return) else return
-  number = (router.query("secret") else return).to_int() else return
+  (name, digits) = (router.query("yard"), router.query("secret"))
+  if name is none and digits is none { return }
   router.replace("/")
-  await offer(yard, SecretNumber.of(number) else return)
+  if read_link(name else "", digits else "") is some((yard, number)) {
+    await offer(yard, number)
+  } else {
+    toasts.show(
+      "That link isn't to a secret, so this is your own game.",
+      kind: :warning,
+      duration: 0s,
+    )
+  }
+}
+
+fn read_link(name: Str, digits: Str) -> (Yard, SecretNumber)? {
+  (try Yard.from_name(name), try SecretNumber.of(try digits.to_int()))
 }
