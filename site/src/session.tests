@@ -137,6 +137,25 @@ test "one game that can't be read doesn't cost the other yards, or its own yard'
   expect tab.is_visible("5 rings left")
 }
 
+const night_lost = "Your saved game in Lantern Night couldn't be read, so that yard starts afresh."
+const all_lost = "Your saved games couldn't be read, so every yard starts afresh."
+
+test "a notice names the yard that lost its game, and doesn't return once it's dismissed" {
+  tab = opened_with(first_release.replace(`"stars":1`, `"stars":99`))
+  expect tab.is_visible(night_lost) and tab.count(css(".toast")) == 1
+  tab.click("Dismiss")
+  tab.reload()
+  expect tab.count(css(".toast")) == 0
+  expect yard_labels(tab) == ["2 of 3 stars", "0 of 3 stars", "0 of 3 stars", "0 of 3 stars"]
+  tab.click(css(".yard", text: "Schoolyard"))
+  expect tab.is_visible("You guessed 5 beats.")
+}
+
+test "a save that's cut off halfway gets a notice that every yard starts afresh" {
+  tab = opened_with(first_release.first_bytes(first_release.size / 2))
+  expect tab.is_visible(all_lost)
+}
+
 fn play_ring(tab: BrowserTab) {
   tab.click("Play this ring")
   tab.click("Skip")
