@@ -156,6 +156,76 @@ test "a save that's cut off halfway gets a notice that every yard starts afresh"
   expect tab.is_visible(all_lost)
 }
 
+// Each row is a damaged save, what the player has to be told, and where its text is kept.
+fn damaged_saves() -> List<(Text, Text, Text)> {
+  no_school = first_release.replace(`"stars":2`, `"stars":99`)
+  no_yard = first_release.replace(`"yard":"night"`, `"yard":"moon"`)
+  unnamed = "A saved game couldn't be read, and nothing shows which yard it was in."
+  [
+    (first_release.replace(`"place":28`, `"place":29`), night_lost, "replaced"),
+    (
+      first_release.replace(`"number":5`, `"number":-5`),
+      "Your saved games in Schoolyard, Village Green and Lantern Night couldn't be read, so those yards start afresh.",
+      "replaced",
+    ),
+    (no_yard, unnamed, "replaced"),
+    (
+      first_release.replace(`"yard":"green","number"`, `"yard":"school","number"`),
+      unnamed,
+      "replaced",
+    ),
+    (
+      no_school.replace(`"yard":"night"`, `"yard":7`),
+      "Your saved game in Schoolyard couldn't be read, so that yard starts afresh. {unnamed}",
+      "replaced",
+    ),
+    (first_release.first_bytes(400), all_lost, "unread"),
+    (first_release.replace("visits", "visit"), all_lost, "unread"),
+    (`{"yard":"green","visits":null}`, all_lost, "unread"),
+    ("", all_lost, "unread"),
+  ]
+}
+
+test "whatever the damage, the player is told until they dismiss it, in every tab, and no longer" {
+  set_time_limit(120s)
+  (damaged, notice, kept_as) = damaged_saves()[each(0..damaged_saves().size)]
+  tab = opened_with(damaged)
+  match each("wait", "play", "move on") {
+    "wait" => wait(1h)
+    "play" => tab.click("5 beats")
+    else => tab.click(css(".yard", text: "Harvest Fair"))
+  }
+
+  expect tab.is_visible(notice)
+  tab.reload()
+  other = open_tab("/")
+  expect tab.is_visible(notice) and other.is_visible(notice)
+  tab.click("Dismiss")
+  expect other.count(css(".toast")) == 0
+  tab.reload()
+  expect tab.count(css(".toast")) == 0 and tab.stored(:local, "{key}.{kept_as}") == damaged
+}
+
+test "a tab that missed the damage doesn't save over it without a word" {
+  (damaged, notice, _) = damaged_saves()[each(0, 5)]
+  tab = open_tab("/")
+  tab.store(:local, key, damaged, is_heard: false)
+  tab.click(css(".yard", text: "Harvest Fair"))
+  expect tab.is_visible(notice)
+}
+
+test "there's no notice if no game was lost" {
+  tab = opened_with(
+    each(
+      first_release,
+      `{"yard":"fair","visits":[]}`,
+      first_release.replace(`{"yard":"green","visits"`, `{"yard":"moon","visits"`),
+    )
+  )
+  expect tab.count(css(".toast")) == 0
+  expect open_tab("/", browser: "new").count(css(".toast")) == 0
+}
+
 fn play_ring(tab: BrowserTab) {
   tab.click("Play this ring")
   tab.click("Skip")
