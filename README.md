@@ -38,6 +38,7 @@ The owner has agreed to both, so they are rules too.
 - An unplayed ring and a picked place aren't saved. A reload forgets both, and a change of yard forgets the place.
 - Until the big game is joined, the page shows nothing of the secret but each ring's first catch and last child.
 - A saved game has to be one that could have been played. If one isn't, its yard gets a new secret and keeps the best of its earlier games, and the other yards are left alone. The old text is kept under the key `counting-out-secret.replaced`. A save in which no list of games can be found goes under `counting-out-secret.unread`, and every yard starts afresh.
+- When a game is set aside, a notice names each yard that lost one, or says that all did. If the damage hides which yard it was, the notice says that. It stays, through moves and reloads and in every tab, until it's dismissed, and doesn't return for the same damage.
 - If another tab has changed a yard's game or guess since this one showed it, a move or a new secret is dropped, and the player is told. Tabs follow each other from yard to yard.
 
 ## What's proved
@@ -74,7 +75,7 @@ The proofs are about the files of rules, and about calls that return. None says 
 - No move, new secret or change of yard lowers a yard's best, or touches another yard's game. The best rises to a game's stars if they're more.
 - A move or a new secret goes ahead just when the save still holds the game and the guess that it was meant for. Otherwise nothing changes. A move that goes ahead does to the saved game just what these rules say.
 - Opening the secret that's being played doesn't restart it, and New secret never picks the rhyme that it replaces.
-- Whatever the game saves passes the checks below, and reads back the same. What's kept of a damaged save is only tested.
+- Whatever the game saves passes the checks below, and reads back the same. No move, new secret or change of yard forgets that a game was lost. What's kept of a damaged save, and what's listed as lost, is only tested.
 
 ## What's checked as a save is read
 
@@ -85,7 +86,7 @@ The check works out the final ring of each finished game, once as the page opens
 ## What's only tested
 
 - Everything that's drawn, the links, and that each control makes the right move and saves it, including from two tabs and from one that missed a save.
-- That a damaged game costs no other yard anything, and leaves its own yard's earlier best.
+- That a damaged game costs no other yard anything, leaves its own yard's earlier best, and gets its notice.
 - That a shared link is to the secret that its sender goes on to play, even if they hadn't begun it.
 - That two secrets with the same clues give the same page. Seven pairs are compared by their words, suggestions, timing, and the classes and styles in the picture.
 - That the proved rules are the ones that children would play. The count is compared with answers worked by hand, with Josephus's, and with a separate model that plays as a queue. That model also checks that the opening ring leaves no lucky theory for any of Lantern Night's 400 secrets, and which ring wins a full tie.
@@ -103,7 +104,7 @@ It's all in site/src, with each file's tests and styles beside it.
 | Part | Files |
 |-|-|
 | The rules, with no vars or views | rhyme, counting, counting_rules, yard, clue, final_ring, game, guess, lineup, advice, progress |
-| What to draw, also as plain functions | scene, film, layout, verses |
+| What to draw, also as plain functions | scene, film, layout, verses, losses |
 | The saved state | session |
 | The picture | stage, which shows one of arranging, peek, replay, big_game and ending. They draw with scenery, figures, counted_ring and confetti |
 | The rest of the page | app, yard_bar, welcome, notebook, guess_panel, rehearse, help |

@@ -80,7 +80,14 @@ pub fn Visit.is_under_way(self) -> Bool {
   not @game.rings.is_empty() and @game.phase is not :over(_)
 }
 
-pub type Progress { pub readonly yard: Yard = :school, visits: List<Visit> = [] }
+pub type Progress {
+  pub readonly yard: Yard = :school,
+  visits: List<Visit> = [],
+
+  // The yards whose games couldn't be read, until the player dismisses the notice. There's a none
+  // for a game whose yard can't be told.
+  pub readonly lost: List<Yard?> = [],
+}
   // A yard has one game.
   // allow(slow-guard): there are four yards, so a longer list fails by its fifth item.
   claim every later in 0..@visits.size {
@@ -96,6 +103,9 @@ pub Progress is Json
 
 pub fn Progress.new() -> Progress { Progress {} }
 
+// This takes the place of a save in which no list of games can be found.
+pub fn Progress.all_lost() -> Progress { Progress { lost: Yard.all.map(yard => some(yard)) } }
+
 // A yard that hasn't been played in yet gets the secret with the `fresh` number.
 pub fn Progress.visit(self, yard: Yard, fresh: SecretNumber) -> Visit {
   @visits.first_where(visit => visit.game.yard == yard) else Visit { game: Game(yard, fresh) }
@@ -103,13 +113,25 @@ pub fn Progress.visit(self, yard: Yard, fresh: SecretNumber) -> Visit {
 
 pub fn Progress.best_stars(self, yard: Yard) -> Int { @visit(yard, 0).best_stars() }
 
-pub fn Progress.go_to(edit self, yard: Yard) { @yard = yard }
+pub fn Progress.go_to(edit self, yard: Yard) {
+  claim identical(self, Progress { ..old self, yard })
+
+  @yard = yard
+}
+
+// `told` is what the notice said. If more has been lost since, that's still to be told.
+pub fn Progress.dismiss(edit self, told: [Yard?]) {
+  claim identical(self, Progress { ..old self, lost: @lost })
+  claim if old @lost == told { @lost.is_empty() } else { @lost == old @lost }
+
+  if @lost == told { @lost.clear() }
+}
 
 // `seen` is what the player was looking at. Returns false if another tab has changed that since.
 pub fn Progress.play(edit self, seen: Visit, move: Move) -> Bool {
   spec yard = seen.game.yard
   claim result == ((old self).visit(yard, seen.game.number) == seen)
-  claim if result { @yard == yard } else { identical(self, old self) }
+  claim if result { @yard == yard and @lost == old @lost } else { identical(self, old self) }
   claim if result { is_outcome(seen, move, @visit(yard, 0)) }
   claim if result and seen.game.phase != :trying_rings {
     @visit(yard, 0).game.big_ring() == seen.game.big_ring()
@@ -133,7 +155,7 @@ fn Progress.still_has(self, seen: Visit) -> Bool {
 
 // Keeps this visit, and goes to its yard.
 fn Progress.put(edit self, visit: Visit) {
-  claim @yard == visit.game.yard
+  claim @yard == visit.game.yard and @lost == old @lost
   claim every yard: Yard {
     every fresh: SecretNumber {
       @visit(yard, fresh)
@@ -154,7 +176,7 @@ fn Progress.put(edit self, visit: Visit) {
 pub fn Progress.begin(edit self, seen: Visit, number: SecretNumber) -> Bool {
   spec yard = seen.game.yard
   claim result == ((old self).visit(yard, seen.game.number) == seen)
-  claim if result { @yard == yard } else { identical(self, old self) }
+  claim if result { @yard == yard and @lost == old @lost } else { identical(self, old self) }
   claim every any_yard: Yard { @best_stars(any_yard) == (old self).best_stars(any_yard) }
   claim every other: Yard {
     other == yard or @visit(other, 0) == (old self).visit(other, 0)
@@ -187,30 +209,53 @@ pub fn number_after(game: Game, start: SecretNumber) -> SecretNumber {
 }
 
 // These take a save apart without checking it, so that each part can be read by itself.
-data SaveParts is Json { yard: json.RawJson? = none, visits: List<json.RawJson> }
+data SaveParts is Json {
+  yard: json.RawJson? = none,
+  visits: List<json.RawJson>,
+  lost: json.RawJson? = none,
+}
+
 data VisitParts is Json { game: GameParts, earlier_stars: json.RawJson? = none }
 data GameParts is Json { yard: Yard }
 
-// A game that fails the checks is replaced by the secret with the `fresh` number, and the rest of
-// the save is kept. Returns none if there's no list of games to be found.
+// A game that fails the checks is replaced by the secret with the `fresh` number, and listed as
+// lost. The rest of the save is kept. Returns none if there's no list of games to be found.
 pub fn read_save(text: Str, fresh: SecretNumber) -> Progress? {
-  if json.try_decode<Progress>(text) is some(whole) { return whole }
+  // A save that has lost its list of games would decode as an empty one.
+  if json.try_decode<Progress>(text) is some(whole) {
+    if not whole.visits.is_empty() or text == json.encode(whole) { return whole }
+  }
 
   parts = try json.try_decode<SaveParts>(text)
-  var progress = Progress()
+  untold = json.try_decode<List<Yard?>>(parts.lost?.text() else "") else []
+  var progress = Progress { lost: untold }
   for part in parts.visits {
-    visit = read_visit(part.text(), fresh) else continue
-    if progress.visits.all(other => other.game.yard != visit.game.yard) { progress.put(visit) }
+    whole = json.try_decode<Visit>(part.text())
+    is_refused = whole is none
+    visit = whole else replace_visit(part.text(), fresh) else continue
+    if progress.has_game_in(visit.game.yard) { continue }
+    progress.put(visit)
+    if is_refused { progress.lost.push(visit.game.yard) }
+  }
+
+  // A stray game has no yard, or another game's. So it came from a yard that now has none, and
+  // which that was can be told only if there are enough strays to go round.
+  strays = parts.visits.size - progress.visits.size
+  empty = Yard.all.filter(yard => not progress.has_game_in(yard))
+  if strays >= empty.size {
+    for yard in empty { progress.lost.push(yard) }
+  } else if strays > 0 {
+    progress.lost.push(none)
   }
 
   progress.go_to(json.try_decode<Yard>(parts.yard?.text() else "") else :school)
   progress
 }
 
-// A refused game's own stars can't be checked, so only those of earlier games are kept.
-fn read_visit(text: Str, fresh: SecretNumber) -> Visit? {
-  if json.try_decode<Visit>(text) is some(whole) { return whole }
+fn Progress.has_game_in(self, yard: Yard) -> Bool { @visits.any(visit => visit.game.yard == yard) }
 
+// A refused game's own stars can't be checked, so only those of earlier games are kept.
+fn replace_visit(text: Str, fresh: SecretNumber) -> Visit? {
   parts = try json.try_decode<VisitParts>(text)
   earlier = parts.earlier_stars?.text().to_int() else 0
   Visit {

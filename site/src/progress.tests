@@ -74,7 +74,7 @@ test "damage to one yard's save costs only that game, and its best only if that'
   for name in fields {
     damaged = visit.replace("\"{name}\":", "\"{name}\":{junk},\"was\":")
     loaded = read_save(json.encode(played).replace(visit, damaged), 7) else panic("all was lost")
-    expect loaded.yard == played.yard
+    expect loaded.yard == played.yard and loaded.lost == [some(harmed)]
     for yard in Yard.all {
       was = played.visit(yard, 0)
       earlier_stars = if name == "yard" or name == "earlier_stars" { 0 } else { was.earlier_stars }
@@ -89,4 +89,18 @@ test "a save that was left in an unknown yard keeps every game" {
   start = each(`{"yard":"moon","visits"`, `{"yard":7,"visits"`)
   text = json.encode(played).replace(`{"yard":"night","visits"`, start)
   expect read_save(text, 7) == Progress { ..played, yard: :school }
+}
+
+test "a loss that hasn't been dismissed outlasts more damage, and a stale dismissal" {
+  first = read_save(json.encode(well_played()).replace(`"night","number"`, `"night","x"`), 7)
+  again = json.encode(first).replace(`"green","number"`, `"green","x"`)
+  var loaded = read_save(again, 7) else panic("all was lost")
+  loaded.dismiss([some(:night)])
+  expect loaded.lost == [some(:night), some(:green)]
+}
+
+test "damage to the list of lost games costs no game" {
+  played = well_played()
+  damaged = json.encode(played).replace(`"lost":[]`, `"lost":["moon"]`)
+  expect damaged != json.encode(played) and read_save(damaged, 7) == played
 }

@@ -5,6 +5,7 @@ import ./clue { Glimpse }
 import ./counting { Ring }
 import ./game { Answer }
 import ./guess { Guess }
+import ./losses
 import ./progress { Move, Progress, Visit, read_save }
 import ./yard { SecretNumber, Yard, secret_numbers }
 
@@ -21,10 +22,10 @@ pub live final_ring = @current.big_ring()
 
 pub fn visit_to(yard: Yard) -> Visit { @saved.value.visit(yard, @fresh_number) }
 
-pub fn go_to(yard: Yard) { @saved.change(it => it.go_to(yard)) }
+pub fn go_to(yard: Yard) { change(it => it.go_to(yard)) }
 
 pub fn begin(seen: Visit, number: SecretNumber) -> Bool {
-  is_begun = @saved.change(it => it.begin(seen, number))
+  is_begun = change(it => it.begin(seen, number))
   if not is_begun { say_dropped() }
   is_begun
 }
@@ -46,9 +47,27 @@ pub fn answer(given: Answer) { _ = play(:answer(given)) }
 
 fn play(move: Move) -> Bool {
   seen = @visit
-  is_made = @saved.change(it => it.play(seen, move))
+  is_made = change(it => it.play(seen, move))
   if not is_made { say_dropped() }
   is_made
+}
+
+// Saving over a text that couldn't be read has to record the loss, or the notice would go with it.
+fn change<R: Owned>(make_change: pure fn(edit Progress) -> R) -> R {
+  @saved.read_again()
+  if @saved.is_unreadable { @saved.set(Progress.all_lost()) }
+  @saved.change(make_change)
+}
+
+live lost = if @saved.is_unreadable { Progress.all_lost().lost } else { @saved.value.lost }
+
+task tell_of_losses {
+  run while not @lost.is_empty()
+  restart on @lost
+
+  told = @lost
+  _ = await toasts.show_with_button(losses.notice(told), "OK", kind: :warning, duration: 0s)
+  change(it => it.dismiss(told))
 }
 
 fn say_dropped() {

@@ -214,6 +214,16 @@ test "a tab that missed the damage doesn't save over it without a word" {
   expect tab.is_visible(notice)
 }
 
+test "a notice can be dismissed when there's no room to save" {
+  (damaged, notice, _) = damaged_saves()[each(0, 5)]
+  tab = opened_with(damaged)
+  tab.set_storage_full(true)
+  tab.click("OK")
+  tab.click(css(".yard", text: "Harvest Fair"))
+  play_ring(tab)
+  expect not tab.is_visible(notice) and tab.is_visible("3 rings left")
+}
+
 test "there's no notice if no game was lost" {
   tab = opened_with(
     each(
