@@ -204,3 +204,22 @@ test "a weak clue can still leave one lucky rhyme" {
   expect ring_shown(tab) == ring_repeating("^^^.", 34)
   expect_ending(tab, 30, 129, 128)
 }
+
+test "the list of places says who wears a hat" {
+  tab = open_tab("/?yard=night&secret=5")
+  play_and_join(tab)
+  expect tab.texts(css("option"))[11..14] == ["11, in a hat", "12", "13, in a hat"]
+}
+
+// A test can't see a select's ellipsis. In Chromium, "35, in a hat" is 103 pixels wide, "Choose…"
+// is 93, and the padding and the arrow take 56.
+test "the list of places isn't cut short" {
+  set_time_limit(120s)
+  tab = open_tab("/?yard=night&secret=5")
+  play_and_join(tab)
+  for width in [320, 390, 1280] {
+    tab.resize(width, 800)
+    list = tab.bounding_box(css("select"))
+    expect list.width >= 103.0 + 56.0 and list.x + list.width <= F64(width)
+  }
+}
