@@ -211,6 +211,18 @@ test "the list of places says who wears a hat" {
   expect tab.texts(css("option"))[11..14] == ["11, in a hat", "12", "13, in a hat"]
 }
 
+test "in every yard, the list of places tells all that the picture does" {
+  set_time_limit(120s)
+  tab = open_tab("/?yard={each("school", "green", "fair", "night")}&secret={each(0..3)}")
+  for label in ["Play this ring", "Skip", "5 beats", "Join the big game"] { tab.click(label) }
+  ring = ring_shown(tab)
+  listed = tab.texts(css("option"))
+  expect listed.size == ring.size() + 1
+  for place, wears_hat in ring.hats {
+    expect listed[place + 1] == "{place + 1}{if wears_hat { ", in a hat" } else { "" }}"
+  }
+}
+
 // A test can't see a select's ellipsis. In Chromium, "35, in a hat" is 103 pixels wide, "Choose…"
 // is 93, and the padding and the arrow take 56.
 test "the list of places isn't cut short" {
