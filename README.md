@@ -32,6 +32,7 @@ The owner has agreed to both, so they are rules too.
 - The best of some rings is the one with the fewest lucky theories among the survivors. In a tie, it's the one where the survivors predict the most different places. The final ring is the best with few hats, unless the best with many has fewer lucky theories.
 - Once the big game is joined, its ring never changes. A saved game that was joined when only few hats were tested keeps its ring, its safe place and its stars.
 - The final ring is chosen by the secret, though that hints at it.
+- The list of places says who wears a hat, as in "3, in a hat" or just "4", and shows its prompt and every choice in full.
 - There's a star for being safe, one for naming the rhyme, and one for naming it when the clues allowed no other. A yard's best never falls.
 - An address that has `yard` or `secret`, but not both a known yard and a number from 0 to 99999, changes no game. The player is told that it's their own game, in a notice that stays until it's dismissed or the page is reloaded, and the address is cleared.
 - An old secret may be played again from its link, with all its rings and for stars too, even if its answer has been shown.

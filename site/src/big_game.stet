@@ -91,7 +91,11 @@ pub view PlaceControls() {
       on.change={@picked = value.to_int().map(number => number - 1)}
     >
       <option value="">"Choose…"</option>
-      for place in 0..ring.size() { <option value="{place + 1}">"{place + 1}"</option> }
+      for place, wears_hat in ring.hats key place {
+        <option value="{place + 1}">
+          "{place + 1}{if wears_hat { ", in a hat" } else { "" }}"
+        </option>
+      }
     </select>
   </label>
   <button
