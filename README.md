@@ -32,6 +32,7 @@ The owner has agreed to both, so they are rules too.
 - The best of some rings is the one with the fewest lucky theories among the survivors. In a tie, it's the one where the survivors predict the most different places. The final ring is the best with few hats, unless the best with many has fewer lucky theories.
 - Once the big game is joined, its ring never changes. A saved game that was joined when only few hats were tested keeps its ring, its safe place and its stars.
 - The final ring is chosen by the secret, though that hints at it.
+- In the big ring, no child or hat covers part of another child, at any size, whether they're waiting, walking or seated. Only the arch's arms, the "you" label and a caught child's hop to their seat pass over anyone.
 - The list of places says who wears a hat, as in "3, in a hat" or just "4", and shows its prompt and every choice in full.
 - There's a star for being safe, one for naming the rhyme, and one for naming it when the clues allowed no other. A yard's best never falls.
 - An address that has `yard` or `secret`, but not both a known yard and a number from 0 to 99999, changes no game. The player is told that it's their own game, in a notice that stays until it's dismissed or the page is reloaded, and the address is cleared.
@@ -87,6 +88,7 @@ The check works out the final ring of each finished game, once as the page opens
 ## What's only tested
 
 - Everything that's drawn, the links, and that each control makes the right move and saves it, including from two tabs and from one that missed a save.
+- That nobody is covered in the big ring. Each size is measured in Chromium at six moments, though not in mid-step. The list of places is only held to a least width.
 - That a damaged game costs no other yard anything, leaves its own yard's earlier best, and gets its notice.
 - That a shared link is to the secret that its sender goes on to play, even if they hadn't begun it.
 - That two secrets with the same clues give the same page. Seven pairs are compared by their words, suggestions, timing, and the classes and styles in the picture.

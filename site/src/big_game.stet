@@ -50,7 +50,7 @@ pub view WaitingRing() {
   shape = layout.for_size(ring.size())
   children = cast_of(ring)
 
-  for place in back_to_front(ring.size()) {
+  for place in 0..ring.size() {
     <Spot layout={shape} angle={resting_angle(place, ring.size())}>
       <g
         class="player"
@@ -58,16 +58,11 @@ pub view WaitingRing() {
         role="presentation"
         on.click={@picked = place}
       >
-        <rect class="halo" x="-28" y="-78" width="56" height="86" rx="14"/>
-        <rect class="target" x="-36" y="-64" width="72" height="60"/>
+        <rect class="halo" x="-23" y="-75" width="46" height="79" rx="12"/>
         <Figure child={children[place]} number={place + 1}/>
       </g>
     </Spot>
   }
-}
-
-fn back_to_front(size: Size) -> List<Int> {
-  List<Int>.filled_by(size, place => place).sorted_by(place => min(place, size - 1 - place))
 }
 
 pub view PlacePrompt() {

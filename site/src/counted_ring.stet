@@ -13,7 +13,12 @@ pub view CountedRing(children: [Child], scene: Scene, player: Int? = none) {
 
   for place, child in children key place {
     if not scene.seated.has(place) { continue }
-    <Spot class="seated" layout={@shape} angle={resting_angle(place, children.size)} reach={seats}>
+    <Spot
+      class="seated"
+      layout={@shape.seated()}
+      angle={resting_angle(place, children.size)}
+      reach={seats}
+    >
       <Figure child={child} number={place + 1} pose={:sitting}/>
     </Spot>
   }

@@ -1,9 +1,17 @@
+/* It's the angle that moves, so that children keep their distance all the way round. */
+@property --angle { syntax: "<angle>"; inherits: false; initial-value: 0deg; }
+
 .spot {
-  transform: translate(var(--x), var(--y)) scale(1, var(--squash)) rotate(var(--angle))
-    translateY(calc(-1 * var(--radius))) rotate(calc(-1 * var(--angle)))
+  --turn: var(--angle);
+  transform: translate(var(--x), var(--y)) scale(1, var(--squash)) rotate(var(--turn))
+    translateY(calc(-1 * var(--radius))) rotate(calc(-1 * var(--turn)))
     scale(var(--scale), calc(var(--scale) / var(--squash)));
-  transition: transform var(--pace, 350ms) ease-in-out;
+  transition: --angle var(--pace, 350ms) ease-in-out;
 }
+
+/* Neighbors at the sides are one above the other, and need over twice the angle of those in front.
+   These are the two waves that let the children be largest. */
+.widened { --turn: calc(var(--angle) - 16deg * sin(2 * var(--angle)) + 3deg * sin(4 * var(--angle))); }
 
 .look-ada { --shirt: #2f6fb5; --skin: #f6cfae; --hair: #b5502a; }
 .look-ben { --shirt: #1f7f6c; --skin: #e9b98f; --hair: #4a3022; }

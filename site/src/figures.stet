@@ -8,6 +8,7 @@ import ./lineup { Child, Hair }
 pub view Spot(layout: Layout, angle: F64, reach: F64 = 1.0, children: view(), ...g) {
   <g
     class="spot"
+    class.widened={layout.widens_sides}
     style.--x="{center_x}px"
     style.--y="{layout.center_y}px"
     style.--angle="{angle}deg"
@@ -112,7 +113,13 @@ view Keeper(hair: Hair) {
 }
 
 pub view ArchArms(layout: Layout, is_down: Bool) {
-  (bow, elbow, hand) = if is_down { (30, -14, -10) } else { (22, -104, -112) }
+  // From further back, they have to reach further to get their arms round a child.
+  reach = layout.arch_setback / layout.arch_scale
+  (bow, elbow, hand) = if is_down {
+    (30.0, reach - 14.0, reach - 10.0)
+  } else {
+    (22.0, -104.0, -112.0)
+  }
 
   <g
     class="arch"
