@@ -85,6 +85,8 @@ It has one game to a yard. A game's rings are within the allowance, all differen
 
 The check works out the final ring of each finished game, once as the page opens. That grows with the number of survivors, which is at most 140. With that many, joining took about 0.15 seconds in Chromium, and reloading the finished game about 0.5. It also ties saves to the code that counts and chooses, so `stet check` asks before that changes (`stet doc SCHEMAS`). A change that gave a finished game another ring could cost that game and its stars.
 
+A game records which patterns its ring was chosen from. The release that tested only few hats doesn't know that field, and drops it when it saves. So after a rollback, or a move in a tab that still runs that release, a game with many hats goes back to few, and may be set aside if it was finished.
+
 ## What's only tested
 
 - Everything that's drawn, the links, and that each control makes the right move and saves it, including from two tabs and from one that missed a save.
