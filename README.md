@@ -5,7 +5,8 @@ A deduction game. Children pass under an arch of arms that drops at the end of a
 1. **Arrange a ring** of three to nine children. Call them from the bench, and drag them, or use the arrow keys, to change places.
 2. **Play it.** You see only the first catch and the last child left.
 3. **Make a guess.** It's checked against what you saw, and you can rehearse it beat by beat on any ring.
-4. **Join the big game,** name the rhyme and choose your place.
+4. **Cross out rhymes on the slate.** The forecast says how well your next ring would separate those that are still open.
+5. **Join the big game,** name the rhyme and choose your place. Three stars without help earn a ribbon.
 
 There are four yards, each with one more possible custom than the last. Games are saved in the browser, and Share copies a link to the same secret.
 
@@ -15,6 +16,11 @@ It's written in Stet, whose pages are experimental. This one has been tried only
     stet prove --thorough
     stet test --thorough --scripts
     stet release                      # writes the site to site/dist
+
+## Questions for the owner
+
+- **Does a damaged game lose the ribbon that it earned itself?** Here it does, along with its stars, since neither can be checked. A ribbon from any earlier game is kept.
+- **Should New secret ask before it rubs out marks?** It still asks only if a ring has been played.
 
 ## Two readings of the spec
 
@@ -41,7 +47,30 @@ The owner has agreed to both, so they are rules too.
 - Until the big game is joined, the page shows nothing of the secret but each ring's first catch and last child.
 - A saved game has to be one that could have been played. If one isn't, its yard gets a new secret and keeps the best of its earlier games, and the other yards are left alone. The old text is kept under the key `counting-out-secret.replaced`. A save in which no list of games can be found goes under `counting-out-secret.unread`, and every yard starts afresh.
 - When a game is set aside, a notice names each yard that lost one, or says that all did. If the damage hides which yard it was, the notice says that. It stays, through moves and reloads and in every tab, until it's dismissed, and doesn't return for the same damage.
-- If another tab has changed a yard's game or guess since this one showed it, a move or a new secret is dropped, and the player is told. Tabs follow each other from yard to yard.
+- If another tab has changed a yard's game, guess, slate or help since this one showed it, a move, a mark, a request for help or a new secret is dropped, and the player is told. No help is shown. Tabs follow each other from yard to yard.
+
+**The slate**
+
+- It shows each rhyme that the yard allows, once, as open or crossed out, and counts the open ones. A new game starts all open.
+- A tap crosses a rhyme out or reopens it. After "Tap to guess", a tap makes it the guess instead. The rhymes are one stop for Tab, and the arrows, Home, End, Page Up and Page Down move among them.
+- A group is the rhymes that share any mix of first verse, second verse, hats and reversing, as far as the yard offers them. A single verse counts as both first and second. With nothing chosen, the group is every rhyme.
+- Marks may be wrong, and are neither refused nor flagged. They don't change the count of rhymes that could be the secret, the suggestion, the final ring or the stars.
+- Undo takes back changes to the slate, one at a time. A press that changed no mark isn't one. Its history ends at a reload, a change of yard or secret, or another tab's change to the slate.
+- Marks and the slate's help work until the answer is given, and then the slate is fixed. With the verdict it points out the secret, and says if that was crossed out.
+
+**The forecast**
+
+- It's free, and follows the ring that's being arranged, even during a drag. It says how many different outcomes (first catch and last child) the open rhymes would give, and how many share the commonest.
+- With twelve or fewer open, it lists each outcome with its rhymes, by first catch and then last child. With none open, or too few children, it says so. A rehearsal and the big game have no forecast.
+
+**Help and the ribbon**
+
+- "Check my slate" counts the open rhymes that the rings rule out, and the crossed-out ones that still fit. It names none, and the numbers go when the slate or the clues change.
+- "Mark it for me" leaves open exactly the rhymes that fit, as one change for Undo. Neither counts a ring that's still being shown for the first time.
+- Either of those, or Suggest a ring, makes the game helped, and nothing takes that back. Checking a guess, rehearsing and the forecast are free. The page says what help costs, and shows when it has been used. Each new game starts unhelped, even at an old secret.
+- Three stars in a game that wasn't helped earn the yard a ribbon, which appears on its tab and in the verdict when the stars do. No later game takes it away.
+- Each yard's marks, help and ribbon are saved, and a shared link carries none of them. A damaged slate is a damaged game, whose yard keeps an earlier ribbon.
+- A save from before the slate keeps its games, rings and stars, and opens with no marks or ribbons. A game in it that has played a ring counts as helped.
 
 ## What's proved
 
