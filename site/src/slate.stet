@@ -1,0 +1,63 @@
+// The player's own marks on a yard's rhymes. Nothing here knows the secret or the clues.
+import json { Json }
+import ./rhyme { Beats, Rhyme }
+import ./yard { Yard }
+
+// The rhymes that share whatever is filled in. A single verse is both first and second.
+pub data Group {
+  first: Beats? = none,
+  second: Beats? = none,
+  skips_hats: Bool? = none,
+  reverses: Bool? = none,
+}
+
+pub fn Group.only(rhyme: Rhyme) -> Group {
+  claim every other: Rhyme { result.has(other) == (other == rhyme) }
+
+  Group {
+    first: rhyme.first,
+    second: rhyme.second,
+    skips_hats: rhyme.skips_hats,
+    reverses: rhyme.reverses,
+  }
+}
+
+pub fn Group.has(self, rhyme: Rhyme) -> Bool {
+  (@first is none or @first == rhyme.first)
+    and (@second is none or @second == rhyme.second)
+    and (@skips_hats is none or @skips_hats == rhyme.skips_hats)
+    and (@reverses is none or @reverses == rhyme.reverses)
+}
+
+pub data Slate { crossed_out: Set<Rhyme> }
+pub Slate is Json
+
+pub fn Slate.new() -> Slate { Slate { crossed_out: Set<Rhyme>() } }
+
+// Whether every mark is on a rhyme that the yard allows.
+pub fn Slate.suits(self, yard: Yard) -> Bool { @crossed_out.all(rhyme => yard.allows(rhyme)) }
+
+pub fn Slate.open(self, yard: Yard) -> List<Rhyme> {
+  claim every rhyme: Rhyme {
+    result.has(rhyme) == (yard.allows(rhyme) and not @crossed_out.has(rhyme))
+  }
+
+  claim result.all_distinct(rhyme => rhyme)
+
+  yard.theories().filter(rhyme => not @crossed_out.has(rhyme))
+}
+
+// Returns this slate with a group crossed out or reopened, and every other rhyme as it was.
+pub fn Slate.marked(self, yard: Yard, group: Group, is_crossed_out: Bool) -> Slate {
+  claim result.suits(yard)
+  claim every rhyme: Rhyme {
+    if yard.allows(rhyme) {
+      result.crossed_out.has(rhyme)
+        == if group.has(rhyme) { is_crossed_out } else { @crossed_out.has(rhyme) }
+    }
+  }
+
+  crossed_out = yard.theories()
+    .filter(rhyme => if group.has(rhyme) { is_crossed_out } else { @crossed_out.has(rhyme) })
+  Slate { crossed_out: Set.of(crossed_out) }
+}
