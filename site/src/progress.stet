@@ -3,10 +3,11 @@ import json { Json }
 import ./counting { Ring }
 import ./game { Answer, Game }
 import ./guess { Guess }
+import ./slate { Slate }
 import ./yard { SecretNumber, Yard, secret_numbers }
 
 // This is all that a player can do to a game.
-pub type Move = guess(Guess) | try_ring(Ring) | join_big_game | answer(Answer)
+pub type Move = guess(Guess) | mark(Slate) | try_ring(Ring) | join_big_game | answer(Answer)
 
 // `stars` is for this game, and `earlier_stars` is the best of those before it in the same yard.
 pub type Visit {
@@ -14,15 +15,19 @@ pub type Visit {
   pub readonly guess: Guess = Guess {},
   pub readonly stars: Int = 0,
   pub readonly earlier_stars: Int = 0,
+  pub readonly slate: Slate = Slate(),
 }
   // A saved visit is checked against these as it's read.
   claim 0 <= @stars <= 3 and 0 <= @earlier_stars <= 3
   claim @guess.is_offered_in(@game.yard)
   claim @stars == @game.stars()
+  claim @slate.suits(@game.yard)
 
 pub Visit is Json
 
 pub fn Visit.best_stars(self) -> Int { max(@stars, @earlier_stars) }
+
+pub fn Visit.is_answered(self) -> Bool { @game.phase is :over(_) }
 
 fn Visit.play(edit self, move: Move) {
   claim @game.yard == old @game.yard and @game.number == old @game.number
@@ -30,6 +35,7 @@ fn Visit.play(edit self, move: Move) {
 
   match move {
     :guess(chosen) => if chosen.is_offered_in(@game.yard) { @guess = chosen }
+    :mark(marked) => if not @is_answered() and marked.suits(@game.yard) { @slate = marked }
     :try_ring(ring) => @game.try_ring(ring)
     :join_big_game => @game.join_big_game()
     :answer(given) => {
@@ -46,6 +52,7 @@ spec fn is_outcome(before: Visit, move: Move, after: Visit) -> Bool {
   match move {
     :guess(chosen) => now == was
       and if chosen.is_offered_in(was.yard) { after.guess == chosen } else { keeps_guess }
+    :mark(_) => now == was and keeps_guess
     :try_ring(ring) => keeps_guess
       and now.phase == was.phase
       and if was.may_try(ring) and not was.rings.has(ring) {
@@ -69,6 +76,15 @@ spec fn is_outcome(before: Visit, move: Move, after: Visit) -> Bool {
           } else {
             now.phase == was.phase
           }
+  }
+}
+
+// Whether the slate is as this move should leave it. No marks are refused for being wrong.
+spec fn has_right_slate(before: Visit, move: Move, after: Visit) -> Bool {
+  if before.game.phase is :over(_) { return after.slate == before.slate }
+  match move {
+    :mark(marked) if marked.suits(before.game.yard) => after.slate == marked
+    else => after.slate == before.slate
   }
 }
 
@@ -133,6 +149,7 @@ pub fn Progress.play(edit self, seen: Visit, move: Move) -> Bool {
   claim result == ((old self).visit(yard, seen.game.number) == seen)
   claim if result { @yard == yard and @lost == old @lost } else { identical(self, old self) }
   claim if result { is_outcome(seen, move, @visit(yard, 0)) }
+  claim if result { has_right_slate(seen, move, @visit(yard, 0)) }
   claim if result and seen.game.phase != :trying_rings {
     @visit(yard, 0).game.big_ring() == seen.game.big_ring()
   }
@@ -185,6 +202,7 @@ pub fn Progress.begin(edit self, seen: Visit, number: SecretNumber) -> Bool {
   // Opening a link to the secret that's being played doesn't give its rings back.
   claim if result and seen.game.number == number { @visit(yard, 0) == seen }
   claim if result and seen.game.number != number { @visit(yard, 0).game == Game(yard, number) }
+  claim if result and seen.game.number != number { @visit(yard, 0).slate == Slate() }
 
   if not @still_has(seen) { return false }
   @put(

@@ -1,5 +1,6 @@
 import ./final_ring { safe_place }
 import ./helpers { ring_of }
+import ./slate { Group }
 
 test "a new secret is never the one before" (yard: Yard, number: SecretNumber) {
   expect yard.secret(number_after(Game(yard, number), number)) != yard.secret(number)
@@ -50,12 +51,31 @@ test "a guess with a custom that the yard doesn't offer is refused" (yard: Yard,
   expect progress.visit(yard, 1).guess == if is_offered { chosen } else { Guess {} }
 }
 
+fn without_fours(yard: Yard) -> Slate { Slate().marked(yard, Group { first: 4 }, true) }
+
+test "marks are kept until the answer, and a new secret starts with none" {
+  var progress = Progress()
+  make_move(edit progress, :green, 1, :mark(without_fours(:green)))
+  name_the_secret(edit progress, :green, 1)
+  make_move(edit progress, :green, 1, :mark(Slate()))
+  expect progress.visit(:green, 0).slate.open(:green).size == 18
+  begin_secret(edit progress, :green, 2)
+  expect progress.visit(:green, 0).slate.open(:green).size == 20
+}
+
+test "a mark on a rhyme that the yard doesn't allow is refused" {
+  var progress = Progress()
+  make_move(edit progress, :green, 1, :mark(without_fours(:fair)))
+  expect progress.visit(:green, 0).slate == Slate()
+}
+
 // Every yard has a best from an earlier game, and two of them have a finished game too.
 fn well_played() -> Progress {
   var progress = Progress()
   for yard in Yard.all {
     progress.put(Visit { game: Game(yard, 1), earlier_stars: 3 - Int(yard) % 3 })
     make_move(edit progress, yard, 1, :guess(Guess { first: 4 }))
+    make_move(edit progress, yard, 1, :mark(without_fours(yard)))
     make_move(edit progress, yard, 1, :try_ring(ring_of(".^..^..^.")))
     if yard is :school | :fair { name_the_secret(edit progress, yard, 1) }
   }
@@ -63,7 +83,10 @@ fn well_played() -> Progress {
   progress
 }
 
-const fields = ["yard", "number", "hats", "phase", "first", "guess", "stars", "earlier_stars"]
+const fields = [
+  "yard", "number", "hats", "phase", "first", "guess", "stars", "earlier_stars", "slate",
+  "crossed_out",
+]
 
 test "damage to one yard's save costs only that game, and its best only if that's what is damaged" {
   set_time_limit(120s)
@@ -82,6 +105,28 @@ test "damage to one yard's save costs only that game, and its best only if that'
         == if yard == harmed { Visit { game: Game(yard, 7), earlier_stars } } else { was }
     }
   }
+}
+
+test "a slate that couldn't have been marked is a damaged game" {
+  var played = Progress()
+  played.put(Visit { game: Game(:school, 1), earlier_stars: 2, slate: without_fours(:school) })
+  four = `{"first":4,"second":4,"skips_hats":false,"reverses":false}`
+  damaged = json.encode(played).replace(
+    `{"crossed_out":[` + four + "]}",
+    each(
+      "null",
+      `{}`,
+      `{"crossed_out":null}`,
+      `{"crossed_out":[{"first":4,"second":5}]}`,
+      `{"crossed_out":[{"first":4,"second":4,"reverses":true}]}`,
+      `{"crossed_out":[{"first":13,"second":13}]}`,
+      `{"crossed_out":[` + "{four},{four}]}",
+    ),
+  )
+
+  loaded = read_save(damaged, 7) else panic("all was lost")
+  expect loaded.lost == [some(:school)]
+  expect loaded.visit(:school, 0) == Visit { game: Game(:school, 7), earlier_stars: 2 }
 }
 
 test "a save that was left in an unknown yard keeps every game" {
