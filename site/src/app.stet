@@ -10,6 +10,7 @@ import ./notebook { Notebook }
 import ./peek
 import ./replay
 import ./session
+import ./slate_panel { SlatePanel }
 import ./stage { Stage }
 import ./welcome { Welcome }
 import ./yard_bar { YardTabs }
@@ -49,5 +50,6 @@ view Panels() {
       <Notebook/>
       <GuessPanel/>
     }
+    <SlatePanel key={(session.current.yard, session.current.number)}/>
   </div>
 }

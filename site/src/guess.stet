@@ -12,6 +12,18 @@ pub data Guess {
 
 pub Guess is Json
 
+pub fn Guess.naming(rhyme: Rhyme) -> Guess {
+  claim result.rhyme() == rhyme
+  claim every yard: Yard { result.is_offered_in(yard) == yard.allows(rhyme) }
+
+  Guess {
+    first: rhyme.first,
+    second: if rhyme.has_two_verses() { rhyme.second } else { none },
+    skips_hats: rhyme.skips_hats,
+    reverses: rhyme.reverses,
+  }
+}
+
 // Returns none until a length has been chosen. With no second verse, the first is repeated.
 pub fn Guess.rhyme(self) -> Rhyme? {
   first = try @first

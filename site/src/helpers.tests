@@ -49,3 +49,15 @@ pub fn ring_shown(tab: BrowserTab) -> Ring {
 pub fn ring_repeating(picture: Str, size: Size) -> Ring {
   ring_of(picture.repeat(size).first_bytes(size))
 }
+
+pub fn play_ring(tab: BrowserTab) {
+  tab.click("Play this ring")
+  tab.click("Skip")
+}
+
+// Reads how many rhymes the slate says are open, and checks that it draws as many.
+pub fn open_count(tab: BrowserTab) -> Int {
+  said = tab.texts(css(".open-count strong"))[0].to_int() else panic("the slate has no count")
+  expect tab.count(css(".rhyme:not(.crossed-out)")) == said
+  said
+}

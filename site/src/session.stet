@@ -7,6 +7,7 @@ import ./game { Answer }
 import ./guess { Guess }
 import ./losses
 import ./progress { Move, Progress, Visit, read_save }
+import ./slate { Slate }
 import ./yard { SecretNumber, Yard, secret_numbers }
 
 var fresh_number: SecretNumber = Random.below(secret_numbers)
@@ -15,6 +16,9 @@ live saved = storage.slot("counting-out-secret", Progress(), from_text: read_sav
 live visit = visit_to(@saved.value.yard)
 pub live current = @visit.game
 pub live guess = @visit.guess
+pub live slate = @visit.slate
+pub live open_rhymes = @slate.open(@current.yard)
+pub live is_answered = @visit.is_answered()
 pub live clues = @current.clues()
 pub live survivors = @current.survivors()
 pub live verdict = @current.verdict()
@@ -34,6 +38,9 @@ pub fn begin(seen: Visit, number: SecretNumber) -> Bool {
 pub fn keep_secret() -> Bool { begin(@visit, @current.number) }
 
 pub fn set_guess(chosen: Guess) { _ = play(:guess(chosen)) }
+
+// Returns false if the change was dropped.
+pub fn set_slate(marked: Slate) -> Bool { play(:mark(marked)) }
 
 // Returns what may be seen of the ring. That's read back from the save, so it has been paid for.
 pub fn try_ring(ring: Ring) -> Glimpse? {

@@ -1,5 +1,5 @@
 import test_tabs { BrowserTab, css, open_blank_tab, open_tab, wait }
-import ./helpers { ring_repeating, ring_shown }
+import ./helpers { play_ring, ring_repeating, ring_shown }
 
 with test_tabs
 
@@ -234,11 +234,6 @@ test "there's no notice if no game was lost" {
   )
   expect tab.count(css(".toast")) == 0
   expect open_tab("/", browser: "new").count(css(".toast")) == 0
-}
-
-fn play_ring(tab: BrowserTab) {
-  tab.click("Play this ring")
-  tab.click("Skip")
 }
 
 // A tab that's frozen, or in the back/forward cache, misses another tab's saves like this.

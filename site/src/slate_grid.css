@@ -1,0 +1,38 @@
+.rhymes { container-type: inline-size; display: grid; gap: 2px; padding: 0.5rem; border-radius: 10px; background: #2f3d38; color: #fbf6e6; }
+[role="row"] { display: grid; grid-template-columns: repeat(10, minmax(0, 1fr)); gap: 2px; }
+.customs { color: #ffe08a; font-size: 0.85rem; }
+.customs:not(:first-child) { margin-top: 0.45rem; }
+
+.rhyme {
+  display: block;
+  width: 100%;
+  height: 1.75rem;
+  padding: 0;
+  border-radius: 5px;
+  background: #4a5d56;
+  color: inherit;
+  font-size: 0.95rem;
+  font-weight: 600;
+  text-align: center;
+  white-space: nowrap;
+  opacity: 1;
+  touch-action: manipulation;
+
+  /* The slate's bar stays at the top of the window, and mustn't hide the square with the focus. */
+  scroll-margin-top: 7rem;
+}
+
+.two-verses { font-size: min(0.78rem, 3.1cqw); font-weight: 400; }
+.rhyme:focus-visible { outline: 2px solid #fff; outline-offset: 0; }
+
+/* A stroke goes through the square. Forced colors remove that, so there its number is struck out. */
+.crossed-out {
+  background: linear-gradient(to top right, transparent calc(50% - 1px), #e58f7e 0 calc(50% + 1px), transparent 0);
+  color: #a9b5af;
+}
+
+@media (forced-colors: active) {
+  .crossed-out { text-decoration: line-through; }
+}
+
+.guessed { border: 2px solid var(--safe); }

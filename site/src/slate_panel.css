@@ -1,0 +1,17 @@
+.slate { grid-template-columns: minmax(0, 1fr); }
+
+/* Lantern Night's slate is taller than the window, so this stays in reach. */
+.bar {
+  position: sticky;
+  top: 0;
+  z-index: 1;
+  display: flex;
+  flex-wrap: wrap;
+  align-items: center;
+  gap: 0.3rem 0.5rem;
+  padding-block: 0.3rem;
+  background: var(--sheet);
+}
+
+.open-count { flex: 1 0 7rem; white-space: nowrap; }
+.key { font-size: 0.82rem; }

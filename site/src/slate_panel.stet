@@ -1,0 +1,43 @@
+// Where the player works the rhyme out.
+import ./guess { Guess }
+import ./rhyme { Rhyme }
+import ./session
+import ./slate { Group }
+import ./slate_grid { SlateGrid }
+
+pub view SlatePanel() {
+  var is_guessing = false
+  live yard = session.current.yard
+
+  fn press(rhyme: Rhyme) {
+    if @is_guessing { return session.set_guess(Guess.naming(rhyme)) }
+    is_open = not session.slate.crossed_out.has(rhyme)
+    _ = session.set_slate(session.slate.marked(@yard, Group.only(rhyme), is_open))
+  }
+
+  <section class="panel slate" aria-label="Your slate">
+    <header>
+      <h2>"Your slate"</h2>
+    </header>
+    <div class="bar">
+      <p class="open-count" role="status">
+        <strong>"{session.open_rhymes.size}"</strong> " of {@yard.theories().size} open"
+      </p>
+      if not session.is_answered {
+        <div class="segmented" role="group" aria-label="What a tap on a rhyme does">
+          <button class="small" aria-pressed={not @is_guessing} on.click={@is_guessing = false}>
+            "Tap to mark"
+          </button>
+          <button class="small" aria-pressed={@is_guessing} on.click={@is_guessing = true}>
+            "Tap to guess"
+          </button>
+        </div>
+      }
+    </div>
+    <SlateGrid yard={@yard} on.press={press(value)}/>
+    <p class="key muted">
+      if @yard.may_alternate { "8·12 is 8 then 12 beats. " }
+      "Your guess has a gold edge. The arrow keys move among the rhymes."
+    </p>
+  </section>
+}
