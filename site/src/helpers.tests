@@ -61,3 +61,11 @@ pub fn open_count(tab: BrowserTab) -> Int {
   expect tab.count(css(".rhyme:not(.crossed-out)")) == said
   said
 }
+
+pub const key = "counting-out-secret"
+pub const dropped = "That wasn't done, because another tab had changed this game."
+
+// A tab that's frozen, or in the back/forward cache, misses another tab's saves like this.
+pub fn miss_save(stale: BrowserTab, other: BrowserTab) {
+  stale.store(:local, key, other.stored(:local, key), is_heard: false)
+}

@@ -1,9 +1,7 @@
 import test_tabs { BrowserTab, css, open_blank_tab, open_tab, wait }
-import ./helpers { play_ring, ring_repeating, ring_shown }
+import ./helpers { key, miss_save, play_ring, ring_repeating, ring_shown }
 
 with test_tabs
-
-const key = "counting-out-secret"
 
 // The first release saved this, before a save was held to the rules. Only the spacing is new.
 const first_release = """
@@ -234,11 +232,6 @@ test "there's no notice if no game was lost" {
   )
   expect tab.count(css(".toast")) == 0
   expect open_tab("/", browser: "new").count(css(".toast")) == 0
-}
-
-// A tab that's frozen, or in the back/forward cache, misses another tab's saves like this.
-fn miss_save(stale: BrowserTab, other: BrowserTab) {
-  stale.store(:local, key, other.stored(:local, key), is_heard: false)
 }
 
 test "a tab that missed the last ring being spent doesn't show one more" {

@@ -1,5 +1,8 @@
 // Where the player works the rhyme out.
+import icons { Icon }
+import ./group_marker { GroupMarker }
 import ./guess { Guess }
+import ./marking
 import ./rhyme { Rhyme }
 import ./session
 import ./slate { Group }
@@ -11,19 +14,22 @@ pub view SlatePanel() {
 
   fn press(rhyme: Rhyme) {
     if @is_guessing { return session.set_guess(Guess.naming(rhyme)) }
-    is_open = not session.slate.crossed_out.has(rhyme)
-    _ = session.set_slate(session.slate.marked(@yard, Group.only(rhyme), is_open))
+    marking.mark(Group.only(rhyme), not session.slate.crossed_out.has(rhyme))
   }
 
   <section class="panel slate" aria-label="Your slate">
     <header>
       <h2>"Your slate"</h2>
     </header>
+    if not session.is_answered { <GroupMarker yard={@yard}/> }
     <div class="bar">
       <p class="open-count" role="status">
         <strong>"{session.open_rhymes.size}"</strong> " of {@yard.theories().size} open"
       </p>
       if not session.is_answered {
+        <button class="small" disabled={not marking.can_undo} on.click={marking.take_back()}>
+          <Icon name={icons.undo_2}/>"Undo"
+        </button>
         <div class="segmented" role="group" aria-label="What a tap on a rhyme does">
           <button class="small" aria-pressed={not @is_guessing} on.click={@is_guessing = false}>
             "Tap to mark"

@@ -1,0 +1,38 @@
+// Changing the slate, and taking changes back.
+import extra/undo
+import ./session
+import ./slate { Group, Slate }
+
+var history = undo.History<Slate>.new(max_steps: Size.max_items())
+
+live sheet = (session.current.yard, session.current.number, session.slate)
+
+// This is the sheet as this tab's own last change left it.
+var own_sheet = @sheet
+
+pub live can_undo = @history.can_undo()
+
+task end_history {
+  restart on @sheet
+
+  if @sheet != @own_sheet { @history.clear() }
+}
+
+pub fn mark(group: Group, is_crossed_out: Bool) {
+  before = session.slate
+  if session.set_slate(before.marked(session.current.yard, group, is_crossed_out)) {
+    record(before)
+  }
+}
+
+fn record(before: Slate) {
+  if session.slate != before { @history.record(before) }
+  @own_sheet = @sheet
+}
+
+// If the change is dropped, its step is put back.
+pub fn take_back() {
+  var slate = copy session.slate
+  if not @history.undo(edit slate) { return }
+  if session.set_slate(slate) { @own_sheet = @sheet } else { @history.redo(edit slate) }
+}
