@@ -25,10 +25,10 @@ h1 { margin: 0 auto 0 0; font-size: 1.75rem; }
 
 main { padding: 0; }
 
-/* The picture is as wide as it can be while it and its controls still fit the window's height. */
+/* The picture is as wide as it can be while it, its controls and the forecast still fit the window's height. */
 .game {
   display: grid;
-  grid-template-columns: minmax(0, max(36rem, (100dvh - 11.75rem) * 760 / 640)) minmax(23rem, 1fr);
+  grid-template-columns: minmax(0, max(36rem, (100dvh - 13.75rem) * 760 / 640)) minmax(23rem, 1fr);
   gap: 1.25rem;
   align-items: start;
   padding: 0;

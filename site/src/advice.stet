@@ -1,6 +1,6 @@
 // Suggesting a ring to try. This is never told the secret, so it knows no more than the player.
-import ./clue { Glimpse, glimpse }
 import ./counting { Ring }
+import ./forecast { split }
 import ./lineup { Child, is_practice_ring, smallest_ring }
 import ./rhyme { Rhyme }
 
@@ -19,17 +19,11 @@ fn possible_rings() -> List<Ring> {
   rings
 }
 
-// Groups the theories by what each says would be seen.
-fn split(theories: [Rhyme], ring: Ring) -> List<List<Rhyme>> {
-  var groups = Map<Glimpse, List<Rhyme>>()
-  for theory in theories { groups.get_or_insert(glimpse(ring, theory), []).push(theory) }
-  groups.values()
-}
-
 // Picks the ring that leaves the fewest theories on average, and the smallest if several do.
 pub fn best_ring(theories: [Rhyme]) -> Ring {
   claim is_practice_ring(result)
 
-  possible_rings().min_by(ring => split(theories, ring).sum(group => group.size * group.size))
+  possible_rings()
+      .min_by(ring => split(theories, ring).values().sum(group => group.size * group.size))
     else panic("the bench can't make a ring")
 }

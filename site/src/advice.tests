@@ -8,7 +8,7 @@ test "every ring that might be suggested can be made from the bench" {
 // Returns the most rings that the advice takes to leave one theory, whichever is the secret.
 fn rings_needed(theories: [Rhyme]) -> Int {
   if theories.size == 1 { return 0 }
-  groups = split(theories, best_ring(theories))
+  groups = split(theories, best_ring(theories)).values()
   if groups.size == 1 { panic("no ring tells these theories apart") }
   1 + (groups.map(group => rings_needed(group)).max() else 0)
 }

@@ -12,9 +12,12 @@ pub var lineup = Lineup([:ada, :ben, :gus, :cleo, :dev])
 
 data Held { child: Child, angle: F64 }
 
-pub view ArrangedRing() {
-  var held: Held? = none
+var held: Held? = none
 
+// A drag only changes what's shown until it's dropped, so there's nothing for a cancel to undo.
+pub live shown = if @held is some(held) { moved(@lineup, held) } else { @lineup }
+
+pub view ArrangedRing() {
   // Letting go after a drag still sends a click, which mustn't take the child away.
   var has_dragged = false
   live drag = dragging.drag<Child>(
@@ -24,8 +27,6 @@ pub view ArrangedRing() {
     on.cancel: @held = none,
   )
 
-  // A drag only changes what's shown until it's dropped, so there's nothing for a cancel to undo.
-  live shown = if @held is some(held) { moved(@lineup, held) } else { @lineup }
   live seen = session.clues.first_where(clue => clue.ring == @shown.ring())?.seen
 
   fn press(child: Child, event: PointerEvent) {
@@ -46,6 +47,9 @@ pub view ArrangedRing() {
     @lineup = @shown
     @held = none
   }
+
+  // Something else may have taken the stage in the middle of a drag.
+  task let_go { @held = none }
 
   task cancel_on_escape {
     run while @held is not none

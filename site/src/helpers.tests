@@ -69,3 +69,8 @@ pub const dropped = "That wasn't done, because another tab had changed this game
 pub fn miss_save(stale: BrowserTab, other: BrowserTab) {
   stale.store(:local, key, other.stored(:local, key), is_heard: false)
 }
+
+pub fn arrange(tab: BrowserTab, names: [Str]) {
+  tab.click("Clear the ring")
+  for name in names { tab.click(name) }
+}

@@ -4,6 +4,7 @@ import ./big_game { PlaceControls, PlacePrompt, WaitingRing }
 import ./ending { FinishedControls, FinishedRing }
 import ./figures { ArchArms, ArchKeepers }
 import ./film { Frame }
+import ./forecast_strip { ForecastStrip }
 import ./game { Answer }
 import ./layout
 import ./peek { Eyelids, Peek, PeekControls, PeekedRing }
@@ -69,6 +70,7 @@ pub view Stage() {
         :finished(_) => <FinishedControls/>
       }
     </div>
+    if @show is :arranging | :peeking(_) { <ForecastStrip/> }
   </section>
 }
 
