@@ -102,6 +102,20 @@ pub spec fn Game.is_possible(self, theory: Rhyme) -> Bool {
   @yard.allows(theory) and @rings.all(ring => glimpse(ring, theory) == glimpse(ring, @secret()))
 }
 
+// Returns the theories that fit, leaving out a ring that the player is still being shown.
+pub fn Game.fitting(self, unseen: Ring?) -> List<Rhyme> {
+  claim every theory: Rhyme { result.has(theory) == @fits(theory, unseen) }
+  claim result.has(@secret())
+
+  clue.survivors(@yard.theories(), @clues().filter(clue => clue.ring != unseen))
+}
+
+pub spec fn Game.fits(self, theory: Rhyme, unseen: Ring?) -> Bool {
+  @yard.allows(theory) and every ring in @rings {
+    ring == unseen or glimpse(ring, theory) == glimpse(ring, @secret())
+  }
+}
+
 pub fn Game.suggestion(self) -> Ring { advice.best_ring(@survivors()) }
 
 // The final ring is chosen by the secret, so it isn't shown until the big game has been joined.
@@ -260,6 +274,7 @@ pub proof fn only_the_clues_show(ours: Game, theirs: Game) {
 
   claim ours.clues() == theirs.clues()
   claim ours.survivors() == theirs.survivors()
+  claim every unseen: Ring? { ours.fitting(unseen) == theirs.fitting(unseen) }
   claim ours.suggestion() == theirs.suggestion()
   claim every ring: Ring { ours.may_try(ring) == theirs.may_try(ring) }
   claim ours.big_ring() is none and ours.stars() == 0

@@ -10,7 +10,10 @@ pub view GroupMarker(yard: Yard) {
 
   <div class="group" role="group" aria-label="A group of rhymes">
     <div class="choices">
-      <Length label={if yard.may_alternate { "First verse" } else { "Verse" }} chosen={edit @group.first}/>
+      <Length
+        label={if yard.may_alternate { "First verse" } else { "Verse" }}
+        chosen={edit @group.first}
+      />
       if yard.may_alternate { <Length label="Second verse" chosen={edit @group.second}/> }
       if yard.may_skip_hats {
         <Custom label="Hats" yes="Skipped" no="Not skipped" chosen={edit @group.skips_hats}/>

@@ -3,11 +3,20 @@ import json { Json }
 import ./counting { Ring }
 import ./game { Answer, Game }
 import ./guess { Guess }
-import ./slate { Slate }
+import ./rhyme { Rhyme }
+import ./slate { Check, Slate }
 import ./yard { SecretNumber, Yard, secret_numbers }
 
-// This is all that a player can do to a game.
-pub type Move = guess(Guess) | mark(Slate) | try_ring(Ring) | join_big_game | answer(Answer)
+// This is all that a player can do to a game. `ask_for_help` pays for a suggestion or a check, and
+// `unseen` is a ring that's still being shown for the first time.
+pub type Move =
+  | guess(Guess)
+  | mark(Slate)
+  | ask_for_help
+  | mark_for_me(unseen: Ring?)
+  | try_ring(Ring)
+  | join_big_game
+  | answer(Answer)
 
 // `stars` is for this game, and `earlier_stars` is the best of those before it in the same yard.
 pub type Visit {
@@ -16,6 +25,9 @@ pub type Visit {
   pub readonly stars: Int = 0,
   pub readonly earlier_stars: Int = 0,
   pub readonly slate: Slate = Slate(),
+
+  // Each move records this, so it's none in a new game and in a save from before the slate.
+  helped: Bool? = none,
 }
   // A saved visit is checked against these as it's read.
   claim 0 <= @stars <= 3 and 0 <= @earlier_stars <= 3
@@ -29,13 +41,43 @@ pub fn Visit.best_stars(self) -> Int { max(@stars, @earlier_stars) }
 
 pub fn Visit.is_answered(self) -> Bool { @game.phase is :over(_) }
 
+// Suggestions were once free, so an older game that has played a ring counts as helped.
+pub fn Visit.is_helped(self) -> Bool { @helped else (not @game.rings.is_empty()) }
+
+// Help is given only once it has been paid for.
+pub fn Visit.suggestion(self) -> Ring? {
+  claim result == if @is_helped() { some(@game.suggestion()) } else { none }
+
+  if @is_helped() { @game.suggestion() } else { none }
+}
+
+pub fn Visit.check(self, unseen: Ring?) -> Check? {
+  claim (result is not none) == @is_helped()
+  claim if result is some(check) {
+    check.ruled_out == @game.yard.theories()
+      .count(rhyme => not @slate.crossed_out.has(rhyme) and not @game.fits(rhyme, unseen))
+  }
+
+  claim if result is some(check) {
+    check.still_fit == @game.yard.theories()
+      .count(rhyme => @slate.crossed_out.has(rhyme) and @game.fits(rhyme, unseen))
+  }
+
+  if @is_helped() { @slate.check(@game.yard, @game.fitting(unseen)) } else { none }
+}
+
 fn Visit.play(edit self, move: Move) {
   claim @game.yard == old @game.yard and @game.number == old @game.number
   claim @stars >= old @stars and @earlier_stars == old @earlier_stars
 
+  @helped = @is_helped() or (move is :ask_for_help | :mark_for_me(_) and not @is_answered())
   match move {
     :guess(chosen) => if chosen.is_offered_in(@game.yard) { @guess = chosen }
     :mark(marked) => if not @is_answered() and marked.suits(@game.yard) { @slate = marked }
+    :ask_for_help => {}
+    :mark_for_me(unseen) => if not @is_answered() {
+      @slate = Slate.leaving_open(@game.yard, @game.fitting(unseen))
+    }
     :try_ring(ring) => @game.try_ring(ring)
     :join_big_game => @game.join_big_game()
     :answer(given) => {
@@ -52,7 +94,7 @@ spec fn is_outcome(before: Visit, move: Move, after: Visit) -> Bool {
   match move {
     :guess(chosen) => now == was
       and if chosen.is_offered_in(was.yard) { after.guess == chosen } else { keeps_guess }
-    :mark(_) => now == was and keeps_guess
+    :mark(_) | :ask_for_help | :mark_for_me(_) => now == was and keeps_guess
     :try_ring(ring) => keeps_guess
       and now.phase == was.phase
       and if was.may_try(ring) and not was.rings.has(ring) {
@@ -84,7 +126,19 @@ spec fn has_right_slate(before: Visit, move: Move, after: Visit) -> Bool {
   if before.game.phase is :over(_) { return after.slate == before.slate }
   match move {
     :mark(marked) if marked.suits(before.game.yard) => after.slate == marked
+    :mark_for_me(unseen) => every rhyme: Rhyme {
+      after.slate.crossed_out.has(rhyme)
+        == (before.game.yard.allows(rhyme) and not before.game.fits(rhyme, unseen))
+    }
     else => after.slate == before.slate
+  }
+}
+
+// Whether this move makes the game helped.
+spec fn costs_help(before: Visit, move: Move) -> Bool {
+  match move {
+    :ask_for_help | :mark_for_me(_) => before.game.phase is not :over(_)
+    :guess(_) | :mark(_) | :try_ring(_) | :join_big_game | :answer(_) => false
   }
 }
 
@@ -150,6 +204,10 @@ pub fn Progress.play(edit self, seen: Visit, move: Move) -> Bool {
   claim if result { @yard == yard and @lost == old @lost } else { identical(self, old self) }
   claim if result { is_outcome(seen, move, @visit(yard, 0)) }
   claim if result { has_right_slate(seen, move, @visit(yard, 0)) }
+  claim if result {
+    @visit(yard, 0).is_helped() == (seen.is_helped() or costs_help(seen, move))
+  }
+
   claim if result and seen.game.phase != :trying_rings {
     @visit(yard, 0).game.big_ring() == seen.game.big_ring()
   }
@@ -202,7 +260,9 @@ pub fn Progress.begin(edit self, seen: Visit, number: SecretNumber) -> Bool {
   // Opening a link to the secret that's being played doesn't give its rings back.
   claim if result and seen.game.number == number { @visit(yard, 0) == seen }
   claim if result and seen.game.number != number { @visit(yard, 0).game == Game(yard, number) }
-  claim if result and seen.game.number != number { @visit(yard, 0).slate == Slate() }
+  claim if result and seen.game.number != number {
+    @visit(yard, 0).slate == Slate() and not @visit(yard, 0).is_helped()
+  }
 
   if not @still_has(seen) { return false }
   @put(

@@ -1,5 +1,5 @@
 import ./final_ring { safe_place }
-import ./helpers { ring_of }
+import ./helpers { order_by_queue, ring_of }
 import ./slate { Group }
 
 test "a new secret is never the one before" (yard: Yard, number: SecretNumber) {
@@ -69,6 +69,40 @@ test "a mark on a rhyme that the yard doesn't allow is refused" {
   expect progress.visit(:green, 0).slate == Slate()
 }
 
+test "help is given once it's asked for, and can't be asked for after the answer" {
+  var progress = Progress()
+  make_move(edit progress, :school, 1, :try_ring(ring_of("..^..")))
+  expect progress.visit(:school, 0).check(none) is none
+  expect progress.visit(:school, 0).suggestion() is none
+
+  var helped = copy progress
+  make_move(edit helped, :school, 1, :ask_for_help)
+  expect helped.visit(:school, 0).check(none) == Check { ruled_out: 9, still_fit: 0 }
+  expect helped.visit(:school, 0).check(ring_of("..^..")) == Check { ruled_out: 0, still_fit: 0 }
+
+  name_the_secret(edit progress, :school, 1)
+  answered = copy progress
+  make_move(edit progress, :school, 1, each(Move.ask_for_help, Move.mark_for_me(none)))
+  expect progress == answered
+}
+
+test "marking for the player leaves open just what a queue of children would" (
+  number: SecretNumber,
+) {
+  yard = each(Yard.school, Yard.fair, Yard.night)
+  (seen, unseen) = (ring_of(".^..^."), ring_of("...."))
+  var progress = Progress()
+  for move in [Move.try_ring(seen), Move.try_ring(unseen), Move.mark_for_me(unseen)] {
+    make_move(edit progress, yard, number, move)
+  }
+
+  truth = order_by_queue(seen, yard.secret(number))
+  expect progress.visit(yard, 0).slate.open(yard) == yard.theories().filter(theory => {
+    order = order_by_queue(seen, theory)
+    order.first() == truth.first() and order.last() == truth.last()
+  })
+}
+
 // Every yard has a best from an earlier game, and two of them have a finished game too.
 fn well_played() -> Progress {
   var progress = Progress()
@@ -84,7 +118,7 @@ fn well_played() -> Progress {
 }
 
 const fields = [
-  "yard", "number", "hats", "phase", "first", "guess", "stars", "earlier_stars", "slate",
+  "yard", "number", "hats", "phase", "first", "guess", "stars", "earlier_stars", "helped", "slate",
   "crossed_out",
 ]
 

@@ -61,3 +61,22 @@ pub fn Slate.marked(self, yard: Yard, group: Group, is_crossed_out: Bool) -> Sla
     .filter(rhyme => if group.has(rhyme) { is_crossed_out } else { @crossed_out.has(rhyme) })
   Slate { crossed_out: Set.of(crossed_out) }
 }
+
+pub fn Slate.leaving_open(yard: Yard, fitting: [Rhyme]) -> Slate {
+  claim every rhyme: Rhyme {
+    result.crossed_out.has(rhyme) == (yard.allows(rhyme) and not fitting.has(rhyme))
+  }
+
+  Slate { crossed_out: Set.of(yard.theories().filter(rhyme => not fitting.has(rhyme))) }
+}
+
+// This counts the open rhymes that don't fit, and the crossed-out ones that do.
+pub data Check { ruled_out: Size, still_fit: Size }
+
+pub fn Slate.check(self, yard: Yard, fitting: [Rhyme]) -> Check {
+  rhymes = yard.theories()
+  Check {
+    ruled_out: rhymes.count(rhyme => not @crossed_out.has(rhyme) and not fitting.has(rhyme)),
+    still_fit: rhymes.count(rhyme => @crossed_out.has(rhyme) and fitting.has(rhyme)),
+  }
+}
