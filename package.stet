@@ -13,4 +13,8 @@ limits site
   only site/src/progress may use site/src/game.Game.answer
   only site/src/session may use site/src/progress.Progress.play
 
+  // Nor may they get help without paying for it.
+  only site/src/game, site/src/progress may use site/src/game.Game.suggestion, site/src/game.Game.fitting
+  only site/src/game may use site/src/advice.best_ring
+
 ui site/

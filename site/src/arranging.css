@@ -15,8 +15,10 @@
 .bench [aria-pressed="true"] { color: var(--muted-foreground); }
 .bench [aria-pressed="true"] svg { opacity: 0.25; filter: grayscale(1); }
 
-.shortcuts { display: flex; flex: 0 1 9.5rem; flex-wrap: wrap; justify-content: center; gap: 0.15rem; }
+.shortcuts { display: flex; flex: 0 1 9.5rem; flex-wrap: wrap; align-items: center; justify-content: center; gap: 0.15rem; }
+.shortcuts small { font-size: 0.78rem; line-height: 1; }
 
 @media (max-width: 36rem) {
   .shortcuts { flex-basis: 100%; }
+  .shortcuts small { flex-basis: 100%; order: 1; text-align: center; }
 }

@@ -155,9 +155,17 @@ pub view Bench() {
     }
   </div>
   <div class="shortcuts">
-    <button class="ghost small" disabled={not @can_learn_more} on.click={suggest()}>
+    <button
+      class="ghost small"
+      disabled={not @can_learn_more}
+      aria-describedby="suggestion-cost"
+      on.click={suggest()}
+    >
       <Icon name={icons.lightbulb}/>"Suggest a ring"
     </button>
+    <small id="suggestion-cost" class="muted">
+      if session.is_helped { "This game is helped" } else { "Help costs the ribbon" }
+    </small>
     <button
       class="ghost small"
       disabled={@lineup.children.is_empty()}
@@ -170,7 +178,9 @@ pub view Bench() {
 
 live can_learn_more = session.survivors.size > 1 and session.clues.size < session.current.yard.rings
 
-fn suggest() { @lineup = Lineup(cast_of(session.current.suggestion())) }
+fn suggest() {
+  @lineup = Lineup(cast_of(session.suggest_ring() else return))
+}
 
 fn name_of(child: Child) -> Text {
   if child.wears_hat { "{child.title} in a hat" } else { child.title }

@@ -74,3 +74,11 @@ pub fn arrange(tab: BrowserTab, names: [Str]) {
   tab.click("Clear the ring")
   for name in names { tab.click(name) }
 }
+
+// Reads whether the game is helped, which the bench and the slate have to agree on.
+pub fn is_helped(tab: BrowserTab) -> Bool {
+  is_said = tab.is_visible("This game is helped, so it can't earn a ribbon.")
+  expect tab.texts(css("#suggestion-cost"))
+    == [if is_said { "This game is helped" } else { "Help costs the ribbon" }]
+  is_said
+}

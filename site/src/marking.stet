@@ -1,7 +1,8 @@
-// Changing the slate, and taking changes back.
+// Changing the slate, taking changes back, and having it checked.
 import extra/undo
+import ./peek
 import ./session
-import ./slate { Group, Slate }
+import ./slate { Check, Group, Slate }
 
 var history = undo.History<Slate>.new(max_steps: Size.max_items())
 
@@ -25,6 +26,11 @@ pub fn mark(group: Group, is_crossed_out: Bool) {
   }
 }
 
+pub fn mark_for_me() {
+  before = session.slate
+  if session.mark_for_me(peek.unseen) { record(before) }
+}
+
 fn record(before: Slate) {
   if session.slate != before { @history.record(before) }
   @own_sheet = @sheet
@@ -35,4 +41,14 @@ pub fn take_back() {
   var slate = copy session.slate
   if not @history.undo(edit slate) { return }
   if session.set_slate(slate) { @own_sheet = @sheet } else { @history.redo(edit slate) }
+}
+
+pub var checked: Check? = none
+
+pub fn check_slate() { @checked = session.check_slate(peek.unseen) }
+
+task forget_check {
+  restart on @sheet, peek.clues_seen
+
+  @checked = none
 }

@@ -23,9 +23,8 @@ pub type Peek {
 pub var showing: Peek? = none
 
 // A clue is recorded as its ring begins, but isn't written in the notebook until it has been seen.
-pub live clues_seen = session.clues.filter(
-  clue => not (@showing is some(peek) and peek.is_new and peek.ring == clue.ring)
-)
+pub live unseen: Ring? = if @showing is some(peek) and peek.is_new { peek.ring } else { none }
+pub live clues_seen = session.clues.filter(clue => clue.ring != @unseen)
 
 // The timing is fixed, so it says nothing about the rhyme's length.
 pub action play(lineup: Lineup) {

@@ -9,7 +9,15 @@ import ./yard { SecretNumber, Yard }
 
 with test_tabs
 
-type Step = call(Child) | play | play_and_skip | suggest | guess(Beats) | rehearse | reload
+type Step =
+  | call(Child)
+  | play
+  | play_and_skip
+  | suggest
+  | guess(Beats)
+  | rehearse
+  | reload
+  | get_help
 
 // The walk below leaves out the scenery, and the parts of each child.
 const worth_entering = ":not(.figure, .keeper, [aria-hidden])"
@@ -25,6 +33,7 @@ fn note_drawing(tab: BrowserTab, path: Str, edit notes: List<Text>) {
 fn look(tab: BrowserTab, edit notes: List<Text>) {
   notes.push(tab.screen())
   notes.extend(tab.texts(css("#stage, .beads .caught, .beads .left")))
+  notes.extend(tab.texts(css(".rhyme.crossed-out")))
   notes.push(tab.attribute(css("meter"), "value") else tab.value(css("meter")))
   note_drawing(tab, "#stage", edit notes)
 }
@@ -43,6 +52,10 @@ fn watch(tab: BrowserTab, steps: [Step]) -> List<Text> {
       :suggest => click_if_offered(tab, "Suggest a ring")
       :guess(beats) => tab.click("{beats} beats")
       :reload => tab.reload()
+      :get_help => for label in ["Check my slate", "Mark it for me"] {
+        tab.click(label)
+        notes.push(tab.screen())
+      }
       :play => {
         click_if_offered(tab, css("#play"))
         for moment in 0..26 {
@@ -82,7 +95,9 @@ fn compare_with_rival(yard: Yard, number: SecretNumber, steps: [Step]) {
 test "two secrets with the same clues give the same page, moment by moment" {
   set_time_limit(120s)
   yard = each(Yard.school, Yard.green, Yard.fair, Yard.night)
-  steps: List<Step> = [:call(:ada), :call(:ben), :play, :guess(4), :rehearse, :suggest, :reload]
+  steps: List<Step> = [
+    :call(:ada), :call(:ben), :play, :get_help, :guess(4), :rehearse, :suggest, :reload,
+  ]
   compare_with_rival(yard, 0, steps)
 }
 

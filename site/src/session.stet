@@ -7,7 +7,7 @@ import ./game { Answer }
 import ./guess { Guess }
 import ./losses
 import ./progress { Move, Progress, Visit, read_save }
-import ./slate { Slate }
+import ./slate { Check, Slate }
 import ./yard { SecretNumber, Yard, secret_numbers }
 
 var fresh_number: SecretNumber = Random.below(secret_numbers)
@@ -18,6 +18,7 @@ pub live current = @visit.game
 pub live guess = @visit.guess
 pub live slate = @visit.slate
 pub live open_rhymes = @slate.open(@current.yard)
+pub live is_helped = @visit.is_helped()
 pub live is_answered = @visit.is_answered()
 pub live clues = @current.clues()
 pub live survivors = @current.survivors()
@@ -41,6 +42,16 @@ pub fn set_guess(chosen: Guess) { _ = play(:guess(chosen)) }
 
 // Returns false if the change was dropped.
 pub fn set_slate(marked: Slate) -> Bool { play(:mark(marked)) }
+
+pub fn mark_for_me(unseen: Ring?) -> Bool { play(:mark_for_me(unseen)) }
+
+pub fn check_slate(unseen: Ring?) -> Check? {
+  if play(:ask_for_help) { @visit.check(unseen) } else { none }
+}
+
+pub fn suggest_ring() -> Ring? {
+  if play(:ask_for_help) { @visit.suggestion() } else { none }
+}
 
 // Returns what may be seen of the ring. That's read back from the save, so it has been paid for.
 pub fn try_ring(ring: Ring) -> Glimpse? {

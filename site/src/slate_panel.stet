@@ -7,6 +7,7 @@ import ./rhyme { Rhyme }
 import ./session
 import ./slate { Group }
 import ./slate_grid { SlateGrid }
+import ./slate_help { SlateHelp }
 
 pub view SlatePanel() {
   var is_guessing = false
@@ -21,7 +22,10 @@ pub view SlatePanel() {
     <header>
       <h2>"Your slate"</h2>
     </header>
-    if not session.is_answered { <GroupMarker yard={@yard}/> }
+    if not session.is_answered {
+      <GroupMarker yard={@yard}/>
+      <SlateHelp/>
+    }
     <div class="bar">
       <p class="open-count" role="status">
         <strong>"{session.open_rhymes.size}"</strong> " of {@yard.theories().size} open"
