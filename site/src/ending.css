@@ -12,3 +12,6 @@ blockquote footer { margin-top: 0.5rem; color: #d5dccb; font-size: 0.9rem; }
 .star :global(svg) { width: 1.8rem; height: 1.8rem; stroke-width: 1.4; }
 .earned .star :global(svg) { fill: var(--safe); stroke: #b9860b; }
 .report { color: var(--muted-foreground); }
+
+.ribbon { display: grid; grid-template-columns: 2.4rem 1fr; align-items: center; color: var(--primary-text); font-weight: 600; }
+.ribbon :global(svg) { width: 1.8rem; height: 1.8rem; fill: var(--safe); stroke-width: 1.4; }

@@ -65,6 +65,11 @@ pub view VerdictPanel(answer: Answer) {
         {clue_report(ring, secret, verdict)}
       </Star>
     </ul>
+    if session.earns_ribbon {
+      <p class="ribbon"><Icon name={icons.award}/>"Three stars without help earn the ribbon!"</p>
+    } else if session.is_helped {
+      <p class="muted">"This game was helped, so it earns no ribbon."</p>
+    }
     <div class="row">
       next = Yard.all.get(Int(session.current.yard) + 1)
       is_ready = verdict.is_named and next is not none

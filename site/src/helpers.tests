@@ -1,4 +1,4 @@
-import test_tabs { BrowserTab, css }
+import test_tabs { BrowserTab, css, open_blank_tab }
 import ./counting { Ring }
 import ./rhyme { Rhyme }
 import ./yard { SecretNumber, Yard, secret_numbers }
@@ -81,4 +81,11 @@ pub fn is_helped(tab: BrowserTab) -> Bool {
   expect tab.texts(css("#suggestion-cost"))
     == [if is_said { "This game is helped" } else { "Help costs the ribbon" }]
   is_said
+}
+
+pub fn opened_with(save: Str) -> BrowserTab {
+  tab = open_blank_tab()
+  tab.store(:local, key, save)
+  tab.visit("/")
+  tab
 }

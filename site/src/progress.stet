@@ -19,11 +19,13 @@ pub type Move =
   | answer(Answer)
 
 // `stars` is for this game, and `earlier_stars` is the best of those before it in the same yard.
+// `earlier_ribbon` says whether any of those earned the ribbon.
 pub type Visit {
   pub readonly game: Game,
   pub readonly guess: Guess = Guess {},
   pub readonly stars: Int = 0,
   pub readonly earlier_stars: Int = 0,
+  pub readonly earlier_ribbon: Bool = false,
   pub readonly slate: Slate = Slate(),
 
   // Each move records this, so it's none in a new game and in a save from before the slate.
@@ -34,8 +36,10 @@ pub type Visit {
   claim @guess.is_offered_in(@game.yard)
   claim @stars == @game.stars()
   claim @slate.suits(@game.yard)
+  claim if @earlier_ribbon { @earlier_stars == 3 }
 
-pub Visit is Json
+// A null in place of a ribbon is damage, and mustn't be read as no ribbon.
+pub Visit is Json { null_is_none = false }
 
 pub fn Visit.best_stars(self) -> Int { max(@stars, @earlier_stars) }
 
@@ -43,6 +47,10 @@ pub fn Visit.is_answered(self) -> Bool { @game.phase is :over(_) }
 
 // Suggestions were once free, so an older game that has played a ring counts as helped.
 pub fn Visit.is_helped(self) -> Bool { @helped else (not @game.rings.is_empty()) }
+
+pub fn Visit.earns_ribbon(self) -> Bool { @stars == 3 and not @is_helped() }
+
+pub fn Visit.has_ribbon(self) -> Bool { @earlier_ribbon or @earns_ribbon() }
 
 // Help is given only once it has been paid for.
 pub fn Visit.suggestion(self) -> Ring? {
@@ -69,6 +77,7 @@ pub fn Visit.check(self, unseen: Ring?) -> Check? {
 fn Visit.play(edit self, move: Move) {
   claim @game.yard == old @game.yard and @game.number == old @game.number
   claim @stars >= old @stars and @earlier_stars == old @earlier_stars
+  claim @earlier_ribbon == old @earlier_ribbon
 
   @helped = @is_helped() or (move is :ask_for_help | :mark_for_me(_) and not @is_answered())
   match move {
@@ -167,6 +176,24 @@ pub type Progress {
   // A yard's best never falls.
   claim every pub method {
     every yard: Yard { @best_stars(yard) >= (old self).best_stars(yard) }
+  }
+
+  // A ribbon is never taken away, and only three stars without help earn one.
+  claim every pub method {
+    every yard: Yard {
+      now = @visit(yard, 0)
+      now.has_ribbon()
+        == ((old self).visit(yard, 0).has_ribbon()
+          or (now.game.stars() == 3 and not now.is_helped()))
+    }
+  }
+
+  // Nothing takes help back while a game lasts.
+  claim every pub method {
+    every yard: Yard {
+      (was, now) = ((old self).visit(yard, 0), @visit(yard, 0))
+      if was.is_helped() and now.game.number == was.game.number { now.is_helped() }
+    }
   }
 
 pub Progress is Json
@@ -269,7 +296,11 @@ pub fn Progress.begin(edit self, seen: Visit, number: SecretNumber) -> Bool {
     if seen.game.number == number {
       seen
     } else {
-      Visit { game: Game(seen.game.yard, number), earlier_stars: seen.best_stars() }
+      Visit {
+        game: Game(seen.game.yard, number),
+        earlier_stars: seen.best_stars(),
+        earlier_ribbon: seen.has_ribbon(),
+      }
     }
   )
 
@@ -293,7 +324,12 @@ data SaveParts is Json {
   lost: json.RawJson? = none,
 }
 
-data VisitParts is Json { game: GameParts, earlier_stars: json.RawJson? = none }
+data VisitParts is Json {
+  game: GameParts,
+  earlier_stars: json.RawJson? = none,
+  earlier_ribbon: json.RawJson? = none,
+}
+
 data GameParts is Json { yard: Yard }
 
 // A game that fails the checks is replaced by the secret with the `fresh` number, and listed as
@@ -332,13 +368,20 @@ pub fn read_save(text: Str, fresh: SecretNumber) -> Progress? {
 
 fn Progress.has_game_in(self, yard: Yard) -> Bool { @visits.any(visit => visit.game.yard == yard) }
 
-// A refused game's own stars can't be checked, so only those of earlier games are kept.
+// A refused game's own stars and ribbon can't be checked, so only those of earlier games are kept.
+// A ribbon took three stars, so it stands in for a best that can't be read.
 fn replace_visit(text: Str, fresh: SecretNumber) -> Visit? {
   parts = try json.try_decode<VisitParts>(text)
-  earlier = parts.earlier_stars?.text().to_int() else 0
+  had_ribbon = parts.earlier_ribbon?.text() == "true"
+  earlier_stars = match parts.earlier_stars?.text().to_int() {
+    some(stars) if 0 <= stars <= 3 => stars
+    else => if had_ribbon { 3 } else { 0 }
+  }
+
   Visit {
     game: Game(parts.game.yard, fresh),
-    earlier_stars: if 0 <= earlier <= 3 { earlier } else { 0 },
+    earlier_stars,
+    earlier_ribbon: had_ribbon and earlier_stars == 3,
   }
 }
 

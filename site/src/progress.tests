@@ -118,8 +118,8 @@ fn well_played() -> Progress {
 }
 
 const fields = [
-  "yard", "number", "hats", "phase", "first", "guess", "stars", "earlier_stars", "helped", "slate",
-  "crossed_out",
+  "yard", "number", "hats", "phase", "first", "guess", "stars", "earlier_stars", "earlier_ribbon",
+  "helped", "slate", "crossed_out",
 ]
 
 test "damage to one yard's save costs only that game, and its best only if that's what is damaged" {
@@ -161,6 +161,22 @@ test "a slate that couldn't have been marked is a damaged game" {
   loaded = read_save(damaged, 7) else panic("all was lost")
   expect loaded.lost == [some(:school)]
   expect loaded.visit(:school, 0) == Visit { game: Game(:school, 7), earlier_stars: 2 }
+}
+
+test "a damaged game's yard keeps an earlier ribbon, but none that its stars don't bear out" {
+  var played = Progress()
+  played.put(Visit { game: Game(:school, 1), earlier_stars: 3, earlier_ribbon: true })
+  (good, bad, earlier_stars, earlier_ribbon) = each(
+    (`"crossed_out":[]`, `"crossed_out":7`, 3, true),
+    (`"earlier_stars":3`, `"earlier_stars":"x"`, 3, true),
+    (`"earlier_stars":3,`, "", 3, true),
+    (`"earlier_stars":3`, `"earlier_stars":2`, 2, false),
+    (`"earlier_ribbon":true`, `"earlier_ribbon":null`, 3, false),
+  )
+
+  loaded = read_save(json.encode(played).replace(good, bad), 7) else panic("all was lost")
+  expect loaded.lost == [some(:school)]
+  expect loaded.visit(:school, 0) == Visit { game: Game(:school, 7), earlier_stars, earlier_ribbon }
 }
 
 test "a save that was left in an unknown yard keeps every game" {

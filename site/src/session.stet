@@ -19,6 +19,7 @@ pub live guess = @visit.guess
 pub live slate = @visit.slate
 pub live open_rhymes = @slate.open(@current.yard)
 pub live is_helped = @visit.is_helped()
+pub live earns_ribbon = @visit.earns_ribbon()
 pub live is_answered = @visit.is_answered()
 pub live clues = @current.clues()
 pub live survivors = @current.survivors()

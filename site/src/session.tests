@@ -1,5 +1,5 @@
-import test_tabs { BrowserTab, css, open_blank_tab, open_tab, wait }
-import ./helpers { key, miss_save, play_ring, ring_repeating, ring_shown }
+import test_tabs { BrowserTab, css, open_tab, wait }
+import ./helpers { key, miss_save, opened_with, play_ring, ring_repeating, ring_shown }
 
 with test_tabs
 
@@ -19,13 +19,6 @@ const first_release = """
       "phase":"trying_rings"},
       "guess":\{"first":4,"skips_hats":false,"reverses":false},"stars":0,"earlier_stars":0}]}
   """
-
-fn opened_with(save: Str) -> BrowserTab {
-  tab = open_blank_tab()
-  tab.store(:local, key, save)
-  tab.visit("/")
-  tab
-}
 
 fn yard_labels(tab: BrowserTab) -> List<Text> {
   List.filled_by(

@@ -20,12 +20,19 @@ pub view YardTabs() {
     on.select={session.go_to(value)}
   >
     view label(yard) {
-      stars = stars_shown(yard)
+      (stars, has_ribbon) = prizes_shown(yard)
       <span class="yard">
         {yard.title}
-        <span class="yard-stars" role="img" aria-label="{stars} of 3 stars">
-          for star in 0..3 {
-            <span class.earned={star < stars}><Icon name={icons.star}/></span>
+        <span class="prizes">
+          <span class="yard-stars" role="img" aria-label="{stars} of 3 stars">
+            for star in 0..3 {
+              <span class.earned={star < stars}><Icon name={icons.star}/></span>
+            }
+          </span>
+          if has_ribbon {
+            <span class="yard-ribbon" role="img" aria-label="Ribbon">
+              <Icon name={icons.award}/>
+            </span>
           }
         </span>
       </span>
@@ -33,12 +40,12 @@ pub view YardTabs() {
   </tabs.Tabs>
 }
 
-fn stars_shown(yard: Yard) -> Int {
+fn prizes_shown(yard: Yard) -> (Int, Bool) {
   visit = session.visit_to(yard)
   if replay.is_in_suspense and yard == session.current.yard {
-    visit.earlier_stars
+    (visit.earlier_stars, visit.earlier_ribbon)
   } else {
-    visit.best_stars()
+    (visit.best_stars(), visit.has_ribbon())
   }
 }
 
