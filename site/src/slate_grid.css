@@ -36,3 +36,4 @@
 }
 
 .guessed { border: 2px solid var(--safe); }
+.secret { border-radius: 99px; background-color: var(--safe); box-shadow: 0 0 0 2px #fff; color: var(--ink); }

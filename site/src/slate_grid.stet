@@ -12,7 +12,7 @@ fn lines_of(yard: Yard) -> List<List<Rhyme>> {
   rhymes.chunks(columns).map(line => line.list())
 }
 
-pub view SlateGrid(yard: Yard, on.press: Rhyme) {
+pub view SlateGrid(yard: Yard, secret: Rhyme?, on.press: Rhyme) {
   var cursor = Cell { line: 0, column: 0 }
   live lines = lines_of(yard)
   live lines_per_heading = if yard.may_alternate { columns } else { 1 }
@@ -40,6 +40,7 @@ pub view SlateGrid(yard: Yard, on.press: Rhyme) {
             rhyme={rhyme}
             is_crossed_out={session.slate.crossed_out.has(rhyme)}
             is_guess={@guessed == rhyme}
+            is_secret={secret == rhyme}
             tabindex={if @cursor == Cell { line, column } { 0 } else { -1 }}
             aria-disabled={session.is_answered}
             on.focus={@cursor = Cell { line, column }}
@@ -57,16 +58,19 @@ fn customs(yard: Yard, rhyme: Rhyme) -> Text {
   "{hats}, {if rhyme.reverses { "reversing" } else { "not reversing" }}"
 }
 
-view Square(rhyme: Rhyme, is_crossed_out: Bool, is_guess: Bool, ...button) {
+view Square(rhyme: Rhyme, is_crossed_out: Bool, is_guess: Bool, is_secret: Bool, ...button) {
   mark = if is_crossed_out { "crossed out" } else { "open" }
+  as_guess = if is_guess { ", your guess" } else { "" }
+  as_secret = if is_secret { ", the secret" } else { "" }
 
   <div role="gridcell">
     <button
       class="plain rhyme"
       class.crossed-out={is_crossed_out}
       class.guessed={is_guess}
+      class.secret={is_secret}
       class.two-verses={rhyme.has_two_verses()}
-      aria-label="{rhyme.description()}, {mark}{if is_guess { ", your guess" } else { "" }}"
+      aria-label="{rhyme.description()}, {mark}{as_guess}{as_secret}"
       ...
     >
       if rhyme.has_two_verses() { "{rhyme.first}·{rhyme.second}" } else { "{rhyme.first}" }

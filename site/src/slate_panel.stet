@@ -3,6 +3,7 @@ import icons { Icon }
 import ./group_marker { GroupMarker }
 import ./guess { Guess }
 import ./marking
+import ./replay
 import ./rhyme { Rhyme }
 import ./session
 import ./slate { Group }
@@ -12,6 +13,7 @@ import ./slate_help { SlateHelp }
 pub view SlatePanel() {
   var is_guessing = false
   live yard = session.current.yard
+  live secret = if replay.is_in_suspense { none } else { session.current.revealed() }
 
   fn press(rhyme: Rhyme) {
     if @is_guessing { return session.set_guess(Guess.naming(rhyme)) }
@@ -22,7 +24,18 @@ pub view SlatePanel() {
     <header>
       <h2>"Your slate"</h2>
     </header>
-    if not session.is_answered {
+    if @secret is some(secret) {
+      <p class="found">
+        "The secret, {secret.description()}, is circled. "
+        if session.slate.crossed_out.has(secret) {
+          "You had crossed it out."
+        } else {
+          "You had left it open."
+        }
+      </p>
+    } else if session.is_answered {
+      <p class="muted">"You've answered, so the slate is fixed."</p>
+    } else {
       <GroupMarker yard={@yard}/>
       <SlateHelp/>
     }
@@ -44,7 +57,7 @@ pub view SlatePanel() {
         </div>
       }
     </div>
-    <SlateGrid yard={@yard} on.press={press(value)}/>
+    <SlateGrid yard={@yard} secret={@secret} on.press={press(value)}/>
     <p class="key muted">
       if @yard.may_alternate { "8·12 is 8 then 12 beats. " }
       "Your guess has a gold edge. The arrow keys move among the rhymes."

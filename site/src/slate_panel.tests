@@ -1,5 +1,5 @@
 import test_tabs { css, open_blank_tab, open_tab }
-import ./helpers { open_count, play_ring }
+import ./helpers { key, open_count, play_ring, ring_repeating, ring_shown }
 import ./yard { Yard }
 
 with test_tabs
@@ -57,9 +57,9 @@ test "the keyboard reaches any rhyme, and one Tab gets past them all" {
   tab.focus("Tap to guess")
   tab.press("tab")
   expect tab.is_focused("3 beats, open")
-  for key in ["pagedown", "down", "end", "left", "enter"] { tab.press(key) }
+  for name in ["pagedown", "down", "end", "left", "enter"] { tab.press(name) }
   expect tab.is_focused("4 then 11 beats, skipping hats, crossed out")
-  for key in ["ctrl+end", "right", "down", "space"] { tab.press(key) }
+  for name in ["ctrl+end", "right", "down", "space"] { tab.press(name) }
   expect tab.is_focused("12 beats, skipping hats, reversing, crossed out")
 
   tab.press("shift+tab")
@@ -79,4 +79,54 @@ test "on a phone, every rhyme is big enough to tap, and nothing scrolls sideways
   expect not tab.overflows_horizontally(css("html"))
   tab.tap("12 then 11 beats, skipping hats, reversing, open")
   expect tab.is_visible("12 then 11 beats, skipping hats, reversing, crossed out")
+}
+
+const had_crossed_out = "You had crossed out the secret on your slate."
+
+test "the answer fixes the slate, and the verdict says that the secret was crossed out" {
+  tab = open_tab("/?yard=night&secret=5")
+  play_ring(tab)
+  tab.type("Hats", "Skipped")
+  for label in [
+    "Cross out group",
+    "Tap to guess",
+    "8 then 12 beats, skipping hats, crossed out",
+    "Tap to mark",
+    "Join the big game",
+  ] {
+    tab.click(label)
+  }
+
+  expect ring_shown(tab) == ring_repeating("^^^^^^^^^^^.", 36)
+  tab.type("Your place", "18")
+  tab.click("Play, naming 8 then 12 beats, skipping hats")
+  expect tab.count(css(".secret, .found, [aria-label$='the secret']")) == 0
+  expect not tab.is_visible(had_crossed_out)
+
+  tab.click("To the end")
+  expect tab.count(css(".verdict .earned")) == 2 and tab.count(css(".ribbon, .yard-ribbon")) == 0
+  expect tab.is_visible(had_crossed_out) and tab.texts(css(".secret")) == ["8·12"]
+  expect tab.is_visible("8 then 12 beats, skipping hats, crossed out, your guess, the secret")
+  expect tab.texts(css(".found"))
+    == ["The secret, 8 then 12 beats, skipping hats, is circled. You had crossed it out."]
+
+  saved = tab.stored(:local, key)
+  tab.press_in("3 beats, open", "enter")
+  expect open_count(tab) == 200 and tab.stored(:local, key) == saved
+  expect tab.count(css(".slate button:not([aria-disabled=true]), .slate select")) == 0
+}
+
+test "marks and Undo work in the big game, and a secret that was left open is pointed out too" {
+  tab = open_tab("/?yard=school&secret=1")
+  play_ring(tab)
+  for label in ["10 beats, open", "5 beats", "Join the big game", "Undo", "3 beats, open"] {
+    tab.click(label)
+  }
+
+  expect open_count(tab) == 9 and tab.count(css(".secret")) == 0
+  tab.type("Your place", "1")
+  tab.click("Play, naming 5 beats")
+  tab.click("Done")
+  expect tab.is_visible("10 beats, open, the secret") and not tab.is_visible(had_crossed_out)
+  expect tab.texts(css(".found")) == ["The secret, 10 beats, is circled. You had left it open."]
 }
