@@ -5,6 +5,7 @@ with test_tabs
 test "the rules open and close" {
   tab = open_tab("/")
   tab.click("How to play")
+  expect tab.texts(css("dialog h3")) == ["The secret customs", "The slate", "Help and the ribbon"]
   expect tab.is_visible("The secret customs")
   tab.press("escape")
   expect not tab.is_visible("The secret customs")
@@ -59,4 +60,10 @@ test "nothing panics under random use, before or in the big game" {
   }
 
   tab.run_random_steps(80)
+}
+
+// Most of Lantern Night's controls are rhymes, so the rest are tried more often in a small yard.
+test "nor does anything where the slate is small" {
+  set_time_limit(120s)
+  open_tab("/?yard=green&secret=5").run_random_steps(80)
 }

@@ -51,4 +51,34 @@ view Rules() {
   <p>
     "There's a star for being safe, one for naming the rhyme, and one more if your rings had ruled out every other."
   </p>
+  <SlateRules/>
+}
+
+view SlateRules() {
+  <h3>"The slate"</h3>
+  <p>
+    "It has every rhyme that the yard allows. Tap one to cross it out or reopen it, or choose Tap to guess, and tap one to make it your guess. The arrow keys move among them. You can also mark a whole group, in which a single verse counts as both first and second."
+  </p>
+  <p>
+    "Your marks may be wrong, and nobody will tell you. They're saved, but they don't change the game, and a shared link doesn't carry them. Undo takes back one change at a time, until you reload, change yard or secret, or mark the slate in another tab. Once you answer, the slate is fixed, and the verdict points out the secret."
+  </p>
+  <p>
+    <strong>"The forecast"</strong>
+    " is for the ring that you're arranging. An outcome is a first catch and a last child. The more outcomes your open rhymes give, and the fewer share the commonest, the more that ring can teach you. With twelve or fewer open, each is listed."
+  </p>
+  <h3>"Help and the ribbon"</h3>
+  <ul>
+    <li>
+      <strong>"Check my slate"</strong>
+      " counts the open rhymes that your rings rule out, and the crossed-out ones that still fit."
+    </li>
+    <li><strong>"Mark it for me"</strong> " leaves open just the rhymes that fit."</li>
+    <li><strong>"Suggest a ring"</strong> " arranges a good one to play next."</li>
+  </ul>
+  <p>
+    "None of them counts a ring that you're still watching for the first time. Any of them makes the game helped, and Undo can't take that back. The forecast, checking a guess and rehearsing are free."
+  </p>
+  <p>
+    "Three stars without help earn the yard a ribbon, which it keeps. Help costs no stars, and each new game starts unhelped. A game that had played a ring before there were ribbons counts as helped."
+  </p>
 }
