@@ -43,6 +43,11 @@ main { padding: 0; }
   background: var(--sheet);
 }
 
+/* With the forecast's list it's taller than the window, so the sky may scroll off to make room. */
+@media (max-height: 64rem) {
+  .playground:has(.forecast.with-list) { top: -5rem; }
+}
+
 .controls {
   display: flex;
   flex-wrap: wrap;

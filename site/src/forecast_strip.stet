@@ -9,7 +9,10 @@ pub view ForecastStrip() {
   live ring = arranging.shown.ring()
   live found = if @ring is some(ring) { outcomes(session.open_rhymes, ring) } else { [] }
 
-  <section class="forecast" aria-label="Forecast">
+  // This doesn't depend on the ring, so the bench stays under the pointer as children are called.
+  live has_list = session.open_rhymes.size <= most_listed
+
+  <section class="forecast" class.with-list={@has_list} aria-label="Forecast">
     <p role="status">
       <span class="muted">"Forecast: "</span>
       if commonest(@found) is some(most) {
@@ -24,7 +27,7 @@ pub view ForecastStrip() {
         "there are too few children in the ring."
       }
     </p>
-    if not @found.is_empty() and session.open_rhymes.size <= most_listed {
+    if @has_list and not @found.is_empty() {
       <ul>
         for i, outcome in @found key i { <OutcomeRow outcome={outcome}/> }
       </ul>

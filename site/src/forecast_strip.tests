@@ -74,3 +74,19 @@ test "at 1280 by 800, the ring, the bench and the forecast's numbers are all in 
     expect box.y >= 0.0 and box.y + box.height <= 800.0
   }
 }
+
+test "a long list can be seen whole beside Lantern Night's slate" {
+  tab = open_tab("/?yard=night&secret=5")
+  tab.resize(1280, 800)
+  tab.click("Cross out group")
+  for first in 3..=8 {
+    for second in 11..=12 {
+      tab.click("{first} then {second} beats, reversing, crossed out")
+    }
+  }
+
+  for name in ["Elsa", "Femi", "Hana in a hat", "Iris in a hat"] { tab.click(name) }
+  tab.focus("3 beats, reversing, crossed out")
+  list = tab.bounding_box(css(".forecast ul"))
+  expect tab.count(css(".forecast li")) >= 10 and list.y + list.height <= 800.0
+}

@@ -9,8 +9,8 @@
   height: 1.75rem;
   padding: 0;
   border-radius: 5px;
-  background: #4a5d56;
-  color: inherit;
+  background: #dfe5d6;
+  color: #1f2a26;
   font-size: 0.95rem;
   font-weight: 600;
   text-align: center;
@@ -22,18 +22,21 @@
   scroll-margin-top: 7rem;
 }
 
-.two-verses { font-size: min(0.78rem, 3.1cqw); font-weight: 400; }
-.rhyme:focus-visible { outline: 2px solid #fff; outline-offset: 0; }
+.two-verses { font-size: min(0.78rem, 3.3cqw); font-weight: 400; }
+.rhyme:focus-visible { outline: 2px solid #fff; outline-offset: 1px; position: relative; }
 
 /* A stroke goes through the square. Forced colors remove that, so there its number is struck out. */
 .crossed-out {
-  background: linear-gradient(to top right, transparent calc(50% - 1px), #e58f7e 0 calc(50% + 1px), transparent 0);
-  color: #a9b5af;
+  background:
+    linear-gradient(to top left, transparent calc(50% - 0.6px), #e58f7e 0 calc(50% + 0.6px), transparent 0)
+    center / 60% 70% no-repeat #27332f;
+  color: #c3cdc7;
 }
 
 @media (forced-colors: active) {
   .crossed-out { text-decoration: line-through; }
+  .guessed, .secret { border: 2px solid; }
 }
 
-.guessed { border: 2px solid var(--safe); }
+.guessed { box-shadow: inset 0 0 0 2px #1f2a26, 0 0 0 2px var(--safe); }
 .secret { border-radius: 99px; background-color: var(--safe); box-shadow: 0 0 0 2px #fff; color: var(--ink); }
