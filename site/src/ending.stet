@@ -54,7 +54,9 @@ pub view VerdictPanel(answer: Answer) {
       if secret.has_two_verses() { <p>{verse(secret.second)}</p> }
       <footer>"The secret was {secret.description()}."</footer>
     </blockquote>
-    if session.slate.crossed_out.has(secret) { <p>"You had crossed out the secret on your slate."</p> }
+    if session.slate.crossed_out.has(secret) {
+      <p>"You had crossed out the secret on your slate."</p>
+    }
     <ul class="stars">
       <Star is_earned={verdict.is_safe} title="Safe">
         {place_report(ring, secret, answer.place)}

@@ -389,3 +389,9 @@ fn replace_visit(text: Str, fresh: SecretNumber) -> Visit? {
 pub proof fn a_save_reads_back(progress: Progress, fresh: SecretNumber) {
   claim read_save(json.encode(progress), fresh) == progress
 }
+
+// The page's own marks never cross out the secret, whichever ring is still being shown.
+pub proof fn help_spares_the_secret(before: Visit, unseen: Ring?, after: Visit) {
+  require before.game.phase is not :over(_) and has_right_slate(before, :mark_for_me(unseen), after)
+  claim not after.slate.crossed_out.has(before.game.yard.secret(before.game.number))
+}

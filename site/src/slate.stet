@@ -74,6 +74,11 @@ pub fn Slate.leaving_open(yard: Yard, fitting: [Rhyme]) -> Slate {
 pub data Check { ruled_out: Size, still_fit: Size }
 
 pub fn Slate.check(self, yard: Yard, fitting: [Rhyme]) -> Check {
+  claim result.ruled_out
+    == yard.theories().count(rhyme => not @crossed_out.has(rhyme) and not fitting.has(rhyme))
+  claim result.still_fit
+    == yard.theories().count(rhyme => @crossed_out.has(rhyme) and fitting.has(rhyme))
+
   rhymes = yard.theories()
   Check {
     ruled_out: rhymes.count(rhyme => not @crossed_out.has(rhyme) and not fitting.has(rhyme)),
