@@ -87,7 +87,7 @@ The proofs are about the files of rules, and about calls that return. None says 
 
 - A ring's clue is its first catch and its last child, by the secret rhyme.
 - The theories that survive are exactly those that the yard allows and that give the same clue in every ring played. Each is listed once, and the secret is always one of them.
-- While rings are being tried, two secrets with the same clues have the same survivors, get the same suggestion and allow the same rings. A game gives out its final ring only once it's joined, and its secret and verdict only once it's answered. The compiler also keeps the views from calling the functions that give the secret or make a move on a copy of the game (see package.stet). A view could still get at the secret on purpose, as by reading a forged save, so what they show is only tested.
+- While rings are being tried, two secrets with the same clues have the same survivors, get the same suggestion, have the same rhymes fit for a check or for Mark it for me, and allow the same rings. A game gives out its final ring only once it's joined, and its secret and verdict only once it's answered. The compiler also keeps the views from calling the functions that give the secret, give help that isn't paid for, or make a move on a copy of the game (see package.stet). A view could still get at the secret on purpose, as by reading a forged save, so what they show is only tested.
 
 **The final ring**
 
@@ -104,25 +104,36 @@ The proofs are about the files of rules, and about calls that return. None says 
 - An answer is accepted just when it's the first in the big game, has a place in the final ring and names a rhyme that the yard allows.
 - Each of the three stars is given just when its rule says, and a game's stars are their number.
 - No move, new secret or change of yard lowers a yard's best, or touches another yard's game. The best rises to a game's stars if they're more.
-- A move or a new secret goes ahead just when the save still holds the game and the guess that it was meant for. Otherwise nothing changes. A move that goes ahead does to the saved game just what these rules say.
+- A move or a new secret goes ahead just when the save still holds the game, guess, slate and help that it was meant for. Otherwise nothing changes. A move that goes ahead does to the saved game just what these rules say.
 - Opening the secret that's being played doesn't restart it, and New secret never picks the rhyme that it replaces.
 - Whatever the game saves passes the checks below, and reads back the same. No move, new secret or change of yard forgets that a game was lost. What's kept of a damaged save, and what's listed as lost, is only tested.
 
+**The slate, help and the ribbon**
+
+- The open rhymes are exactly those that the yard allows and that aren't crossed out, each once. Marking one rhyme, or a group, leaves every other as it was. Which rhymes are in a group is only tested.
+- Until the answer, any marks on the yard's rhymes are accepted, and after it no move changes the slate. Neither marks nor help change the game, from which the survivors, the suggestion, the final ring and the stars follow. A new secret starts all open and unhelped.
+- Mark it for me crosses out exactly the rhymes that don't fit, so never the secret, and a check's two numbers are exact. Both leave out the one ring that they're told to. That it's the ring being shown is only tested.
+- The forecast has each outcome that an open rhyme would give, once, in order, with exactly its rhymes, and finds the size of the commonest.
+- A move makes a game helped just when it asks for help before the answer, and nothing takes that back while the game lasts. Only a helped game gets a suggestion or a check.
+- A yard gains a ribbon just when its game has three stars and isn't helped. No move, new secret or change of yard takes one away. What an older or a damaged save opens with is only tested.
+
 ## What's checked as a save is read
 
-It has one game to a yard. A game's rings are within the allowance, all different, and ones that the bench can make, and there's at least one if the big game was joined. Its guess and its answer have only customs that the yard offers, its place is in the final ring, and its stars are those that its answer earns. The best of earlier games can only be checked to be from 0 to 3.
+It has one game to a yard. A game's rings are within the allowance, all different, and ones that the bench can make, and there's at least one if the big game was joined. Its guess, its marks and its answer have only customs that the yard offers, no rhyme is crossed out twice, its place is in the final ring, and its stars are those that its answer earns. The best of earlier games can only be checked to be from 0 to 3, and to be 3 if one of them earned a ribbon. Whether a game was helped is taken on trust.
 
 The check works out the final ring of each finished game, once as the page opens. That grows with the number of survivors, which is at most 140. With that many, joining took about 0.15 seconds in Chromium, and reloading the finished game about 0.5. It also ties saves to the code that counts and chooses, so `stet check` asks before that changes (`stet doc SCHEMAS`). A change that gave a finished game another ring could cost that game and its stars.
 
-A game records which patterns its ring was chosen from. The release that tested only few hats doesn't know that field, and drops it when it saves. So after a rollback, or a move in a tab that still runs that release, a game with many hats goes back to few, and may be set aside if it was finished.
+A game records which patterns its ring was chosen from. The release that tested only few hats doesn't know that field, and drops it when it saves. So after a rollback, or a move in a tab that still runs that release, a game with many hats goes back to few, and may be set aside if it was finished. In the same way, a release from before the slate drops every yard's marks, help and ribbon when it saves, and what it leaves is read as an older save.
 
 ## What's only tested
 
 - Everything that's drawn, the links, and that each control makes the right move and saves it, including from two tabs and from one that missed a save.
+- Undo and when its history ends, when a check's numbers go, and that the ribbon and the secret wait for the end of the count.
+- That each rhyme is at least 24 pixels each way at 390 wide, and that the forecast's numbers are in a window of 1280 by 800. The slate's keys, roles and labels are tested, but it hasn't been tried with a real screen reader.
 - That nobody is covered in the big ring. Each size is measured in Chromium at six moments, though not in mid-step. The list of places is only held to a least width.
-- That a damaged game costs no other yard anything, leaves its own yard's earlier best, and gets its notice.
+- That a damaged game costs no other yard anything, leaves its own yard's earlier best and ribbon, and gets its notice.
 - That a shared link is to the secret that its sender goes on to play, even if they hadn't begun it.
-- That two secrets with the same clues give the same page. Seven pairs are compared by their words, suggestions, timing, and the classes and styles in the picture.
+- That two secrets with the same clues give the same page. Seven pairs are compared by their words, suggestions, checks, marks, timing, and the classes and styles in the picture.
 - That the proved rules are the ones that children would play. The count is compared with answers worked by hand, with Josephus's, and with a separate model that plays as a queue. That model also checks that the opening ring leaves no lucky theory for any of Lantern Night's 400 secrets, and which ring wins a full tie.
 - That a game which an earlier release joined has the very ring that it had then. 78 are compared.
 - That the yards allow 2, 3, 4 and 5 rings, that every rhyme is some number's secret, and that a number keeps its secret between releases.
@@ -137,10 +148,11 @@ It's all in site/src, with each file's tests and styles beside it.
 
 | Part | Files |
 |-|-|
-| The rules, with no vars or views | rhyme, counting, counting_rules, yard, clue, final_ring, game, guess, lineup, advice, progress |
+| The rules, with no vars or views | rhyme, counting, counting_rules, yard, clue, final_ring, game, guess, lineup, slate, forecast, advice, progress |
 | What to draw, also as plain functions | scene, film, layout, verses, losses |
 | The saved state | session |
+| The slate | marking, which has Undo and the last check, and the views slate_panel, slate_grid, group_marker, slate_help and forecast_strip |
 | The picture | stage, which shows one of arranging, peek, replay, big_game and ending. They draw with scenery, figures, counted_ring and confetti |
 | The rest of the page | app, yard_bar, welcome, notebook, guess_panel, rehearse, help |
 
-The page uses Stet's look, icons, tabs, dialogs, toasts and tooltips, and extra/sortable's drag helper. It leaves out the Sortable list, which lays out rows and grids but not a circle, and extra/data_table, since the notebook is at most five drawings with nothing to sort or filter.
+The page uses Stet's look, icons, tabs, dialogs, toasts and tooltips, extra/undo, extra/sortable's drag helper, and extra/data_table's rules for moving among cells. It leaves out the Sortable list, which lays out rows and grids but not a circle, and extra/data_table's table and grid. The notebook is at most five drawings and the forecast a short list, with nothing to sort or filter. That grid edits the fields of one record to a row, while the slate has ten rhymes to a row, each a button.

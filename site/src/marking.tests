@@ -1,5 +1,5 @@
 import test_tabs { BrowserTab, css, open_tab }
-import ./helpers { dropped, miss_save, open_count, play_ring }
+import ./helpers { dropped, is_helped, miss_save, open_count, play_ring }
 
 with test_tabs
 
@@ -21,7 +21,7 @@ test "groups are crossed out and reopened, Undo takes back one, and a reload kee
 
   tab.reload()
   expect open_count(tab) == 180 and tab.is_disabled("Undo") and tab.is_visible("5 rings left")
-  expect tab.is_visible("400 of 400 rhymes could be the secret.")
+  expect tab.is_visible("400 of 400 rhymes could be the secret.") and not is_helped(tab)
   tab.click(css(".yard", text: "Harvest Fair"))
   expect open_count(tab) == 40
 }
