@@ -208,7 +208,7 @@ test "a weak clue can still leave one lucky rhyme" {
 test "the list of places says who wears a hat" {
   tab = open_tab("/?yard=night&secret=5")
   play_and_join(tab)
-  expect tab.texts(css("option"))[11..14] == ["11, in a hat", "12", "13, in a hat"]
+  expect tab.texts(css(".place option"))[11..14] == ["11, in a hat", "12", "13, in a hat"]
 }
 
 test "in every yard, the list of places tells all that the picture does" {
@@ -216,7 +216,7 @@ test "in every yard, the list of places tells all that the picture does" {
   tab = open_tab("/?yard={each("school", "green", "fair", "night")}&secret={each(0..3)}")
   for label in ["Play this ring", "Skip", "5 beats", "Join the big game"] { tab.click(label) }
   ring = ring_shown(tab)
-  listed = tab.texts(css("option"))
+  listed = tab.texts(css(".place option"))
   expect listed.size == ring.size() + 1
   for place, wears_hat in ring.hats {
     expect listed[place + 1] == "{place + 1}{if wears_hat { ", in a hat" } else { "" }}"
@@ -231,7 +231,7 @@ test "the list of places isn't cut short" {
   play_and_join(tab)
   for width in [320, 390, 1280] {
     tab.resize(width, 800)
-    list = tab.bounding_box(css("select"))
+    list = tab.bounding_box(css(".place select"))
     expect list.width >= 103.0 + 56.0 and list.x + list.width <= F64(width)
   }
 }
