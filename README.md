@@ -8,7 +8,7 @@ A deduction game. Children pass under an arch of arms that drops at the end of a
 4. **Cross out rhymes on the slate.** The forecast says how well your next ring would separate those that are still open.
 5. **Join the big game,** name the rhyme and choose your place. Three stars without help earn a ribbon.
 
-There are four yards, each with one more possible custom than the last. Games are saved in the browser, and Share copies a link to the same secret.
+There are four yards, each with one more possible custom than the last. Games are saved in the browser, and Share copies a link to the same secret. If New secret or a link takes you away from a game, Go back returns you to it.
 
 It's written in Stet, whose pages are experimental. This one has been tried only in Chromium.
 
@@ -16,11 +16,6 @@ It's written in Stet, whose pages are experimental. This one has been tried only
     stet prove --thorough
     stet test --thorough --scripts
     stet release                      # writes the site to site/dist
-
-## Questions for the owner
-
-- **Does a damaged game lose the ribbon that it earned itself?** Here it does, along with its stars, since neither can be checked. A ribbon from any earlier game is kept.
-- **Should New secret ask before it rubs out marks?** It still asks only if a ring has been played.
 
 ## Two readings of the spec
 
@@ -45,14 +40,24 @@ The owner has agreed to both, so they are rules too.
 - An old secret may be played again from its link, with all its rings and for stars too, even if its answer has been shown.
 - An unplayed ring and a picked place aren't saved. A reload forgets both, and a change of yard forgets the place.
 - Until the big game is joined, the page shows nothing of the secret but each ring's first catch and last child.
-- A saved game has to be one that could have been played. If one isn't, its yard gets a new secret and keeps the best of its earlier games, and the other yards are left alone. The old text is kept under the key `counting-out-secret.replaced`. A save in which no list of games can be found goes under `counting-out-secret.unread`, and every yard starts afresh.
+- A saved game has to be one that could have been played. If one isn't, its yard gets a new secret and keeps the best of its earlier games, and the other yards are left alone. The stars and the ribbon that the damaged game earned itself are lost, since neither can be checked. The old text is kept under the key `counting-out-secret.replaced`. A save in which no list of games can be found goes under `counting-out-secret.unread`, and every yard starts afresh.
 - When a game is set aside, a notice names each yard that lost one, or says that all did. If the damage hides which yard it was, the notice says that. It stays, through moves and reloads and in every tab, until it's dismissed, and doesn't return for the same damage.
-- If another tab has changed a yard's game, guess, slate or help since this one showed it, a move, a mark, a request for help or a new secret is dropped, and the player is told. No help is shown. Tabs follow each other from yard to yard.
+- If another tab has changed a yard's game, guess, slate, help or kept game since this one showed it, a move, a mark, a request for help, a new secret or Go back is dropped, and the player is told. No help is shown. Tabs follow each other from yard to yard.
+
+**Going back**
+
+- A game is *under way* if it has played a ring and hasn't been answered. New secret and a link ask before they replace such a game, and only then, so marks alone are rubbed out without asking. The question says that you can go back, and warns if an earlier kept game will be rubbed out.
+- The yard keeps a game that's replaced while it's under way, in place of any that it kept before. Any other game is simply replaced, and what the yard kept stays.
+- While the yard has a kept game, Go back stands beside New secret. It asks nothing, and brings that game back with its rings, guess, marks and help, and its big ring if it was joined. The game that you go back from becomes the kept one if it's under way. Otherwise it's gone, though the yard keeps any stars and ribbon that it earned.
+- A link to the kept game's secret starts that secret afresh, as with any old secret. So a yard can have two games at one secret, each with its own rings, marks and help.
+- For Undo and a picked place, going back is a change of secret, even between two games at the same one.
+- Kept games are saved, and older saves have none. A saved one has to be under way, in its own yard, and one that could have been played. If it isn't, it's dropped and the game being played goes on. A notice names the yard, and stays until it's dismissed. If only the game being played is damaged, the kept one stays.
 
 **The slate**
 
 - It shows each rhyme that the yard allows, once, as open or crossed out, and counts the open ones. A new game starts all open.
 - A tap crosses a rhyme out or reopens it. After "Tap to guess", a tap makes it the guess instead. The rhymes are one stop for Tab, and the arrows, Home, End, Page Up and Page Down move among them.
+- With a guess, and a ring under What you saw, the count has a line beside it such as "Your guess fits 1 of 2 rings." Both stay in the window as the slate scrolls.
 - A group is the rhymes that share any mix of first verse, second verse, hats and reversing, as far as the yard offers them. A single verse counts as both first and second. With nothing chosen, the group is every rhyme.
 - Marks may be wrong, and are neither refused nor flagged. They don't change the count of rhymes that could be the secret, the suggestion, the final ring or the stars.
 - Undo takes back changes to the slate, one at a time. A press that changed no mark isn't one. Its history ends at a reload, a change of yard or secret, or another tab's change to the slate.
