@@ -1,4 +1,4 @@
-// What's kept between visits to the page, which is a game in each yard and its best result.
+// What's kept between visits to the page, which is each yard's games and its best result.
 import json { Json }
 import ./counting { Ring }
 import ./game { Answer, Game }
@@ -18,6 +18,15 @@ pub type Move =
   | join_big_game
   | answer(Answer)
 
+// A game that was left while it was under way, with all that the player had done in it.
+pub type Kept { game: Game, guess: Guess, slate: Slate, helped: Bool }
+  // A saved one is checked against these as it's read.
+  claim not @game.rings.is_empty() and @game.phase is not :over(_)
+  claim @guess.is_offered_in(@game.yard)
+  claim @slate.suits(@game.yard)
+
+pub Kept is Json
+
 // `stars` is for this game, and `earlier_stars` is the best of those before it in the same yard.
 // `earlier_ribbon` says whether any of those earned the ribbon.
 pub type Visit {
@@ -30,6 +39,7 @@ pub type Visit {
 
   // Each move records this, so it's none in a new game and in a save from before the slate.
   helped: Bool? = none,
+  pub readonly kept: Kept? = none,
 }
   // A saved visit is checked against these as it's read.
   claim 0 <= @stars <= 3 and 0 <= @earlier_stars <= 3
@@ -37,6 +47,7 @@ pub type Visit {
   claim @stars == @game.stars()
   claim @slate.suits(@game.yard)
   claim if @earlier_ribbon { @earlier_stars == 3 }
+  claim if @kept is some(kept) { kept.game.yard == @game.yard }
 
 // A null in place of a ribbon is damage, and mustn't be read as no ribbon.
 pub Visit is Json { null_is_none = false }
@@ -77,7 +88,7 @@ pub fn Visit.check(self, unseen: Ring?) -> Check? {
 fn Visit.play(edit self, move: Move) {
   claim @game.yard == old @game.yard and @game.number == old @game.number
   claim @stars >= old @stars and @earlier_stars == old @earlier_stars
-  claim @earlier_ribbon == old @earlier_ribbon
+  claim @earlier_ribbon == old @earlier_ribbon and @kept == old @kept
 
   @helped = @is_helped() or (move is :ask_for_help | :mark_for_me(_) and not @is_answered())
   match move {
@@ -151,12 +162,33 @@ spec fn costs_help(before: Visit, move: Move) -> Bool {
   }
 }
 
-// Whether starting another game would throw away some of the player's work.
+// Whether this game is worth asking about, and keeping, when another takes its place.
 pub fn Visit.is_under_way(self) -> Bool {
   claim result
     == (@game.phase == :choosing_place or (@game.phase == :trying_rings and @game.rings.size > 0))
 
   not @game.rings.is_empty() and @game.phase is not :over(_)
+}
+
+// Returns this game as its yard would keep it, or none if it isn't under way.
+fn Visit.to_keep(self) -> Kept? {
+  if not @is_under_way() { return none }
+  Kept { game: @game, guess: @guess, slate: @slate, helped: @is_helped() }
+}
+
+// Whether `kept` is the very game that's being played in `visit`.
+spec fn is_same_game(kept: Kept?, visit: Visit) -> Bool {
+  kept is some(left)
+    and left.game == visit.game
+    and left.guess == visit.guess
+    and left.slate == visit.slate
+    and left.helped == visit.is_helped()
+}
+
+// Whether the kept game has been brought back, and the other kept just if it was under way.
+spec fn has_gone_back(before: Visit, after: Visit) -> Bool {
+  is_same_game(before.kept, after)
+    and if before.is_under_way() { is_same_game(after.kept, before) } else { after.kept is none }
 }
 
 pub type Progress {
@@ -167,7 +199,7 @@ pub type Progress {
   // for a game whose yard can't be told.
   pub readonly lost: List<Yard?> = [],
 }
-  // A yard has one game.
+  // A yard has one game that's being played.
   // allow(slow-guard): there are four yards, so a longer list fails by its fifth item.
   claim every later in 0..@visits.size {
     every earlier in 0..later { @visits[earlier].game.yard != @visits[later].game.yard }
@@ -188,11 +220,13 @@ pub type Progress {
     }
   }
 
-  // Nothing takes help back while a game lasts.
+  // Nothing takes help back while a game lasts. The kept game is another, even at the same secret.
   claim every pub method {
     every yard: Yard {
       (was, now) = ((old self).visit(yard, 0), @visit(yard, 0))
-      if was.is_helped() and now.game.number == was.game.number { now.is_helped() }
+      if was.is_helped() and now.game.number == was.game.number {
+        now.is_helped() or has_gone_back(was, now)
+      }
     }
   }
 
@@ -231,6 +265,7 @@ pub fn Progress.play(edit self, seen: Visit, move: Move) -> Bool {
   claim if result { @yard == yard and @lost == old @lost } else { identical(self, old self) }
   claim if result { is_outcome(seen, move, @visit(yard, 0)) }
   claim if result { has_right_slate(seen, move, @visit(yard, 0)) }
+  claim if result { @visit(yard, 0).kept == seen.kept }
   claim if result {
     @visit(yard, 0).is_helped() == (seen.is_helped() or costs_help(seen, move))
   }
@@ -291,6 +326,11 @@ pub fn Progress.begin(edit self, seen: Visit, number: SecretNumber) -> Bool {
     @visit(yard, 0).slate == Slate() and not @visit(yard, 0).is_helped()
   }
 
+  claim if result and seen.game.number != number {
+    kept = @visit(yard, 0).kept
+    if seen.is_under_way() { is_same_game(kept, seen) } else { kept == seen.kept }
+  }
+
   if not @still_has(seen) { return false }
   @put(
     if seen.game.number == number {
@@ -300,9 +340,39 @@ pub fn Progress.begin(edit self, seen: Visit, number: SecretNumber) -> Bool {
         game: Game(seen.game.yard, number),
         earlier_stars: seen.best_stars(),
         earlier_ribbon: seen.has_ribbon(),
+        kept: if seen.is_under_way() { seen.to_keep() } else { seen.kept },
       }
     }
   )
+
+  true
+}
+
+// Goes to the yard of `seen` and brings back its kept game. Returns false if there's none, or if
+// another tab has changed either game since it was seen.
+pub fn Progress.go_back(edit self, seen: Visit) -> Bool {
+  spec yard = seen.game.yard
+  claim result == (seen.kept is not none and (old self).visit(yard, seen.game.number) == seen)
+  claim if result { @yard == yard and @lost == old @lost } else { identical(self, old self) }
+  claim if result { has_gone_back(seen, @visit(yard, 0)) }
+  claim every any_yard: Yard { @best_stars(any_yard) == (old self).best_stars(any_yard) }
+  claim every other: Yard {
+    every fresh: SecretNumber {
+      other == yard or @visit(other, fresh) == (old self).visit(other, fresh)
+    }
+  }
+
+  kept = seen.kept else return false
+  if not @still_has(seen) { return false }
+  @put(Visit {
+    game: kept.game,
+    guess: kept.guess,
+    slate: kept.slate,
+    helped: kept.helped,
+    earlier_stars: seen.best_stars(),
+    earlier_ribbon: seen.has_ribbon(),
+    kept: seen.to_keep(),
+  })
 
   true
 }

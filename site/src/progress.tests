@@ -1,5 +1,5 @@
 import ./final_ring { safe_place }
-import ./helpers { order_by_queue, ring_of }
+import ./helpers { order_by_queue, ring_of, ring_repeating }
 import ./slate { Group }
 
 test "a new secret is never the one before" (yard: Yard, number: SecretNumber) {
@@ -101,6 +101,72 @@ test "marking for the player leaves open just what a queue of children would" (
     order = order_by_queue(seen, theory)
     order.first() == truth.first() and order.last() == truth.last()
   })
+}
+
+fn go_back_in(edit progress: Progress, yard: Yard) {
+  has_gone = progress.go_back(progress.visit(yard, 0))
+  expect has_gone
+}
+
+// Leaves a helped game at secret 1, with a ring, a guess and marks, for secret 2. Returns that
+// game.
+fn leave_a_game(edit progress: Progress, yard: Yard) -> Visit {
+  begin_secret(edit progress, yard, 1)
+  for move in [
+    Move.try_ring(ring_of(".^..")),
+    Move.guess(Guess { first: 5 }),
+    Move.mark(without_fours(yard)),
+    Move.ask_for_help,
+  ] {
+    make_move(edit progress, yard, 1, move)
+  }
+
+  left = copy progress.visit(yard, 0)
+  begin_secret(edit progress, yard, 2)
+  left
+}
+
+test "a game that's under way is kept through new secrets that aren't, and comes back once" {
+  var progress = Progress()
+  left = leave_a_game(edit progress, :green)
+  make_move(edit progress, :green, 2, :mark(without_fours(:green)))
+  begin_secret(edit progress, :green, 3)
+  go_back_in(edit progress, :green)
+  expect progress.visit(:green, 0) == left
+  has_gone_again = progress.go_back(left)
+  expect not has_gone_again and progress.visit(:green, 0) == left
+}
+
+test "going back from an answered game keeps only its stars and its ribbon" {
+  var progress = Progress()
+  left = leave_a_game(edit progress, :school)
+  make_move(edit progress, :school, 2, :try_ring(progress.visit(:school, 0).game.suggestion()))
+  name_the_secret(edit progress, :school, 2)
+  go_back_in(edit progress, :school)
+  expect progress.visit(:school, 0) == Visit { ..left, earlier_stars: 3, earlier_ribbon: true }
+}
+
+test "two games at one secret each have their own rings and help" {
+  var progress = Progress()
+  left = leave_a_game(edit progress, :fair)
+  begin_secret(edit progress, :fair, 1)
+  make_move(edit progress, :fair, 1, :try_ring(ring_of("...")))
+  again = copy progress.visit(:fair, 0)
+  expect again.game.rings == [ring_of("...")] and not again.is_helped()
+  go_back_in(edit progress, :fair)
+  expect Visit { ..progress.visit(:fair, 0), kept: none } == left
+  go_back_in(edit progress, :fair)
+  expect progress.visit(:fair, 0) == again
+}
+
+test "a game from an older save is still helped, and has its old big ring, when it comes back" {
+  save = `{"visits":[{"game":{"yard":"night","number":5,"rings":[{"hats":[false,false,true,false,false]}],"phase":"choosing_place"}}]}`
+  var progress = read_save(save, 7) else panic("all was lost")
+  begin_secret(edit progress, :night, 6)
+  progress = read_save(json.encode(progress), 7) else panic("all was lost")
+  go_back_in(edit progress, :night)
+  back = progress.visit(:night, 0)
+  expect back.is_helped() and back.game.big_ring() == ring_repeating(".^", 29)
 }
 
 // Every yard has a best from an earlier game, and two of them have a finished game too.
