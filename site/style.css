@@ -16,12 +16,14 @@
 html, body { background: var(--paper); }
 
 .page { max-width: 78rem; margin: 0 auto; padding: 0.75rem 1.25rem 1.25rem; }
-.page > header { display: flex; flex-wrap: wrap; align-items: center; gap: 0.5rem 1.5rem; margin-bottom: 0.75rem; }
+.page > header { display: flex; flex-wrap: wrap; align-items: center; justify-content: end; gap: 0.5rem 1.5rem; margin-bottom: 0.75rem; }
 h1 { margin: 0 auto 0 0; font-size: 1.75rem; }
 
 .yards { margin: 0; }
 .yards [role="tab"] { height: auto; padding-block: 0.3rem; }
-.tools { display: flex; }
+
+/* This takes up the room that Go back needs, so the tabs and the other buttons stay put as it comes and goes. */
+.tools { display: flex; flex: auto; justify-content: end; max-width: 28.5rem; }
 
 main { padding: 0; }
 
@@ -110,7 +112,12 @@ p { margin: 0; }
   h1 { flex-basis: 100%; margin: 0; font-size: 1.6rem; text-align: center; }
   .yards { gap: 0.75rem; }
   .yards [role="tab"] { font-size: min(0.9rem, 3.3vw); }
+  .tools { flex-wrap: wrap; justify-content: center; }
   .tools button { padding-inline: 0.5rem; }
+
+  /* With Go back, the four buttons only just fit a phone on one line. */
+  .tools:has(> :nth-child(4)) button { gap: 0.25rem; padding-inline: 0.3rem; font-size: 0.875rem; }
+
   .game { grid-template-columns: minmax(0, 1fr); gap: 0.75rem; }
   .playground { position: static; }
   .controls { justify-content: center; padding: 0.5rem 0.4rem 0.75rem; }

@@ -21,6 +21,11 @@ view Page() {
       <h1>"The Counting-Out Secret"</h1>
       <YardTabs/>
       <div class="tools">
+        if session.can_go_back {
+          <button class="ghost" on.click={yard_bar.go_back()}>
+            <Icon name={icons.arrow_left}/>"Go back"
+          </button>
+        }
         <button class="ghost" on.click={yard_bar.new_secret()}>
           <Icon name={icons.dices}/>"New secret"
         </button>

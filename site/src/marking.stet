@@ -6,7 +6,7 @@ import ./slate { Check, Group, Slate }
 
 var history = undo.History<Slate>.new(max_steps: Size.max_items())
 
-live sheet = (session.current.yard, session.current.number, session.slate)
+live sheet = (session.which_game, session.slate)
 
 // This is the sheet as this tab's own last change left it.
 var own_sheet = @sheet

@@ -25,6 +25,13 @@ pub live clues = @current.clues()
 pub live survivors = @current.survivors()
 pub live verdict = @current.verdict()
 pub live final_ring = @current.big_ring()
+pub live can_go_back = @visit.kept is not none
+
+var returns = 0
+
+// This changes whenever another game is shown. The kept one may have the same secret, so going back
+// is told by what's kept, or by `returns` if the two games are just alike.
+pub live which_game = (@current.yard, @current.number, @visit.kept, @returns)
 
 pub fn visit_to(yard: Yard) -> Visit { @saved.value.visit(yard, @fresh_number) }
 
@@ -34,6 +41,11 @@ pub fn begin(seen: Visit, number: SecretNumber) -> Bool {
   is_begun = change(it => it.begin(seen, number))
   if not is_begun { say_dropped() }
   is_begun
+}
+
+pub fn go_back() {
+  seen = @visit
+  if change(it => it.go_back(seen)) { @returns += 1 } else { say_dropped() }
 }
 
 // Until a yard has been played in, its secret lasts only as long as the page, unless it's kept.

@@ -43,7 +43,7 @@ live is_arch_down = match @show {
   :arranging | :choosing_place | :finished(_) => false
 }
 
-live game_shown = (session.current.yard, session.current.number, session.final_ring)
+live game_shown = (session.which_game, session.final_ring)
 
 // Another tab can change the secret too, or begin the same one again and reach another final ring.
 task clear_stage {

@@ -55,13 +55,14 @@ pub action new_secret() {
   await offer(session.current.yard, number_after(session.current, Random.below(secret_numbers)))
 }
 
-// Begins a secret, but asks first if that would end a game that's under way.
+// Begins a secret, but asks first if that would leave a game that's under way.
 fn offer(yard: Yard, number: SecretNumber) {
   before = session.visit_to(yard)
   if before.is_under_way() and before.game.number != number {
+    warning = if before.kept is none { "" } else { " The earlier game that it kept will be rubbed out." }
     is_sure = await dialog.confirm(
       "Give up on this secret?",
-      detail: "The rings that you've played in {yard.title} will be rubbed out.",
+      detail: "{yard.title} will keep this game, and you can go back to it.{warning}",
       accept: "Give it up",
       decline: "Keep going",
     )
@@ -69,6 +70,12 @@ fn offer(yard: Yard, number: SecretNumber) {
   }
 
   _ = session.begin(before, number)
+}
+
+// If the button goes, the focus mustn't go with it.
+pub fn go_back() {
+  session.go_back()
+  if not session.can_go_back { Window.focus("stage") }
 }
 
 pub action share() {
