@@ -1,6 +1,8 @@
+import json
 import test_tabs { BrowserTab, css, open_tab, wait }
 import ./helpers {
-  dropped, is_helped, key, miss_save, open_count, play_ring, ring_repeating, ring_shown,
+  dropped, is_helped, key, miss_save, open_count, opened_with, play_ring, ring_of, ring_repeating,
+  ring_shown,
 }
 
 with test_tabs
@@ -196,6 +198,63 @@ test "a ring that's being shown stops at Go back, and stays spent" {
   expect_helped_5(tab)
   tab.click("Go back")
   expect tab.is_visible("3 rings left")
+}
+
+// The release before Go back saved this.
+const older_save = """
+  \{"yard":"night","visits":[
+    \{"game":\{"yard":"school","number":39468,"rings":[],"phase":"trying_rings",
+      "patterns":"few_hats"},"guess":\{"skips_hats":false,"reverses":false},
+      "stars":0,"earlier_stars":3,"earlier_ribbon":true,"slate":\{"crossed_out":[]}},
+    \{"game":\{"yard":"night","number":5,"rings":[\{"hats":[false,false,true,false,false]}],
+      "phase":"trying_rings","patterns":"few_hats"},
+      "guess":\{"first":8,"skips_hats":false,"reverses":false},
+      "stars":0,"earlier_stars":0,"earlier_ribbon":false,
+      "slate":\{"crossed_out":[\{"first":3,"second":3,"skips_hats":false,"reverses":false}]},
+      "helped":true}],"lost":[]}
+  """
+
+test "an older save opens as it was, with no Go back and no notice" {
+  tab = opened_with(older_save)
+  expect tab.count(css(".toast")) == 0 and not tab.is_visible("Go back")
+  expect tab.texts(css(".seen")) == ["Caught first: 5. Last left: 3."] and is_helped(tab)
+  expect tab.texts(css(".crossed-out")) == ["3"] and tab.is_visible("8 beats, open, your guess")
+  expect tab.count(css(".yard-stars .earned")) == 3 and tab.count(css(".yard-ribbon")) == 1
+}
+
+const kept_lost = "The game that Lantern Night kept couldn't be read, so you can't go back to it."
+
+// Gives the kept game at secret 5 six rings.
+fn with_six_rings(tab: BrowserTab) -> Text {
+  save = tab.stored(:local, key) else panic("nothing was saved")
+  five_more = ["...", "^..", ".^.", "..^", "...."].map(picture => json.encode(ring_of(picture)))
+  start = `"number":5,"rings":[`
+  save.replace(start, "{start}{five_more.join(",")},")
+}
+
+test "a damaged kept game is dropped, with a notice that stays until it's dismissed" {
+  damaged = with_six_rings(with_two_games())
+  tab = opened_with(damaged)
+  expect tab.is_visible(kept_lost) and tab.count(css(".toast")) == 1
+  expect_unhelped_77(tab)
+  expect not tab.is_visible("Go back")
+
+  tab.click("5 beats")
+  tab.reload()
+  other = open_tab("/")
+  expect tab.is_visible(kept_lost) and other.is_visible(kept_lost)
+  tab.click("OK")
+  tab.reload()
+  expect tab.count(css(".toast")) == 0 and other.count(css(".toast")) == 0
+  expect tab.stored(:local, "{key}.replaced") == damaged
+}
+
+test "if both of a yard's games are damaged, the notice says so of each" {
+  tab = opened_with(with_six_rings(with_two_games()).replace(`"number":77`, `"number":-1`))
+  expect tab.is_visible(
+    "Your saved game in Lantern Night couldn't be read, so that yard starts afresh. {kept_lost}"
+  )
+  expect tab.is_visible("5 rings left") and not tab.is_visible("Go back")
 }
 
 test "Go back fits beside New secret on a phone" {

@@ -2,23 +2,46 @@
 import ./yard { Yard }
 
 // `lost` has a none for a game whose yard can't be told.
-pub fn notice(lost: [Yard?]) -> Text {
-  titles = Yard.all.filter(yard => lost.has(yard)).map(yard => yard.title)
-  if titles.size == Yard.all.size {
-    return "Your saved games couldn't be read, so every yard starts afresh."
-  }
-
+pub fn notice(lost: [Yard?], lost_kept: [Yard]) -> Text {
   var sentences = List<Text>()
-  if titles is [only] {
-    sentences.push("Your saved game in {only} couldn't be read, so that yard starts afresh.")
-  } else if titles.last() is some(last) {
-    names = "{titles[..titles.size - 1].join(", ")} and {last}"
-    sentences.push("Your saved games in {names} couldn't be read, so those yards start afresh.")
+  yards = Yard.all.filter(yard => lost.has(yard))
+  if yards.size == Yard.all.size {
+    sentences.push("Your saved games couldn't be read, so every yard starts afresh.")
+  } else if yards.size == 1 {
+    sentences.push(
+      "Your saved game in {names(yards)} couldn't be read, so that yard starts afresh."
+    )
+  } else if yards.size > 1 {
+    sentences.push(
+      "Your saved games in {names(yards)} couldn't be read, so those yards start afresh."
+    )
   }
 
-  if lost.has(none) {
+  if lost.has(none) and yards.size < Yard.all.size {
     sentences.push("A saved game couldn't be read, and nothing shows which yard it was in.")
+  }
+
+  keepers = Yard.all.filter(yard => lost_kept.has(yard))
+  if keepers.size == 1 {
+    sentences.push(
+      "The game that {names(keepers)} kept couldn't be read, so you can't go back to it."
+    )
+  } else if keepers.size > 1 {
+    sentences.push(
+      "The games that {names(keepers)} kept couldn't be read, so you can't go back to them."
+    )
   }
 
   sentences.join(" ")
 }
+
+fn names(yards: [Yard]) -> Text {
+  require not yards.is_empty()
+
+  others = yards[..yards.size - 1].map(yard => yard.title)
+  last = yards[yards.size - 1].title
+  if others.is_empty() { last } else { "{others.join(", ")} and {last}" }
+}
+
+expect notice([], [:night, :school, :night])
+  == "The games that Schoolyard and Lantern Night kept couldn't be read, so you can't go back to them."

@@ -198,6 +198,9 @@ pub type Progress {
   // The yards whose games couldn't be read, until the player dismisses the notice. There's a none
   // for a game whose yard can't be told.
   pub readonly lost: List<Yard?> = [],
+
+  // The same for the yards whose kept games couldn't be read.
+  pub readonly lost_kept: List<Yard> = [],
 }
   // A yard has one game that's being played.
   // allow(slow-guard): there are four yards, so a longer list fails by its fifth item.
@@ -232,6 +235,10 @@ pub type Progress {
 
 pub Progress is Json
 
+spec fn same_losses(one: Progress, other: Progress) -> Bool {
+  one.lost == other.lost and one.lost_kept == other.lost_kept
+}
+
 pub fn Progress.new() -> Progress { Progress {} }
 
 // This takes the place of a save in which no list of games can be found.
@@ -250,19 +257,30 @@ pub fn Progress.go_to(edit self, yard: Yard) {
   @yard = yard
 }
 
-// `told` is what the notice said. If more has been lost since, that's still to be told.
-pub fn Progress.dismiss(edit self, told: [Yard?]) {
-  claim identical(self, Progress { ..old self, lost: @lost })
+// These are what the notice said. If more has been lost since, that's still to be told.
+pub fn Progress.dismiss(edit self, told: [Yard?], told_kept: [Yard]) {
+  claim identical(self, Progress { ..old self, lost: @lost, lost_kept: @lost_kept })
   claim if old @lost == told { @lost.is_empty() } else { @lost == old @lost }
+  claim if old @lost_kept == told_kept {
+    @lost_kept.is_empty()
+  } else {
+    @lost_kept == old @lost_kept
+  }
 
   if @lost == told { @lost.clear() }
+  if @lost_kept == told_kept { @lost_kept.clear() }
 }
 
 // `seen` is what the player was looking at. Returns false if another tab has changed that since.
 pub fn Progress.play(edit self, seen: Visit, move: Move) -> Bool {
   spec yard = seen.game.yard
   claim result == ((old self).visit(yard, seen.game.number) == seen)
-  claim if result { @yard == yard and @lost == old @lost } else { identical(self, old self) }
+  claim if result {
+    @yard == yard and same_losses(self, old self)
+  } else {
+    identical(self, old self)
+  }
+
   claim if result { is_outcome(seen, move, @visit(yard, 0)) }
   claim if result { has_right_slate(seen, move, @visit(yard, 0)) }
   claim if result { @visit(yard, 0).kept == seen.kept }
@@ -292,7 +310,7 @@ fn Progress.still_has(self, seen: Visit) -> Bool {
 
 // Keeps this visit, and goes to its yard.
 fn Progress.put(edit self, visit: Visit) {
-  claim @yard == visit.game.yard and @lost == old @lost
+  claim @yard == visit.game.yard and same_losses(self, old self)
   claim every yard: Yard {
     every fresh: SecretNumber {
       @visit(yard, fresh)
@@ -313,7 +331,12 @@ fn Progress.put(edit self, visit: Visit) {
 pub fn Progress.begin(edit self, seen: Visit, number: SecretNumber) -> Bool {
   spec yard = seen.game.yard
   claim result == ((old self).visit(yard, seen.game.number) == seen)
-  claim if result { @yard == yard and @lost == old @lost } else { identical(self, old self) }
+  claim if result {
+    @yard == yard and same_losses(self, old self)
+  } else {
+    identical(self, old self)
+  }
+
   claim every any_yard: Yard { @best_stars(any_yard) == (old self).best_stars(any_yard) }
   claim every other: Yard {
     other == yard or @visit(other, 0) == (old self).visit(other, 0)
@@ -353,7 +376,12 @@ pub fn Progress.begin(edit self, seen: Visit, number: SecretNumber) -> Bool {
 pub fn Progress.go_back(edit self, seen: Visit) -> Bool {
   spec yard = seen.game.yard
   claim result == (seen.kept is not none and (old self).visit(yard, seen.game.number) == seen)
-  claim if result { @yard == yard and @lost == old @lost } else { identical(self, old self) }
+  claim if result {
+    @yard == yard and same_losses(self, old self)
+  } else {
+    identical(self, old self)
+  }
+
   claim if result { has_gone_back(seen, @visit(yard, 0)) }
   claim every any_yard: Yard { @best_stars(any_yard) == (old self).best_stars(any_yard) }
   claim every other: Yard {
@@ -392,10 +420,11 @@ data SaveParts is Json {
   yard: json.RawJson? = none,
   visits: List<json.RawJson>,
   lost: json.RawJson? = none,
+  lost_kept: json.RawJson? = none,
 }
 
 data VisitParts is Json {
-  game: GameParts,
+  game: json.RawJson? = none,
   earlier_stars: json.RawJson? = none,
   earlier_ribbon: json.RawJson? = none,
 }
@@ -403,7 +432,8 @@ data VisitParts is Json {
 data GameParts is Json { yard: Yard }
 
 // A game that fails the checks is replaced by the secret with the `fresh` number, and listed as
-// lost. The rest of the save is kept. Returns none if there's no list of games to be found.
+// lost. A kept game that fails them is dropped, and listed too. The rest of the save stays. Returns
+// none if there's no list of games to be found.
 pub fn read_save(text: Str, fresh: SecretNumber) -> Progress? {
   // A save that has lost its list of games would decode as an empty one.
   if json.try_decode<Progress>(text) is some(whole) {
@@ -412,14 +442,20 @@ pub fn read_save(text: Str, fresh: SecretNumber) -> Progress? {
 
   parts = try json.try_decode<SaveParts>(text)
   untold = json.try_decode<List<Yard?>>(parts.lost?.text() else "") else []
-  var progress = Progress { lost: untold }
+  untold_kept = json.try_decode<List<Yard>>(parts.lost_kept?.text() else "") else []
+  var progress = Progress { lost: untold, lost_kept: untold_kept }
   for part in parts.visits {
-    whole = json.try_decode<Visit>(part.text())
+    (played_text, kept_text) = split_off_kept(part.text()) catch _ { continue }
+    kept = json.try_decode<Kept>(kept_text else "")
+    whole = json.try_decode<Visit>(played_text)
     is_refused = whole is none
-    visit = whole else replace_visit(part.text(), fresh) else continue
-    if progress.has_game_in(visit.game.yard) { continue }
-    progress.put(visit)
-    if is_refused { progress.lost.push(visit.game.yard) }
+    visit = whole else replace_visit(played_text, kept?.game.yard, fresh) else continue
+    yard = visit.game.yard
+    if progress.has_game_in(yard) { continue }
+    is_kept_sound = kept?.game.yard == yard
+    progress.put(Visit { ..visit, kept: if is_kept_sound { kept } else { none } })
+    if is_refused { progress.lost.push(yard) }
+    if kept_text is not none and not is_kept_sound { progress.lost_kept.push(yard) }
   }
 
   // A stray game has no yard, or another game's. So it came from a yard that now has none, and
@@ -438,10 +474,28 @@ pub fn read_save(text: Str, fresh: SecretNumber) -> Progress? {
 
 fn Progress.has_game_in(self, yard: Yard) -> Bool { @visits.any(visit => visit.game.yard == yard) }
 
+// Returns a saved visit without its kept game, and that game, so that each can be read by itself.
+// Fails if the visit isn't an object.
+fn split_off_kept(text: Str) -> (Text, Text?) {
+  saved = json.parse_with(text, json.Options { allow_duplicates: true, keep_deeper_raw: true })
+  var members = List<Text>(), kept: Text? = none
+  for member in saved.root().entries() {
+    value = member.value.json()
+    if member.name == "kept" {
+      kept = value
+    } else {
+      members.push("{json.quote(member.name)}:{value}")
+    }
+  }
+
+  ("\{{members.join(",")}}", kept)
+}
+
 // A refused game's own stars and ribbon can't be checked, so only those of earlier games are kept.
 // A ribbon took three stars, so it stands in for a best that can't be read.
-fn replace_visit(text: Str, fresh: SecretNumber) -> Visit? {
+fn replace_visit(text: Str, yard_of_kept: Yard?, fresh: SecretNumber) -> Visit? {
   parts = try json.try_decode<VisitParts>(text)
+  yard = json.try_decode<GameParts>(parts.game?.text() else "")?.yard else try yard_of_kept
   had_ribbon = parts.earlier_ribbon?.text() == "true"
   earlier_stars = match parts.earlier_stars?.text().to_int() {
     some(stars) if 0 <= stars <= 3 => stars
@@ -449,7 +503,7 @@ fn replace_visit(text: Str, fresh: SecretNumber) -> Visit? {
   }
 
   Visit {
-    game: Game(parts.game.yard, fresh),
+    game: Game(yard, fresh),
     earlier_stars,
     earlier_ribbon: had_ribbon and earlier_stars == 3,
   }

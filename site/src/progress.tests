@@ -256,7 +256,7 @@ test "a loss that hasn't been dismissed outlasts more damage, and a stale dismis
   first = read_save(json.encode(well_played()).replace(`"night","number"`, `"night","x"`), 7)
   again = json.encode(first).replace(`"green","number"`, `"green","x"`)
   var loaded = read_save(again, 7) else panic("all was lost")
-  loaded.dismiss([some(:night)])
+  loaded.dismiss([some(:night)], [])
   expect loaded.lost == [some(:night), some(:green)]
 }
 
@@ -264,4 +264,67 @@ test "damage to the list of lost games costs no game" {
   played = well_played()
   damaged = json.encode(played).replace(`"lost":[]`, `"lost":["moon"]`)
   expect damaged != json.encode(played) and read_save(damaged, 7) == played
+}
+
+// Two yards keep a game. The Schoolyard has gone on to finish another.
+fn with_kept_games() -> Progress {
+  var progress = Progress()
+  for yard in [Yard.school, Yard.fair] { _ = leave_a_game(edit progress, yard) }
+  name_the_secret(edit progress, :school, 2)
+  progress
+}
+
+test "a kept game that's damaged, or that no yard would have kept, is all that's lost" {
+  played = with_kept_games()
+  school = played.visit(:school, 0)
+  kept = json.encode(school.kept)
+  ring = `{"hats":[false,true,false,false]}`
+  var spoiled: List<Text> = [
+    "null",
+    "7",
+    `{}`,
+    "[".repeat(200) + "]".repeat(200),
+    json.encode(played.visit(:fair, 0).kept),
+    kept.replace(`"number":1`, `"number":1,"number":2`),
+    kept.replace(ring, ""),
+    kept.replace(ring, "{ring},{ring}"),
+    kept.replace(
+      `"trying_rings","patterns":"few_hats"`,
+      `{"over":{"named":{"first":4,"second":4},"place":0}}`,
+    ),
+    kept.replace(`{"first":5,`, `{"first":5,"second":6,`),
+    kept.replace(`"second":4`, `"second":5`),
+    kept.replace(`,"helped":true`, ""),
+  ]
+
+  for name in [
+    "yard", "number", "hats", "phase", "first", "guess", "helped", "slate", "crossed_out",
+  ] {
+    spoiled.push(kept.replace("\"{name}\":", "\"{name}\":\"x\",\"was\":"))
+  }
+
+  for damaged in spoiled {
+    loaded = read_save(json.encode(played).replace(kept, damaged), 7) else panic("all was lost")
+    expect loaded.lost.is_empty() and loaded.lost_kept == [:school] and loaded.yard == :school
+    expect loaded.visits == [Visit { ..school, kept: none }, played.visit(:fair, 0)]
+  }
+}
+
+test "damage to the game that's being played leaves the kept one to go back to" {
+  played = with_kept_games()
+  fair = played.visit(:fair, 0)
+  game = json.encode(fair.game)
+  damaged = each(game.replace(`"number":2`, `"number":-2`), game.replace("fair", "moon"), "7")
+  loaded = read_save(json.encode(played).replace(game, damaged), 7) else panic("all was lost")
+  expect loaded.lost == [some(:fair)] and loaded.lost_kept.is_empty()
+  expect loaded.visits
+    == [played.visit(:school, 0), Visit { game: Game(:fair, 7), kept: fair.kept }]
+}
+
+test "a kept game's loss outlasts more damage, and a stale dismissal" {
+  first = read_save(json.encode(with_kept_games()).replace(`"fair","number":1`, `"moon"`), 7)
+  again = json.encode(first).replace(`"school","number":1`, `"school"`)
+  var loaded = read_save(again, 7) else panic("all was lost")
+  loaded.dismiss([], [:fair])
+  expect loaded.lost_kept == [:fair, :school]
 }

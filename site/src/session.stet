@@ -91,14 +91,16 @@ fn change<R: Owned>(make_change: pure fn(edit Progress) -> R) -> R {
 }
 
 live lost = if @saved.is_unreadable { Progress.all_lost().lost } else { @saved.value.lost }
+live lost_kept = @saved.value.lost_kept
 
 task tell_of_losses {
-  run while not @lost.is_empty()
-  restart on @lost
+  run while not @lost.is_empty() or not @lost_kept.is_empty()
+  restart on @lost, @lost_kept
 
-  told = @lost
-  _ = await toasts.show_with_button(losses.notice(told), "OK", kind: :warning, duration: 0s)
-  change(it => it.dismiss(told))
+  (told, told_kept) = (@lost, @lost_kept)
+  notice = losses.notice(told, told_kept)
+  _ = await toasts.show_with_button(notice, "OK", kind: :warning, duration: 0s)
+  change(it => it.dismiss(told, told_kept))
 }
 
 fn say_dropped() {
