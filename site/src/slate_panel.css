@@ -13,5 +13,6 @@
   background: var(--sheet);
 }
 
-.open-count { flex: 1 0 7rem; white-space: nowrap; }
+/* This has a line to itself, so a first guess doesn't move the rhymes from under the pointer. */
+.tally { display: flex; flex: 1 0 100%; flex-wrap: wrap; justify-content: space-between; column-gap: 0.5rem; max-width: 100%; }
 .key { font-size: 0.82rem; }

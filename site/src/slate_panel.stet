@@ -3,6 +3,7 @@ import icons { Icon }
 import ./group_marker { GroupMarker }
 import ./guess { Guess }
 import ./marking
+import ./peek
 import ./replay
 import ./rhyme { Rhyme }
 import ./session
@@ -40,9 +41,12 @@ pub view SlatePanel() {
       <SlateHelp/>
     }
     <div class="bar">
-      <p class="open-count" role="status">
-        <strong>"{session.open_rhymes.size}"</strong> " of {@yard.theories().size} open"
-      </p>
+      <div class="tally">
+        <p class="open-count" role="status">
+          <strong>"{session.open_rhymes.size}"</strong> " of {@yard.theories().size} open"
+        </p>
+        <GuessFit/>
+      </div>
       if not session.is_answered {
         <button class="small" disabled={not marking.can_undo} on.click={marking.take_back()}>
           <Icon name={icons.undo_2}/>"Undo"
@@ -63,4 +67,14 @@ pub view SlatePanel() {
       "Your guess has a gold edge. The arrow keys move among the rhymes."
     </p>
   </section>
+}
+
+// This sums up the notebook's checks, which are off the screen from far down the slate.
+view GuessFit() {
+  <p class="guess-fit" role="status">
+    if session.guess.rhyme() is some(theory) and not peek.clues_seen.is_empty() {
+      fitted = peek.clues_seen.count(clue => clue.fits(theory))
+      "Your guess fits {fitted} of {peek.clues_seen.size.with_noun("ring", "rings")}."
+    }
+  </p>
 }

@@ -1,5 +1,5 @@
-import test_tabs { css, open_blank_tab, open_tab }
-import ./helpers { key, open_count, play_ring, ring_repeating, ring_shown }
+import test_tabs { BrowserTab, css, open_blank_tab, open_tab, wait }
+import ./helpers { arrange, is_helped, key, open_count, play_ring, ring_repeating, ring_shown }
 import ./yard { Yard }
 
 with test_tabs
@@ -79,6 +79,51 @@ test "on a phone, every rhyme is big enough to tap, and nothing scrolls sideways
   expect not tab.overflows_horizontally(css("html"))
   tab.tap("12 then 11 beats, skipping hats, reversing, open")
   expect tab.is_visible("12 then 11 beats, skipping hats, reversing, crossed out")
+}
+
+fn fit_said(tab: BrowserTab) -> Text { tab.texts(css(".guess-fit")).join("") }
+
+test "the slate checks a guess against just the rings that have been seen" {
+  tab = open_tab("/?yard=night&secret=5")
+  tab.click("8 beats")
+  tab.click("Play this ring")
+  wait(2s)
+  expect fit_said(tab) == ""
+  tab.click("Skip")
+  expect fit_said(tab) == "Your guess fits 0 of 1 ring."
+
+  arrange(tab, ["Ada", "Ben", "Cleo"])
+  tab.click("Play this ring")
+  wait(2s)
+  expect fit_said(tab) == "Your guess fits 0 of 1 ring."
+  tab.click("8 beats")
+  expect fit_said(tab) == ""
+}
+
+test "a guess from far down the slate is checked in sight, for free, and nothing moves" {
+  set_time_limit(120s)
+  tab = open_tab("/?yard=night&secret=5")
+  tab.resize(each(1280, 390), 800)
+  play_ring(tab)
+  arrange(tab, ["Ada", "Ben", "Cleo"])
+  play_ring(tab)
+  expect tab.texts(css(".seen"))[1] == "Caught first: 2. Last left: 3."
+  tab.click("Tap to guess")
+  bar_height = tab.bounding_box(css(".slate .bar")).height
+  for (rhyme, fitted) in [
+    ("4 then 6 beats, skipping hats, reversing", 1),
+    ("8 then 12 beats, skipping hats", 2),
+  ] {
+    tab.click("{rhyme}, open")
+    expect fit_said(tab) == "Your guess fits {fitted} of 2 rings."
+    (said, tapped) = (tab.bounding_box(css(".guess-fit")), tab.bounding_box(css(".guessed")))
+    expect 0.0 <= said.y and said.y + said.height <= tapped.y and tapped.y + tapped.height <= 800.5
+    expect said.y == tab.bounding_box(css(".open-count")).y
+    expect tab.bounding_box(css(".slate .bar")).height == bar_height
+    expect tab.bounding_box(css(".clues")).y < 0.0
+  }
+
+  expect not is_helped(tab) and not tab.overflows_horizontally(css("html"))
 }
 
 const had_crossed_out = "You had crossed out the secret on your slate."
