@@ -5,7 +5,8 @@ with test_tabs
 test "the rules open and close" {
   tab = open_tab("/")
   tab.click("How to play")
-  expect tab.texts(css("dialog h3")) == ["The secret customs", "The slate", "Help and the ribbon"]
+  expect tab.texts(css("dialog h3"))
+    == ["The secret customs", "The slate", "Help and the ribbon", "Going back"]
   expect tab.is_visible("The secret customs")
   tab.press("escape")
   expect not tab.is_visible("The secret customs")

@@ -52,15 +52,27 @@ view Rules() {
     "There's a star for being safe, one for naming the rhyme, and one more if your rings had ruled out every other."
   </p>
   <SlateRules/>
+  <GoingBackRules/>
+}
+
+view GoingBackRules() {
+  <h3>"Going back"</h3>
+  <p>
+    "A game is under way once it has played a ring, until you answer. If New secret or a link replaces such a game, its yard keeps it, in place of any that it kept before. Any other game is simply replaced."
+  </p>
+  <p>
+    <strong>"Go back"</strong>
+    " then appears beside New secret, and brings the kept game back with its rings, guess, marks and help, and its big ring if you'd joined. Undo and your place in the big ring start afresh. If the game that you go back from is under way, it becomes the kept one, and otherwise it's gone. The yard keeps its stars and its ribbon either way."
+  </p>
 }
 
 view SlateRules() {
   <h3>"The slate"</h3>
   <p>
-    "It has every rhyme that the yard allows. Tap one to cross it out or reopen it, or choose Tap to guess, and tap one to make it your guess. The arrow keys move among them. You can also mark a whole group, in which a single verse counts as both first and second."
+    "It has every rhyme that the yard allows. Tap one to cross it out or reopen it, or choose Tap to guess, and tap one to make it your guess. Beside the count of open rhymes, the slate says how many of your rings that guess fits. The arrow keys move among them. You can also mark a whole group, in which a single verse counts as both first and second."
   </p>
   <p>
-    "Your marks may be wrong, and nobody will tell you. They're saved, but they don't change the game, and a shared link doesn't carry them. Undo takes back one change at a time, until you reload, change yard or secret, or mark the slate in another tab. Once you answer, the slate is fixed, and the verdict points out the secret."
+    "Your marks may be wrong, and nobody will tell you. They're saved, but they don't change the game, and a shared link doesn't carry them. Undo takes back one change at a time, until you reload, change yard or secret, go back, or mark the slate in another tab. Once you answer, the slate is fixed, and the verdict points out the secret."
   </p>
   <p>
     <strong>"The forecast"</strong>
