@@ -233,6 +233,14 @@ pub type Progress {
     }
   }
 
+  // No other secret rubs out a game that's under way.
+  claim every pub method {
+    every yard: Yard {
+      (was, now) = ((old self).visit(yard, 0), @visit(yard, 0))
+      if was.is_under_way() and now.game.number != was.game.number { is_same_game(now.kept, was) }
+    }
+  }
+
 pub Progress is Json
 
 spec fn same_losses(one: Progress, other: Progress) -> Bool {
@@ -518,4 +526,36 @@ pub proof fn a_save_reads_back(progress: Progress, fresh: SecretNumber) {
 pub proof fn help_spares_the_secret(before: Visit, unseen: Ring?, after: Visit) {
   require before.game.phase is not :over(_) and has_right_slate(before, :mark_for_me(unseen), after)
   claim not after.slate.crossed_out.has(before.game.yard.secret(before.game.number))
+}
+
+// A hasty new secret costs nothing, even if a second one follows it.
+pub proof fn going_back_brings_the_game_that_was_left(
+  start: Progress,
+  yard: Yard,
+  first: SecretNumber,
+  second: SecretNumber,
+) {
+  spec left = start.visit(yard, 0)
+
+  require left.is_under_way() and first != left.game.number
+
+  claim left_and_returned(start, yard, first, second) is some(back)
+    and back.game == left.game
+    and back.game.big_ring() == left.game.big_ring()
+    and back.guess == left.guess
+    and back.slate == left.slate
+    and back.is_helped() == left.is_helped()
+    and back.kept is none
+}
+
+spec fn left_and_returned(
+  start: Progress,
+  yard: Yard,
+  first: SecretNumber,
+  second: SecretNumber,
+) -> Visit? {
+  var progress = start
+  _ = progress.begin(progress.visit(yard, 0), first)
+  _ = progress.begin(progress.visit(yard, 0), second)
+  if progress.go_back(progress.visit(yard, 0)) { progress.visit(yard, 0) } else { none }
 }

@@ -59,7 +59,12 @@ pub action new_secret() {
 fn offer(yard: Yard, number: SecretNumber) {
   before = session.visit_to(yard)
   if before.is_under_way() and before.game.number != number {
-    warning = if before.kept is none { "" } else { " The earlier game that it kept will be rubbed out." }
+    warning = if before.kept is none {
+      ""
+    } else {
+      " The earlier game that it kept will be rubbed out."
+    }
+
     is_sure = await dialog.confirm(
       "Give up on this secret?",
       detail: "{yard.title} will keep this game, and you can go back to it.{warning}",
