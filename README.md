@@ -48,7 +48,7 @@ The owner has agreed to both, so they are rules too.
 
 - A game is *under way* if it has played a ring and hasn't been answered. New secret and a link ask before they replace such a game, and only then, so marks alone are rubbed out without asking. The question says that you can go back, and warns if an earlier kept game will be rubbed out.
 - The yard keeps a game that's replaced while it's under way, in place of any that it kept before. Any other game is simply replaced, and what the yard kept stays.
-- While the yard has a kept game, Go back stands beside New secret. It asks nothing, and brings that game back with its rings, guess, marks and help, and its big ring if it was joined. The game that you go back from becomes the kept one if it's under way. Otherwise it's gone, though the yard keeps any stars and ribbon that it earned.
+- While the yard has a kept game, Go back stands beside New secret. It asks nothing, and brings that game back with its rings, guess, marks and help, and its big ring if it was joined. The game that you go back from becomes the kept one if it's under way. Otherwise it's gone, though the yard keeps its best stars and its ribbon.
 - A link to the kept game's secret starts that secret afresh, as with any old secret. So a yard can have two games at one secret, each with its own rings, marks and help.
 - For Undo and a picked place, going back is a change of secret, even between two games at the same one.
 - Kept games are saved, and older saves have none. A saved one has to be under way, in its own yard, and one that could have been played. If it isn't, it's dropped and the game being played goes on. A notice names the yard, and stays until it's dismissed. If only the game being played is damaged, the kept one stays.
@@ -108,10 +108,17 @@ The proofs are about the files of rules, and about calls that return. None says 
 - The big game can be joined just when a ring has been played. After that there are no more rings, and no way back.
 - An answer is accepted just when it's the first in the big game, has a place in the final ring and names a rhyme that the yard allows.
 - Each of the three stars is given just when its rule says, and a game's stars are their number.
-- No move, new secret or change of yard lowers a yard's best, or touches another yard's game. The best rises to a game's stars if they're more.
-- A move or a new secret goes ahead just when the save still holds the game, guess, slate and help that it was meant for. Otherwise nothing changes. A move that goes ahead does to the saved game just what these rules say.
+- No move, new secret, Go back or change of yard lowers a yard's best, or touches another yard's games. The best rises to a game's stars if they're more.
+- A move or a new secret goes ahead just when the save still holds the game, guess, slate, help and kept game that it was meant for. Otherwise nothing changes. A move that goes ahead does to the saved game just what these rules say.
 - Opening the secret that's being played doesn't restart it, and New secret never picks the rhyme that it replaces.
-- Whatever the game saves passes the checks below, and reads back the same. No move, new secret or change of yard forgets that a game was lost. What's kept of a damaged save, and what's listed as lost, is only tested.
+- Whatever the game saves passes the checks below, and reads back the same. No move, new secret, Go back or change of yard forgets that a game was lost, whether it was being played or kept. What's kept of a damaged save, and what's listed as lost, is only tested.
+
+**Going back**
+
+- A game that's under way is kept, with its rings, guess, marks and help, whenever another secret takes its place. Replacing any other game leaves what the yard kept as it was, and so does every move.
+- Go back goes ahead just when the yard has a kept game, and the save still holds both games as they were seen. Otherwise nothing changes.
+- It brings back the very game that was left: its secret, rings, guess, marks and help, and its big ring if it was joined. The game that you go back from is kept if it's under way, and otherwise none is.
+- It changes nothing in any other yard.
 
 **The slate, help and the ribbon**
 
@@ -120,23 +127,24 @@ The proofs are about the files of rules, and about calls that return. None says 
 - Mark it for me crosses out exactly the rhymes that don't fit, so never the secret, and a check's two numbers are exact. Both leave out the one ring that they're told to. That it's the ring being shown is only tested.
 - The forecast has each outcome that an open rhyme would give, once, in order, with exactly its rhymes, and finds the size of the commonest.
 - A move makes a game helped just when it asks for help before the answer, and nothing takes that back while the game lasts. Only a helped game gets a suggestion or a check.
-- A yard gains a ribbon just when its game has three stars and isn't helped. No move, new secret or change of yard takes one away. What an older or a damaged save opens with is only tested.
+- A yard gains a ribbon just when its game has three stars and isn't helped. No move, new secret, Go back or change of yard takes one away. What an older or a damaged save opens with is only tested.
 
 ## What's checked as a save is read
 
-It has one game to a yard. A game's rings are within the allowance, all different, and ones that the bench can make, and there's at least one if the big game was joined. Its guess, its marks and its answer have only customs that the yard offers, no rhyme is crossed out twice, its place is in the final ring, and its stars are those that its answer earns. The best of earlier games can only be checked to be from 0 to 3, and to be 3 if one of them earned a ribbon. Whether a game was helped is taken on trust.
+It has one game being played to a yard, and at most one kept, which is that yard's and is under way. Either game's rings are within the allowance, all different, and ones that the bench can make, and there's at least one if the big game was joined. Its guess, its marks and its answer have only customs that the yard offers, no rhyme is crossed out twice, its place is in the final ring, and its stars are those that its answer earns. The best of earlier games can only be checked to be from 0 to 3, and to be 3 if one of them earned a ribbon. Whether a game was helped is taken on trust.
 
 The check works out the final ring of each finished game, once as the page opens. That grows with the number of survivors, which is at most 140. With that many, joining took about 0.15 seconds in Chromium, and reloading the finished game about 0.5. It also ties saves to the code that counts and chooses, so `stet check` asks before that changes (`stet doc SCHEMAS`). A change that gave a finished game another ring could cost that game and its stars.
 
-A game records which patterns its ring was chosen from. The release that tested only few hats doesn't know that field, and drops it when it saves. So after a rollback, or a move in a tab that still runs that release, a game with many hats goes back to few, and may be set aside if it was finished. In the same way, a release from before the slate drops every yard's marks, help and ribbon when it saves, and what it leaves is read as an older save.
+A game records which patterns its ring was chosen from. The release that tested only few hats doesn't know that field, and drops it when it saves. So after a rollback, or a move in a tab that still runs that release, a game with many hats goes back to few, and may be set aside if it was finished. In the same way, a release from before the slate drops every yard's marks, help and ribbon when it saves, and what it leaves is read as an older save. A release from before Go back drops every kept game.
 
 ## What's only tested
 
 - Everything that's drawn, the links, and that each control makes the right move and saves it, including from two tabs and from one that missed a save.
+- What the question says before a game is left, that going back forgets a picked place, and the count of rings that a guess fits, which is in sight of the tapped rhyme at 1280 by 800 and at 390 wide.
 - Undo and when its history ends, when a check's numbers go, and that the ribbon and the secret wait for the end of the count.
 - That each rhyme is at least 24 pixels each way at 390 wide, and that the forecast's numbers are in a window of 1280 by 800. The slate's keys, roles and labels are tested, but it hasn't been tried with a real screen reader.
 - That nobody is covered in the big ring. Each size is measured in Chromium at six moments, though not in mid-step. The list of places is only held to a least width.
-- That a damaged game costs no other yard anything, leaves its own yard's earlier best and ribbon, and gets its notice.
+- That a damaged game costs no other yard anything, leaves its own yard's earlier best and ribbon, and gets its notice. Likewise that damage to one of a yard's two games spares the other.
 - That a shared link is to the secret that its sender goes on to play, even if they hadn't begun it.
 - That two secrets with the same clues give the same page. Seven pairs are compared by their words, suggestions, checks, marks, timing, and the classes and styles in the picture.
 - That the proved rules are the ones that children would play. The count is compared with answers worked by hand, with Josephus's, and with a separate model that plays as a queue. That model also checks that the opening ring leaves no lucky theory for any of Lantern Night's 400 secrets, and which ring wins a full tie.
