@@ -79,12 +79,16 @@ The owner has agreed to both, so they are rules too.
 
 ## What's proved
 
-The proofs are about the files of rules, and about calls that return. None says what a view draws, or that a button makes the right move.
+The proofs are about the game's rules, and say nothing of a step that crashes or never ends. They also leave out three things:
+
+- **The page.** What it draws, and that each button makes the right move and saves it, are only tested.
+- **Damaged and older saves.** What they open with is only tested. Damage can cost a game, its stars and its ribbon (see REVIEWS.md).
+- **Some saves from other tabs.** A tab on an older release can drop kept games, marks and ribbons. If two tabs save in the same instant, one change can be lost.
 
 **The count**
 
 - Every ring can be counted to the end, and all but one of its children are caught.
-- The count starts at number 1, and each beat falls on the nearest child who's standing and isn't skipped for a hat. The verses take turns, each with exactly its number of beats, and a ring that reverses does so after every catch. counting_rules.stet states this apart from the code.
+- The count starts at number 1, and each beat falls on the nearest child who's standing and isn't skipped for a hat. The verses take turns, each with exactly its number of beats, and a ring that reverses does so after every catch.
 - Those rules allow only one count, so the same ring always gives the same order.
 - A caught child is never counted again, and is never the one who's left. If hats are skipped and anyone wears one, the last child left does.
 
@@ -92,42 +96,45 @@ The proofs are about the files of rules, and about calls that return. None says 
 
 - A ring's clue is its first catch and its last child, by the secret rhyme.
 - The theories that survive are exactly those that the yard allows and that give the same clue in every ring played. Each is listed once, and the secret is always one of them.
-- While rings are being tried, two secrets with the same clues have the same survivors, get the same suggestion, have the same rhymes fit for a check or for Mark it for me, and allow the same rings. A game gives out its final ring only once it's joined, and its secret and verdict only once it's answered. The compiler also keeps the views from calling the functions that give the secret, give help that isn't paid for, or make a move on a copy of the game (see package.stet). A view could still get at the secret on purpose, as by reading a forged save, so what they show is only tested.
+- Until the big game is joined, the surviving theories, the help that you get and the rings that you may play give away no more of the secret than your clues do.
+- A game gives out its final ring only once it's joined, and its secret and verdict only once it's answered. package.stet keeps the page from asking for the secret directly, but that the page shows no more is only tested.
 
 **The final ring**
 
 - It's one of the 169 tested rings, so it has 24 to 36 children.
 - If any of those makes every surviving wrong theory miss the safe place, then a newly joined big game has such a ring.
-- It has many hats just when that leaves fewer lucky theories than any ring with few. No tested ring of its own kind has fewer lucky theories, or as few with more different places predicted.
+- It has many hats just when that leaves fewer lucky theories than any ring with few. Among the tested rings of its kind, it has the fewest lucky theories, and in a tie, the survivors predict the most different places in it.
 - No move changes it once the big game is joined. A game that was joined when only few hats were tested has a best ring of those 39.
 
 **Playing**
 
 - Nobody stands in two places in the ring that you arrange. With three or more it's accepted, if the big game hasn't been joined and a ring is left.
 - A game never has more rings than its yard allows. Each has three to nine children, trying one again doesn't use another up, and none is given back while that game lasts.
-- The big game can be joined just when a ring has been played. After that there are no more rings, and no way back.
+- The big game can be joined once a ring has been played, and not before. After that, the game never returns to trying rings. The page also wants a guess before you join, which is only tested.
 - An answer is accepted just when it's the first in the big game, has a place in the final ring and names a rhyme that the yard allows.
 - Each of the three stars is given just when its rule says, and a game's stars are their number.
 - No move, new secret, Go back or change of yard lowers a yard's best, or touches another yard's games. The best rises to a game's stars if they're more.
-- A move or a new secret goes ahead just when the save still holds the game, guess, slate, help and kept game that it was meant for. Otherwise nothing changes. A move that goes ahead does to the saved game just what these rules say.
-- Opening the secret that's being played doesn't restart it, and New secret never picks the rhyme that it replaces.
-- Whatever the game saves passes the checks below, and reads back the same. No move, new secret, Go back or change of yard forgets that a game was lost, whether it was being played or kept. What's kept of a damaged save, and what's listed as lost, is only tested.
+- A move or a new secret changes nothing if the yard's saved game, guess, slate, help or kept game is no longer what this tab showed. Otherwise it goes ahead, and does just what these rules say.
+- A link to the secret that a yard is on doesn't restart it, even if it has been answered, and New secret never picks the rhyme that it replaces.
+- Whatever this release saves passes the checks below, and reads back the same.
+- Once a damaged game is listed for the notice, no move, new secret, Go back or change of yard takes it off the list.
 
 **Going back**
 
-- A game that's under way is kept, with its rings, guess, marks and help, whenever another secret takes its place. Replacing any other game leaves what the yard kept as it was, and so does every move.
-- Go back goes ahead just when the yard has a kept game, and the save still holds both games as they were seen. Otherwise nothing changes.
+- A game that's under way is kept, with its rings, guess, marks and help, whenever another secret takes its place. That rubs out any game that the yard kept before. Replacing any other game leaves what the yard kept as it was, and so does every move.
+- Go back goes ahead just when the yard has a kept game, and the save still holds both games as this tab knew them. Otherwise nothing changes.
 - It brings back the very game that was left: its secret, rings, guess, marks and help, and its big ring if it was joined. The game that you go back from is kept if it's under way, and otherwise none is.
 - It changes nothing in any other yard.
 
 **The slate, help and the ribbon**
 
 - The open rhymes are exactly those that the yard allows and that aren't crossed out, each once. Marking one rhyme, or a group, leaves every other as it was. Which rhymes are in a group is only tested.
-- Until the answer, any marks on the yard's rhymes are accepted, and after it no move changes the slate. Neither marks nor help change the game, from which the survivors, the suggestion, the final ring and the stars follow. A new secret starts all open and unhelped.
-- Mark it for me crosses out exactly the rhymes that don't fit, so never the secret, and a check's two numbers are exact. Both leave out the one ring that they're told to. That it's the ring being shown is only tested.
+- Until the answer, any marks on the yard's rhymes are accepted, and after it no move changes the slate. Neither marks nor help change the survivors, the suggestion, the final ring or the stars. A new game starts all open and unhelped.
+- Mark it for me crosses out exactly the rhymes that don't fit, so never the secret, and the two numbers from Check my slate are exact. That both ignore just the ring that you're still watching for the first time is only tested.
 - The forecast has each outcome that an open rhyme would give, once, in order, with exactly its rhymes, and finds the size of the commonest.
 - A move makes a game helped just when it asks for help before the answer, and nothing takes that back while the game lasts. Only a helped game gets a suggestion or a check.
-- A yard gains a ribbon just when its game has three stars and isn't helped. No move, new secret, Go back or change of yard takes one away. What an older or a damaged save opens with is only tested.
+- A yard gains a ribbon just when its game has three stars and isn't helped. No move, new secret, Go back or change of yard takes one away.
+- Help counts only against the game that asked for it. So a ribbon doesn't show that the player had no help with that secret, or hadn't seen its answer, in another game.
 
 ## What's checked as a save is read
 
