@@ -30,6 +30,7 @@ The owner has agreed to both, so they are rules too.
 - A ring that reverses does so after every catch. Two verses take turns, starting with the first.
 - The same ring always gives the same order. Only the number of children and the places of the hats matter, so a ring that's played again costs nothing.
 - The yards allow 2, 3, 4 and 5 rings. A ring is spent as soon as it starts. The big game needs at least one, and no more can be played after joining it.
+- For a second after a ring ends by itself, a click or a tap where Skip was in the window changes nothing. The rest of the page works at once, and so does the next ring's Skip.
 - The best of some rings is the one with the fewest lucky theories among the survivors. In a tie, it's the one where the survivors predict the most different places. The final ring is the best with few hats, unless the best with many has fewer lucky theories.
 - Once the big game is joined, its ring never changes. A saved game that was joined when only few hats were tested keeps its ring, its safe place and its stars.
 - The final ring is chosen by the secret, though that hints at it.
@@ -148,6 +149,7 @@ A game records which patterns its ring was chosen from. The release that tested 
 
 - Everything that's drawn, the links, and that each control makes the right move and saves it, including from two tabs and from one that missed a save.
 - What the question says before a game is left, that going back forgets a picked place, and the count of rings that a guess fits, which is in sight of the tapped rhyme at 1280 by 800 and at 390 wide.
+- That a late press where Skip was changes nothing. Nine points of it are pressed in each of six windows.
 - Undo and when its history ends, when a check's numbers go, and that the ribbon and the secret wait for the end of the count.
 - That each rhyme is at least 24 pixels each way at 390 wide, and that the forecast's numbers are in a window of 1280 by 800. The slate's keys, roles and labels are tested, but it hasn't been tried with a real screen reader.
 - That nobody is covered in the big ring. Each size is measured in Chromium at six moments, though not in mid-step. The list of places is only held to a least width.

@@ -7,7 +7,7 @@ import ./ending { VerdictPanel }
 import ./guess_panel { GuessPanel }
 import ./help { HelpButton }
 import ./notebook { Notebook }
-import ./peek
+import ./peek { LateSkipCover }
 import ./replay
 import ./session
 import ./slate_panel { SlatePanel }
@@ -39,6 +39,7 @@ view Page() {
         <Panels/>
       </tabs.Panel>
     </main>
+    <LateSkipCover/>
     <dialog.ConfirmDialog/>
     <toasts.ToastList/>
     <tooltips.Tooltips/>

@@ -22,6 +22,9 @@ pub type Peek {
 
 pub var showing: Peek? = none
 
+// This is Skip's place in the window, for a second after a ring has ended by itself.
+var where_skip_was: page.Rect? = none
+
 // A clue is recorded as its ring begins, but isn't written in the notebook until it has been seen.
 pub live unseen: Ring? = if @showing is some(peek) and peek.is_new { peek.ring } else { none }
 pub live clues_seen = session.clues.filter(clue => clue.ring != @unseen)
@@ -34,8 +37,10 @@ pub action play(lineup: Lineup) {
   is_new = not session.current.rings.has(ring)
   seen = session.try_ring(ring) else return
   @showing = Peek { ring, children: lineup.children, seen, is_new }
+  @where_skip_was = none
   await blink_to(:first_catch)
   await blink_to(:last_child)
+  @where_skip_was = page.rect("#skip")
   finish()
 }
 
@@ -114,4 +119,27 @@ pub view Eyelids() {
 pub view PeekControls(peek: Peek) {
   <p class="narration" role="status">{peek.narration()}</p>
   <button id="skip" autofocus on.click={skip_to_end()}>"Skip"</button>
+}
+
+// A press that comes too late for Skip lands on this, and not on whatever has taken its place.
+pub view LateSkipCover() {
+  place = @where_skip_was else return
+
+  // A tap goes to what's there when the finger lifts, which may be after this has gone.
+  <div
+    class="late-skip"
+    style.left="{place.x}px"
+    style.top="{place.y}px"
+    style.width="{place.width}px"
+    style.height="{place.height}px"
+    on.mousedown={event.prevent_default()}
+    on.touchstart={event.prevent_default()}
+  ></div>
+}
+
+task uncover {
+  run while @where_skip_was is not none
+
+  await sleep(1s)
+  @where_skip_was = none
 }
