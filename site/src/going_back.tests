@@ -79,6 +79,38 @@ test "two games that are under way change places, each with its own marks and he
   expect_unhelped_77(tab)
 }
 
+test "a link to the kept game's secret brings that game back, and asks nothing" {
+  tab = with_two_games()
+  tab.click(css(".yard", text: "Schoolyard"))
+  tab.visit("/?yard=night&secret=5")
+  expect not tab.is_visible("Give it up") and tab.count(css(".yard-night")) == 1
+  expect_helped_5(tab)
+  tab.click("Go back")
+  expect_unhelped_77(tab)
+}
+
+test "a link doesn't lead round help to the ribbon, but starts a finished secret afresh" {
+  link = "/?yard=school&secret=1"
+  tab = open_tab(link)
+  click_each(tab, ["Play this ring", "Skip", "New secret", "Give it up"])
+  tab.visit(link)
+  expect tab.texts(css(".seen")) == ["Caught first: 5. Last left: 4."]
+  expect tab.is_visible("1 ring left") and not tab.is_visible("Go back")
+
+  tab.click("Mark it for me")
+  expect open_count(tab) == 1
+  click_each(tab, ["10 beats", "Join the big game"])
+  expect tab.is_visible("25 children, one safe place")
+  tab.type("Your place", "6")
+  click_each(tab, ["Play, naming 10 beats", "To the end"])
+  expect tab.count(css(".verdict .earned")) == 3 and tab.count(css(".ribbon, .yard-ribbon")) == 0
+
+  tab.click("New secret")
+  tab.visit(link)
+  expect tab.is_visible("2 rings left") and not is_helped(tab)
+  expect tab.count(css(".yard-stars .earned")) == 3
+}
+
 test "a big game comes back with its ring, and with no place picked" {
   tab = open_tab("/?yard=night&secret=5")
   play_ring(tab)
