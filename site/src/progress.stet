@@ -170,6 +170,9 @@ pub fn Visit.is_under_way(self) -> Bool {
   not @game.rings.is_empty() and @game.phase is not :over(_)
 }
 
+// Whether the yard's kept game is at this secret.
+pub fn Visit.keeps(self, number: SecretNumber) -> Bool { @kept?.game.number == number }
+
 // Returns this game as its yard would keep it, or none if it isn't under way.
 fn Visit.to_keep(self) -> Kept? {
   if not @is_under_way() { return none }
@@ -223,13 +226,26 @@ pub type Progress {
     }
   }
 
-  // Nothing takes help back while a game lasts. The kept game is another, even at the same secret.
+  // Nothing takes help back while a game lasts.
   claim every pub method {
     every yard: Yard {
       (was, now) = ((old self).visit(yard, 0), @visit(yard, 0))
-      if was.is_helped() and now.game.number == was.game.number {
-        now.is_helped() or has_gone_back(was, now)
-      }
+      if was.is_helped() and now.game.number == was.game.number { now.is_helped() }
+    }
+  }
+
+  // A game that's kept, or brought back, is the very one that the yard had at that secret.
+  claim every pub method {
+    every yard: Yard {
+      (was, now) = ((old self).visit(yard, 0), @visit(yard, 0))
+      now.kept is none or now.kept == was.kept or is_same_game(now.kept, was)
+    }
+  }
+
+  claim every pub method {
+    every yard: Yard {
+      (was, now) = ((old self).visit(yard, 0), @visit(yard, 0))
+      if was.keeps(now.game.number) { is_same_game(was.kept, now) }
     }
   }
 
