@@ -38,7 +38,7 @@ The owner has agreed to both, so they are rules too.
 - The list of places says who wears a hat, as in "3, in a hat" or just "4", and shows its prompt and every choice in full.
 - There's a star for being safe, one for naming the rhyme, and one for naming it when the clues allowed no other. A yard's best never falls.
 - An address that has `yard` or `secret`, but not both a known yard and a number from 0 to 99999, changes no game. The player is told that it's their own game, in a notice that stays until it's dismissed or the page is reloaded, and the address is cleared.
-- An old secret may be played again from its link, with all its rings and for stars too, even if its answer has been shown.
+- An old secret that the yard is neither playing nor keeping may be played again from its link, with all its rings and for stars too, even if its answer has been shown.
 - An unplayed ring and a picked place aren't saved. A reload forgets both, and a change of yard forgets the place.
 - Until the big game is joined, the page shows nothing of the secret but each ring's first catch and last child.
 - A saved game has to be one that could have been played. If one isn't, its yard gets a new secret and keeps the best of its earlier games, and the other yards are left alone. The stars and the ribbon that the damaged game earned itself are lost, since neither can be checked. The old text is kept under the key `counting-out-secret.replaced`. A save in which no list of games can be found goes under `counting-out-secret.unread`, and every yard starts afresh.
@@ -47,11 +47,13 @@ The owner has agreed to both, so they are rules too.
 
 **Going back**
 
-- A game is *under way* if it has played a ring and hasn't been answered. New secret and a link ask before they replace such a game, and only then, so marks alone are rubbed out without asking. The question says that you can go back, and warns if an earlier kept game will be rubbed out.
+- A game is *under way* if it has played a ring and hasn't been answered. New secret and a link ask before they replace such a game with a new one, and only then, so marks alone are rubbed out without asking. The question says that you can go back, and warns if an earlier kept game will be rubbed out.
 - The yard keeps a game that's replaced while it's under way, in place of any that it kept before. Any other game is simply replaced, and what the yard kept stays.
 - While the yard has a kept game, Go back stands beside New secret. It asks nothing, and brings that game back with its rings, guess, marks and help, and its big ring if it was joined. The game that you go back from becomes the kept one if it's under way. Otherwise it's gone, though the yard keeps its best stars and its ribbon.
-- A link to the kept game's secret starts that secret afresh, as with any old secret. So a yard can have two games at one secret, each with its own rings, marks and help.
-- For Undo and a picked place, going back is a change of secret, even between two games at the same one.
+- A link to the kept game's secret brings that game back, just as Go back does, and asks nothing.
+- A yard never has two games at one secret's number. So neither New secret nor the secret that replaces a damaged game takes the kept game's.
+- An older save that has two opens with one: the game being played if it has played a ring, and otherwise the kept one. It's helped if either was, though an answered game stays as it was. Stars and ribbons stay. If the kept one is dropped, a notice names the yard, and stays until it's dismissed.
+- For Undo and a picked place, going back is a change of secret.
 - Kept games are saved, and older saves have none. A saved one has to be under way, in its own yard, and one that could have been played. If it isn't, it's dropped and the game being played goes on. A notice names the yard, and stays until it's dismissed. If only the game being played is damaged, the kept one stays.
 
 **The slate**
@@ -83,7 +85,7 @@ The owner has agreed to both, so they are rules too.
 The proofs are about the game's rules, and say nothing of a step that crashes or never ends. They also leave out three things:
 
 - **The page.** What it draws, and that each button makes the right move and saves it, are only tested.
-- **Damaged and older saves.** What they open with is only tested. Damage can cost a game, its stars and its ribbon (see REVIEWS.md).
+- **Damaged and older saves.** What they open with is only tested, but for the choice between two games at one secret. Damage can cost a game, its stars and its ribbon (see REVIEWS.md).
 - **Some saves from other tabs.** A tab on an older release can drop kept games, marks and ribbons. If two tabs save in the same instant, one change can be lost.
 
 **The count**
@@ -116,16 +118,18 @@ The proofs are about the game's rules, and say nothing of a step that crashes or
 - Each of the three stars is given just when its rule says, and a game's stars are their number.
 - No move, new secret, Go back or change of yard lowers a yard's best, or touches another yard's games. The best rises to a game's stars if they're more.
 - A move or a new secret changes nothing if the yard's saved game, guess, slate, help or kept game is no longer what this tab showed. Otherwise it goes ahead, and does just what these rules say.
-- A link to the secret that a yard is on doesn't restart it, even if it has been answered, and New secret never picks the rhyme that it replaces.
+- A link to the secret that a yard is on doesn't restart it, even if it has been answered, and New secret never picks the rhyme that it replaces, or the kept game's number.
 - Whatever this release saves passes the checks below, and reads back the same.
-- Once a damaged game is listed for the notice, no move, new secret, Go back or change of yard takes it off the list.
+- Once a damaged or dropped game is listed for the notice, no move, new secret, Go back or change of yard takes it off the list.
 
 **Going back**
 
-- A game that's under way is kept, with its rings, guess, marks and help, whenever another secret takes its place. That rubs out any game that the yard kept before. Replacing any other game leaves what the yard kept as it was, and so does every move.
+- A game that's under way is kept, with its rings, guess, marks and help, whenever another secret takes its place. That rubs out any game that the yard kept before. A new game that replaces any other leaves what the yard kept as it was, and so does every move.
 - Go back goes ahead just when the yard has a kept game, and the save still holds both games as this tab knew them. Otherwise nothing changes.
 - It brings back the very game that was left: its secret, rings, guess, marks and help, and its big ring if it was joined. The game that you go back from is kept if it's under way, and otherwise none is.
 - It changes nothing in any other yard.
+- A link to the kept game's secret brings that game back in the same way, and nothing else can start a game at that number while it's kept. That the link asks nothing is only tested.
+- A yard never has two games at one secret's number. Of two that an older save has, the one that goes on, its help, and the yard's stars and ribbon are as the rule says. Finding the two in the save, and the notice, are only tested.
 
 **The slate, help and the ribbon**
 
@@ -133,17 +137,17 @@ The proofs are about the game's rules, and say nothing of a step that crashes or
 - Until the answer, any marks on the yard's rhymes are accepted, and after it no move changes the slate. Neither marks nor help change the survivors, the suggestion, the final ring or the stars. A new game starts all open and unhelped.
 - Mark it for me crosses out exactly the rhymes that don't fit, so never the secret, and the two numbers from Check my slate are exact. That both ignore just the ring that you're still watching for the first time is only tested.
 - The forecast has each outcome that an open rhyme would give, once, in order, with exactly its rhymes, and finds the size of the commonest.
-- A move makes a game helped just when it asks for help before the answer, and nothing takes that back while the game lasts. Only a helped game gets a suggestion or a check.
+- A move makes a game helped just when it asks for help before the answer, and nothing takes that back while the game lasts, whether it's being played, kept or brought back. Only a helped game gets a suggestion or a check.
 - A yard gains a ribbon just when its game has three stars and isn't helped. No move, new secret, Go back or change of yard takes one away.
-- Help counts only against the game that asked for it. So a ribbon doesn't show that the player had no help with that secret, or hadn't seen its answer, in another game.
+- Help counts only against the game that asked for it. So a ribbon doesn't show that the player had no help with that secret, or hadn't seen its answer, in an earlier game that's gone.
 
 ## What's checked as a save is read
 
-It has one game being played to a yard, and at most one kept, which is that yard's and is under way. Either game's rings are within the allowance, all different, and ones that the bench can make, and there's at least one if the big game was joined. Its guess, its marks and its answer have only customs that the yard offers, no rhyme is crossed out twice, its place is in the final ring, and its stars are those that its answer earns. The best of earlier games can only be checked to be from 0 to 3, and to be 3 if one of them earned a ribbon. Whether a game was helped is taken on trust.
+It has one game being played to a yard, and at most one kept, which is that yard's, is under way and is at another number. Either game's rings are within the allowance, all different, and ones that the bench can make, and there's at least one if the big game was joined. Its guess, its marks and its answer have only customs that the yard offers, no rhyme is crossed out twice, its place is in the final ring, and its stars are those that its answer earns. The best of earlier games can only be checked to be from 0 to 3, and to be 3 if one of them earned a ribbon. Whether a game was helped is taken on trust.
 
 The check works out the final ring of each finished game, once as the page opens. That grows with the number of survivors, which is at most 140. With that many, joining took about 0.15 seconds in Chromium, and reloading the finished game about 0.5. It also ties saves to the code that counts and chooses, so `stet check` asks before that changes (`stet doc SCHEMAS`). A change that gave a finished game another ring could cost that game and its stars.
 
-A game records which patterns its ring was chosen from. The release that tested only few hats doesn't know that field, and drops it when it saves. So after a rollback, or a move in a tab that still runs that release, a game with many hats goes back to few, and may be set aside if it was finished. In the same way, a release from before the slate drops every yard's marks, help and ribbon when it saves, and what it leaves is read as an older save. A release from before Go back drops every kept game.
+A game records which patterns its ring was chosen from. The release that tested only few hats doesn't know that field, and drops it when it saves. So after a rollback, or a move in a tab that still runs that release, a game with many hats goes back to few, and may be set aside if it was finished. In the same way, a release from before the slate drops every yard's marks, help and ribbon when it saves, and what it leaves is read as an older save. A release from before Go back drops every kept game. The one that allowed two games at one secret can still make them, and drops a notice about them.
 
 ## What's only tested
 

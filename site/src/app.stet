@@ -56,6 +56,6 @@ view Panels() {
       <Notebook/>
       <GuessPanel/>
     }
-    <SlatePanel key={(session.current.yard, session.current.number)}/>
+    <SlatePanel key={session.which_game}/>
   </div>
 }

@@ -1,9 +1,12 @@
 import json
 import test_tabs { BrowserTab, css, open_tab, wait }
+import ./clue { glimpse }
 import ./helpers {
   dropped, is_helped, key, miss_save, open_count, opened_with, play_ring, ring_of, ring_repeating,
   ring_shown,
 }
+import ./rhyme { Rhyme }
+import ./yard { Yard }
 
 with test_tabs
 
@@ -196,27 +199,27 @@ test "an answer to the question can't rub out a kept game that it didn't warn of
   expect_unhelped_77(one)
 }
 
-test "going back at the same secret still ends Undo and forgets the place, in every tab" {
+test "going back ends Undo and forgets the place, in every tab" {
   one = open_tab("/?yard=school&secret=1")
+  click_each(one, ["Play this ring", "Skip", "5 beats", "Join the big game"])
+  one.visit("/?yard=school&secret=2")
   click_each(one, [
-    "Play this ring", "Skip", "5 beats", "Join the big game", "New secret", "Give it up",
-  ])
-  one.visit("/?yard=school&secret=1")
-  expect one.is_visible("2 rings left")
-
-  // With five beats the two games are just alike, so only the tab that goes back can tell.
-  (guess, is_from_here) = each(("5 beats", true), ("6 beats", true), ("6 beats", false))
-  click_each(one, [
+    "Give it up",
     "Play this ring",
     "Skip",
-    guess,
+    "6 beats",
     "Join the big game",
     "3 beats, open",
     "3 beats, crossed out",
   ])
   one.type("Your place", "3")
   expect one.is_enabled("Undo")
-  if is_from_here { one.click("Go back") } else { open_tab("/").click("Go back") }
+  match each("here", "in another tab", "by a link") {
+    "here" => one.click("Go back")
+    "in another tab" => open_tab("/").click("Go back")
+    else => _ = open_tab("/?yard=school&secret=1")
+  }
+
   expect one.is_disabled("Undo") and one.value("Your place") == ""
   expect one.is_visible("5 beats, open, your guess")
 }
@@ -252,6 +255,63 @@ test "an older save opens as it was, with no Go back and no notice" {
   expect tab.texts(css(".seen")) == ["Caught first: 5. Last left: 3."] and is_helped(tab)
   expect tab.texts(css(".crossed-out")) == ["3"] and tab.is_visible("8 beats, open, your guess")
   expect tab.count(css(".yard-stars .earned")) == 3 and tab.count(css(".yard-ribbon")) == 1
+}
+
+// The release that allowed two games at one secret saved this, with other rings at times. The kept
+// game has played the opening ring, and been marked for the player.
+fn doubled_night(rings: Str) -> Text {
+  opening = ring_of("..^..")
+  seen = glimpse(opening, Rhyme { first: 8, second: 12, skips_hats: true })
+  marks = Yard.night.theories().filter(theory => glimpse(opening, theory) != seen)
+  `{"yard":"night","visits":[{"game":{"yard":"night","number":5,"rings":[`
+    + rings
+    + `],"phase":"trying_rings","patterns":"few_hats"},"guess":{"skips_hats":false,"reverses":false},"stars":0,"earlier_stars":0,"earlier_ribbon":false,"slate":{"crossed_out":[]},`
+    + (if rings == "" { "" } else { `"helped":false,` })
+    + `"kept":{"game":{"yard":"night","number":5,"rings":[{"hats":[false,false,true,false,false]}],"phase":"trying_rings","patterns":"few_hats"},"guess":{"skips_hats":false,"reverses":false},"slate":{"crossed_out":`
+    + json.encode(marks)
+    + `},"helped":true}}],"lost":[],"lost_kept":[]}`
+}
+
+test "a save with two games at one secret opens with the kept one, if the other has no ring" {
+  tab = opened_with(doubled_night(""))
+  expect tab.count(css(".toast")) == 0 and not tab.is_visible("Go back")
+  expect_helped_5(tab)
+}
+
+test "otherwise it opens with the one being played, helped, and a notice until it's dismissed" {
+  notice = "Lantern Night had two games at one secret, so the one that it kept is gone."
+  tab = opened_with(doubled_night(`{"hats":[false,false,false]}`))
+  expect tab.is_visible(notice) and not tab.is_visible("Go back")
+  tab.click("5 beats")
+  tab.reload()
+  other = open_tab("/")
+  expect tab.is_visible(notice) and other.is_visible(notice)
+  tab.click("OK")
+  tab.reload()
+  expect tab.count(css(".toast")) == 0 and other.count(css(".toast")) == 0
+  expect tab.texts(css(".seen")) == ["Caught first: 2. Last left: 3."]
+  expect is_helped(tab) and open_count(tab) == 400
+}
+
+// The same release saved this, but with nine marks in the kept game.
+const doubled_and_won = """
+  \{"yard":"school","visits":[\{"game":\{"yard":"school","number":1,
+    "rings":[\{"hats":[false,false,true,false,false]}],
+    "phase":\{"over":\{"named":\{"first":10,"second":10,"skips_hats":false,"reverses":false},
+    "place":5}},"patterns":"few_or_many_hats"},
+    "guess":\{"first":10,"skips_hats":false,"reverses":false},
+    "stars":3,"earlier_stars":0,"earlier_ribbon":false,"slate":\{"crossed_out":[]},"helped":false,
+    "kept":\{"game":\{"yard":"school","number":1,"rings":[\{"hats":[false,false,true,false,false]}],
+    "phase":"trying_rings","patterns":"few_hats"},"guess":\{"skips_hats":false,"reverses":false},
+    "slate":\{"crossed_out":[\{"first":3,"second":3,"skips_hats":false,"reverses":false}]},
+    "helped":true}}],"lost":[],"lost_kept":[]}
+  """
+
+test "if that one was answered, it keeps its stars and its ribbon" {
+  tab = opened_with(doubled_and_won)
+  expect tab.is_visible("Schoolyard had two games at one secret, so the one that it kept is gone.")
+  expect tab.count(css(".verdict .earned")) == 3 and tab.count(css(".ribbon, .yard-ribbon")) == 2
+  expect tab.count(css(".yard-stars .earned")) == 3 and not tab.is_visible("Go back")
 }
 
 const kept_lost = "The game that Lantern Night kept couldn't be read, so you can't go back to it."

@@ -62,7 +62,7 @@ view GoingBackRules() {
   </p>
   <p>
     <strong>"Go back"</strong>
-    " then appears beside New secret, and brings the kept game back with its rings, guess, marks and help, and its big ring if you'd joined. Undo and your place in the big ring start afresh. If the game that you go back from is under way, it becomes the kept one, and otherwise it's gone. The yard keeps its stars and its ribbon either way."
+    " then appears beside New secret, and brings the kept game back with its rings, guess, marks and help, and its big ring if you'd joined. A link to the kept game's secret does the same. Undo and your place in the big ring start afresh. If the game that you go back from is under way, it becomes the kept one, and otherwise it's gone. The yard keeps its stars and its ribbon either way."
   </p>
 }
 

@@ -2,7 +2,7 @@
 import ./yard { Yard }
 
 // `lost` has a none for a game whose yard can't be told.
-pub fn notice(lost: [Yard?], lost_kept: [Yard]) -> Text {
+pub fn notice(lost: [Yard?], lost_kept: [Yard], doubled: [Yard]) -> Text {
   var sentences = List<Text>()
   yards = Yard.all.filter(yard => lost.has(yard))
   if yards.size == Yard.all.size {
@@ -32,6 +32,10 @@ pub fn notice(lost: [Yard?], lost_kept: [Yard]) -> Text {
     )
   }
 
+  for yard in Yard.all.filter(other => doubled.has(other)) {
+    sentences.push("{yard.title} had two games at one secret, so the one that it kept is gone.")
+  }
+
   sentences.join(" ")
 }
 
@@ -43,5 +47,5 @@ fn names(yards: [Yard]) -> Text {
   if others.is_empty() { last } else { "{others.join(", ")} and {last}" }
 }
 
-expect notice([], [:night, :school, :night])
+expect notice([], [:night, :school, :night], [])
   == "The games that Schoolyard and Lantern Night kept couldn't be read, so you can't go back to them."

@@ -49,6 +49,9 @@ pub type Visit {
   claim if @earlier_ribbon { @earlier_stars == 3 }
   claim if @kept is some(kept) { kept.game.yard == @game.yard }
 
+  // A yard never has two games at one secret. read_save mends a save from when it could.
+  claim if @kept is some(kept) { kept.game.number != @game.number }
+
 // A null in place of a ribbon is damage, and mustn't be read as no ribbon.
 pub Visit is Json { null_is_none = false }
 
@@ -204,6 +207,9 @@ pub type Progress {
 
   // The same for the yards whose kept games couldn't be read.
   pub readonly lost_kept: List<Yard> = [],
+
+  // And for those whose kept games were dropped for being at the secret that's being played.
+  pub readonly doubled: List<Yard> = [],
 }
   // A yard has one game that's being played.
   // allow(slow-guard): there are four yards, so a longer list fails by its fifth item.
@@ -260,7 +266,7 @@ pub type Progress {
 pub Progress is Json
 
 spec fn same_losses(one: Progress, other: Progress) -> Bool {
-  one.lost == other.lost and one.lost_kept == other.lost_kept
+  one.lost == other.lost and one.lost_kept == other.lost_kept and one.doubled == other.doubled
 }
 
 pub fn Progress.new() -> Progress { Progress {} }
@@ -282,8 +288,14 @@ pub fn Progress.go_to(edit self, yard: Yard) {
 }
 
 // These are what the notice said. If more has been lost since, that's still to be told.
-pub fn Progress.dismiss(edit self, told: [Yard?], told_kept: [Yard]) {
-  claim identical(self, Progress { ..old self, lost: @lost, lost_kept: @lost_kept })
+pub fn Progress.dismiss(edit self, told: [Yard?], told_kept: [Yard], told_doubled: [Yard]) {
+  claim identical(self, Progress {
+    ..old self,
+    lost: @lost,
+    lost_kept: @lost_kept,
+    doubled: @doubled,
+  })
+
   claim if old @lost == told { @lost.is_empty() } else { @lost == old @lost }
   claim if old @lost_kept == told_kept {
     @lost_kept.is_empty()
@@ -291,8 +303,11 @@ pub fn Progress.dismiss(edit self, told: [Yard?], told_kept: [Yard]) {
     @lost_kept == old @lost_kept
   }
 
+  claim if old @doubled == told_doubled { @doubled.is_empty() } else { @doubled == old @doubled }
+
   if @lost == told { @lost.clear() }
   if @lost_kept == told_kept { @lost_kept.clear() }
+  if @doubled == told_doubled { @doubled.clear() }
 }
 
 // `seen` is what the player was looking at. Returns false if another tab has changed that since.
@@ -350,10 +365,12 @@ fn Progress.put(edit self, visit: Visit) {
   }
 }
 
-// Goes to the yard of `seen` and begins this secret in its place, unless it's the same one. Returns
-// false if another tab has changed that game since it was seen.
+// Goes to the yard of `seen` and to its game at this secret, which is begun if the yard has none.
+// Returns false if another tab has changed either game since it was seen.
 pub fn Progress.begin(edit self, seen: Visit, number: SecretNumber) -> Bool {
   spec yard = seen.game.yard
+  spec is_kept = seen.kept is some(left) and left.game.number == number
+  spec is_new = seen.game.number != number and not is_kept
   claim result == ((old self).visit(yard, seen.game.number) == seen)
   claim if result {
     @yard == yard and same_losses(self, old self)
@@ -368,16 +385,18 @@ pub fn Progress.begin(edit self, seen: Visit, number: SecretNumber) -> Bool {
 
   // Opening a link to the secret that's being played doesn't give its rings back.
   claim if result and seen.game.number == number { @visit(yard, 0) == seen }
-  claim if result and seen.game.number != number { @visit(yard, 0).game == Game(yard, number) }
-  claim if result and seen.game.number != number {
+  claim if result and is_kept { has_gone_back(seen, @visit(yard, 0)) }
+  claim if result and is_new { @visit(yard, 0).game == Game(yard, number) }
+  claim if result and is_new {
     @visit(yard, 0).slate == Slate() and not @visit(yard, 0).is_helped()
   }
 
-  claim if result and seen.game.number != number {
+  claim if result and is_new {
     kept = @visit(yard, 0).kept
     if seen.is_under_way() { is_same_game(kept, seen) } else { kept == seen.kept }
   }
 
+  if seen.keeps(number) { return @go_back(seen) }
   if not @still_has(seen) { return false }
   @put(
     if seen.game.number == number {
@@ -416,26 +435,35 @@ pub fn Progress.go_back(edit self, seen: Visit) -> Bool {
 
   kept = seen.kept else return false
   if not @still_has(seen) { return false }
-  @put(Visit {
+  @put(Visit { ..seen.replaced_by(kept), kept: seen.to_keep() })
+  true
+}
+
+// Returns the visit in which a kept game is played again, with this yard's best and nothing kept.
+fn Visit.replaced_by(self, kept: Kept) -> Visit {
+  Visit {
     game: kept.game,
     guess: kept.guess,
     slate: kept.slate,
     helped: kept.helped,
-    earlier_stars: seen.best_stars(),
-    earlier_ribbon: seen.has_ribbon(),
-    kept: seen.to_keep(),
-  })
-
-  true
+    earlier_stars: @best_stars(),
+    earlier_ribbon: @has_ribbon(),
+  }
 }
 
-// Returns the first number, going on from `start`, whose secret isn't this game's.
-pub fn number_after(game: Game, start: SecretNumber) -> SecretNumber {
-  claim game.yard.secret(result) != game.yard.secret(game.number)
+// Returns the first number, going on from `start`, that has neither the secret that's being played
+// nor the kept game.
+pub fn number_after(visit: Visit, start: SecretNumber) -> SecretNumber {
+  claim visit.game.yard.secret(result) != visit.game.yard.secret(visit.game.number)
+  claim if visit.kept is some(kept) { result != kept.game.number }
 
-  before = game.yard.secret(game.number)
+  yard = visit.game.yard
+  before = yard.secret(visit.game.number)
   var number = start
-  while game.yard.secret(number) == before { number = (number + 1) % secret_numbers }
+  while yard.secret(number) == before or visit.keeps(number) {
+    number = (number + 1) % secret_numbers
+  }
+
   number
 }
 
@@ -445,6 +473,7 @@ data SaveParts is Json {
   visits: List<json.RawJson>,
   lost: json.RawJson? = none,
   lost_kept: json.RawJson? = none,
+  doubled: json.RawJson? = none,
 }
 
 data VisitParts is Json {
@@ -467,19 +496,31 @@ pub fn read_save(text: Str, fresh: SecretNumber) -> Progress? {
   parts = try json.try_decode<SaveParts>(text)
   untold = json.try_decode<List<Yard?>>(parts.lost?.text() else "") else []
   untold_kept = json.try_decode<List<Yard>>(parts.lost_kept?.text() else "") else []
-  var progress = Progress { lost: untold, lost_kept: untold_kept }
+  untold_doubled = json.try_decode<List<Yard>>(parts.doubled?.text() else "") else []
+  var progress = Progress { lost: untold, lost_kept: untold_kept, doubled: untold_doubled }
   for part in parts.visits {
     (played_text, kept_text) = split_off_kept(part.text()) catch _ { continue }
     kept = json.try_decode<Kept>(kept_text else "")
     whole = json.try_decode<Visit>(played_text)
     is_refused = whole is none
-    visit = whole else replace_visit(played_text, kept?.game.yard, fresh) else continue
+    visit = whole else replace_visit(played_text, kept, fresh) else continue
     yard = visit.game.yard
     if progress.has_game_in(yard) { continue }
-    is_kept_sound = kept?.game.yard == yard
-    progress.put(Visit { ..visit, kept: if is_kept_sound { kept } else { none } })
     if is_refused { progress.lost.push(yard) }
-    if kept_text is not none and not is_kept_sound { progress.lost_kept.push(yard) }
+    match kept {
+      some(left) if left.game.yard == yard => {
+        if left.game.number != visit.game.number {
+          progress.put(Visit { ..visit, kept: left })
+        } else {
+          progress.put(one_of_two(visit, left))
+          if not visit.game.rings.is_empty() { progress.doubled.push(yard) }
+        }
+      }
+      else => {
+        progress.put(visit)
+        if kept_text is not none { progress.lost_kept.push(yard) }
+      }
+    }
   }
 
   // A stray game has no yard, or another game's. So it came from a yard that now has none, and
@@ -494,6 +535,24 @@ pub fn read_save(text: Str, fresh: SecretNumber) -> Progress? {
 
   progress.go_to(json.try_decode<Yard>(parts.yard?.text() else "") else :school)
   progress
+}
+
+// An earlier release could save two games at one secret. Returns the one that goes on.
+fn one_of_two(played: Visit, kept: Kept) -> Visit {
+  claim result.kept is none
+  claim (result.game, result.guess, result.slate)
+    == if played.game.rings.size > 0 {
+      (played.game, played.guess, played.slate)
+    } else {
+      (kept.game, kept.guess, kept.slate)
+    }
+
+  claim result.is_helped() == (played.is_helped() or (kept.helped and not result.is_answered()))
+  claim result.best_stars() == played.best_stars() and result.has_ribbon() == played.has_ribbon()
+
+  helped = played.is_helped() or (kept.helped and not played.is_answered())
+  chosen = if played.game.rings.is_empty() { played.replaced_by(kept) } else { played }
+  Visit { ..chosen, helped, kept: none }
 }
 
 fn Progress.has_game_in(self, yard: Yard) -> Bool { @visits.any(visit => visit.game.yard == yard) }
@@ -517,17 +576,20 @@ fn split_off_kept(text: Str) -> (Text, Text?) {
 
 // A refused game's own stars and ribbon can't be checked, so only those of earlier games are kept.
 // A ribbon took three stars, so it stands in for a best that can't be read.
-fn replace_visit(text: Str, yard_of_kept: Yard?, fresh: SecretNumber) -> Visit? {
+fn replace_visit(text: Str, kept: Kept?, fresh: SecretNumber) -> Visit? {
+  claim if result is some(visit) and kept is some(left) { visit.game.number != left.game.number }
+
   parts = try json.try_decode<VisitParts>(text)
-  yard = json.try_decode<GameParts>(parts.game?.text() else "")?.yard else try yard_of_kept
+  yard = json.try_decode<GameParts>(parts.game?.text() else "")?.yard else try kept?.game.yard
   had_ribbon = parts.earlier_ribbon?.text() == "true"
   earlier_stars = match parts.earlier_stars?.text().to_int() {
     some(stars) if 0 <= stars <= 3 => stars
     else => if had_ribbon { 3 } else { 0 }
   }
 
+  number = if kept?.game.number == fresh { (fresh + 1) % secret_numbers } else { fresh }
   Visit {
-    game: Game(yard, fresh),
+    game: Game(yard, number),
     earlier_stars,
     earlier_ribbon: had_ribbon and earlier_stars == 3,
   }
@@ -553,7 +615,10 @@ pub proof fn going_back_brings_the_game_that_was_left(
 ) {
   spec left = start.visit(yard, 0)
 
-  require left.is_under_way() and first != left.game.number
+  require left.is_under_way() and first != left.game.number and not left.keeps(first)
+
+  // A link to the game that was left is itself a way back, as `begin` claims.
+  require second != left.game.number
 
   claim left_and_returned(start, yard, first, second) is some(back)
     and back.game == left.game

@@ -3,7 +3,14 @@ import ./helpers { order_by_queue, ring_of, ring_repeating }
 import ./slate { Group }
 
 test "a new secret is never the one before" (yard: Yard, number: SecretNumber) {
-  expect yard.secret(number_after(Game(yard, number), number)) != yard.secret(number)
+  expect yard.secret(number_after(Visit { game: Game(yard, number) }, number))
+    != yard.secret(number)
+}
+
+test "nor is it the kept game's" {
+  var progress = Progress()
+  _ = leave_a_game(edit progress, :night)
+  expect number_after(progress.visit(:night, 0), 1) == 3
 }
 
 fn make_move(edit progress: Progress, yard: Yard, number: SecretNumber, move: Move) {
@@ -146,17 +153,17 @@ test "going back from an answered game keeps only its stars and its ribbon" {
   expect progress.visit(:school, 0) == Visit { ..left, earlier_stars: 3, earlier_ribbon: true }
 }
 
-test "two games at one secret each have their own rings and help" {
+test "beginning the kept game's secret is going back, whether or not the other is under way" {
   var progress = Progress()
   left = leave_a_game(edit progress, :fair)
+  if each(false, true) {
+    make_move(edit progress, :fair, 2, :try_ring(ring_of("...")))
+  }
+
+  var gone_back = copy progress
+  go_back_in(edit gone_back, :fair)
   begin_secret(edit progress, :fair, 1)
-  make_move(edit progress, :fair, 1, :try_ring(ring_of("...")))
-  again = copy progress.visit(:fair, 0)
-  expect again.game.rings == [ring_of("...")] and not again.is_helped()
-  go_back_in(edit progress, :fair)
-  expect Visit { ..progress.visit(:fair, 0), kept: none } == left
-  go_back_in(edit progress, :fair)
-  expect progress.visit(:fair, 0) == again
+  expect progress == gone_back and Visit { ..progress.visit(:fair, 0), kept: none } == left
 }
 
 test "a game from an older save is still helped, and has its old big ring, when it comes back" {
@@ -256,7 +263,7 @@ test "a loss that hasn't been dismissed outlasts more damage, and a stale dismis
   first = read_save(json.encode(well_played()).replace(`"night","number"`, `"night","x"`), 7)
   again = json.encode(first).replace(`"green","number"`, `"green","x"`)
   var loaded = read_save(again, 7) else panic("all was lost")
-  loaded.dismiss([some(:night)], [])
+  loaded.dismiss([some(:night)], [], [])
   expect loaded.lost == [some(:night), some(:green)]
 }
 
@@ -325,6 +332,37 @@ test "a kept game's loss outlasts more damage, and a stale dismissal" {
   first = read_save(json.encode(with_kept_games()).replace(`"fair","number":1`, `"moon"`), 7)
   again = json.encode(first).replace(`"school","number":1`, `"school"`)
   var loaded = read_save(again, 7) else panic("all was lost")
-  loaded.dismiss([], [:fair])
+  loaded.dismiss([], [:fair], [])
   expect loaded.lost_kept == [:fair, :school]
+}
+
+test "a damaged game's new secret is never the kept game's" {
+  played = with_kept_games()
+  damaged = json.encode(played).replace(`"fair","number":2`, `"fair","number":-2`)
+  loaded = read_save(damaged, 1) else panic("all was lost")
+  expect loaded.visit(:fair, 0) == Visit { game: Game(:fair, 2), kept: played.visit(:fair, 0).kept }
+}
+
+test "of two games at one secret, the one that goes on has the help of both and the yard's best" {
+  (has_ring, is_helped, is_kept_helped) = (each(false, true), each(false, true), each(false, true))
+  var played = Progress()
+  played.put(Visit { game: Game(:fair, 1), earlier_stars: 3, earlier_ribbon: true })
+  make_move(edit played, :fair, 1, :try_ring(ring_of("....")))
+  make_move(edit played, :fair, 1, :guess(Guess { first: 5 }))
+  if is_kept_helped { make_move(edit played, :fair, 1, :ask_for_help) }
+  left = copy played.visit(:fair, 0)
+  begin_secret(edit played, :fair, 2)
+  make_move(edit played, :fair, 2, :mark(without_fours(:fair)))
+  if has_ring { make_move(edit played, :fair, 2, :try_ring(ring_of("..."))) }
+  if is_helped { make_move(edit played, :fair, 2, :ask_for_help) }
+
+  doubled = json.encode(played).replace(`"number":2`, `"number":1`)
+  loaded = read_save(doubled, 7) else panic("all was lost")
+  (now, chosen) = (loaded.visit(:fair, 0), if has_ring { played.visit(:fair, 0) } else { left })
+  expect now.game.number == 1 and now.game.rings == chosen.game.rings and now.kept is none
+  expect now.guess == chosen.guess and now.slate == chosen.slate
+  expect now.is_helped() == (is_helped or is_kept_helped)
+  expect now.best_stars() == 3 and now.has_ribbon()
+  expect loaded.doubled.has(:fair) == has_ring
+  expect loaded.lost.is_empty() and loaded.lost_kept.is_empty()
 }

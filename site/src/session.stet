@@ -27,11 +27,8 @@ pub live verdict = @current.verdict()
 pub live final_ring = @current.big_ring()
 pub live can_go_back = @visit.kept is not none
 
-var returns = 0
-
-// This changes whenever another game is shown. The kept one may have the same secret, so going back
-// is told by what's kept, or by `returns` if the two games are just alike.
-pub live which_game = (@current.yard, @current.number, @visit.kept, @returns)
+// This changes whenever another game is shown.
+pub live which_game = (@current.yard, @current.number)
 
 pub fn visit_to(yard: Yard) -> Visit { @saved.value.visit(yard, @fresh_number) }
 
@@ -45,7 +42,7 @@ pub fn begin(seen: Visit, number: SecretNumber) -> Bool {
 
 pub fn go_back() {
   seen = @visit
-  if change(it => it.go_back(seen)) { @returns += 1 } else { say_dropped() }
+  if not change(it => it.go_back(seen)) { say_dropped() }
 }
 
 // Until a yard has been played in, its secret lasts only as long as the page, unless it's kept.
@@ -92,15 +89,16 @@ fn change<R: Owned>(make_change: pure fn(edit Progress) -> R) -> R {
 
 live lost = if @saved.is_unreadable { Progress.all_lost().lost } else { @saved.value.lost }
 live lost_kept = @saved.value.lost_kept
+live doubled = @saved.value.doubled
 
 task tell_of_losses {
-  run while not @lost.is_empty() or not @lost_kept.is_empty()
-  restart on @lost, @lost_kept
+  run while not @lost.is_empty() or not @lost_kept.is_empty() or not @doubled.is_empty()
+  restart on @lost, @lost_kept, @doubled
 
-  (told, told_kept) = (@lost, @lost_kept)
-  notice = losses.notice(told, told_kept)
+  (told, told_kept, told_doubled) = (@lost, @lost_kept, @doubled)
+  notice = losses.notice(told, told_kept, told_doubled)
   _ = await toasts.show_with_button(notice, "OK", kind: :warning, duration: 0s)
-  change(it => it.dismiss(told, told_kept))
+  change(it => it.dismiss(told, told_kept, told_doubled))
 }
 
 fn say_dropped() {

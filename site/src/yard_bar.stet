@@ -52,13 +52,14 @@ fn prizes_shown(yard: Yard) -> (Int, Bool) {
 pub action new_secret() {
   skip if running
 
-  await offer(session.current.yard, number_after(session.current, Random.below(secret_numbers)))
+  yard = session.current.yard
+  await offer(yard, number_after(session.visit_to(yard), Random.below(secret_numbers)))
 }
 
-// Begins a secret, but asks first if that would leave a game that's under way.
+// Goes to a secret, but asks first if a new game would replace one that's under way.
 fn offer(yard: Yard, number: SecretNumber) {
   before = session.visit_to(yard)
-  if before.is_under_way() and before.game.number != number {
+  if before.is_under_way() and before.game.number != number and not before.keeps(number) {
     warning = if before.kept is none {
       ""
     } else {
