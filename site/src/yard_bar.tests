@@ -1,5 +1,5 @@
 import test_tabs { BrowserTab, css, open_tab, wait }
-import ./helpers { address_of }
+import ./helpers { address_of, key, play_ring }
 import ./rhyme { Rhyme }
 import ./yard { Yard }
 
@@ -161,6 +161,24 @@ test "a secret that's shared before any ring is played is still there after a re
   link = shared_link(tab)
   tab.reload()
   expect shared_link(tab) == link
+}
+
+const night_lost = "Your saved game in Lantern Night couldn't be read, so that yard starts afresh."
+
+test "so is one that's shared while the notice of a lost game is up, in every tab" {
+  tab = open_tab("/?yard=night&secret=5")
+  play_ring(tab)
+  tab.store(:local, key, tab.stored(:local, key)?.replace(`"stars":0`, `"stars":9`))
+  tab.reload()
+  link = shared_link(tab)
+  tab.reload()
+  other = open_tab("/")
+  expect shared_link(tab) == link and shared_link(other) == link
+  expect tab.is_visible(night_lost) and other.is_visible(night_lost)
+
+  friend = open_tab("/?{link.cut('?').1 else ""}", browser: "friend")
+  for player in [tab, friend] { play_ring(player) }
+  expect tab.count(css(".seen")) == 1 and friend.texts(css(".seen")) == tab.texts(css(".seen"))
 }
 
 type Step = visit(Yard) | guess | play | reload | new_secret
