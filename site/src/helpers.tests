@@ -89,3 +89,8 @@ pub fn opened_with(save: Str) -> BrowserTab {
   tab.visit("/")
   tab
 }
+
+pub fn shared_link(tab: BrowserTab) -> Text {
+  tab.click("Share")
+  tab.copied() else panic("nothing was copied")
+}

@@ -1,5 +1,5 @@
 import test_tabs { BrowserTab, css, open_tab, wait }
-import ./helpers { key, miss_save, opened_with, play_ring, ring_repeating, ring_shown }
+import ./helpers { key, miss_save, opened_with, play_ring, ring_repeating, ring_shown, shared_link }
 
 with test_tabs
 
@@ -195,6 +195,27 @@ test "whatever the damage, the player is told until they dismiss it, in every ta
   expect other.count(css(".toast")) == 0
   tab.reload()
   expect tab.count(css(".toast")) == 0 and tab.stored(:local, "{key}.{kept_as}") == damaged
+}
+
+test "whatever the damage, a shared link is to the secret that every tab goes on to play" {
+  set_time_limit(120s)
+  (damaged, notice, _) = damaged_saves()[each(0..damaged_saves().size)]
+
+  // Each kind of damage costs at least one of these two yards its game.
+  tab = opened_with(
+    damaged.replace(
+      `{"yard":"green","visits"`,
+      each(`{"yard":"green","visits"`, `{"yard":"night","visits"`),
+    )
+  )
+  earlier = open_tab("/")
+  link = shared_link(tab)
+  expect shared_link(earlier) == link
+  tab.reload()
+  expect shared_link(tab) == link and tab.is_visible(notice)
+  open_tab("/").click("OK")
+  tab.reload()
+  expect shared_link(tab) == link
 }
 
 test "a tab that missed the damage doesn't save over it without a word" {

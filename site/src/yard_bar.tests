@@ -1,5 +1,5 @@
 import test_tabs { BrowserTab, css, open_tab, wait }
-import ./helpers { address_of, key, play_ring }
+import ./helpers { address_of, key, play_ring, shared_link }
 import ./rhyme { Rhyme }
 import ./yard { Yard }
 
@@ -149,11 +149,6 @@ test "an address with a yard or a secret either opens just that secret, or says 
   } else {
     expect tab.stored_keys(:local).is_empty()
   }
-}
-
-fn shared_link(tab: BrowserTab) -> Text {
-  tab.click("Share")
-  tab.copied() else panic("nothing was copied")
 }
 
 test "a secret that's shared before any ring is played is still there after a reload" {
