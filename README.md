@@ -41,7 +41,7 @@ The owner has agreed to both, so they are rules too.
 - An old secret that the yard is neither playing nor keeping may be played again from its link, with all its rings and for stars too, even if its answer has been shown.
 - An unplayed ring and a picked place aren't saved. A reload forgets both, and a change of yard forgets the place.
 - Until the big game is joined, the page shows nothing of the secret but each ring's first catch and last child.
-- A saved game has to be one that could have been played. If one isn't, its yard gets a new secret and keeps the best of its earlier games, and the other yards are left alone. The stars and the ribbon that the damaged game earned itself are lost, since neither can be checked. The old text is kept under the key `counting-out-secret.replaced`. A save in which no list of games can be found goes under `counting-out-secret.unread`, and every yard starts afresh.
+- A saved game has to be one that could have been played. If one isn't, its yard gets a new secret and keeps the best of its earlier games, and the other yards are left alone. The stars and the ribbon that the damaged game earned itself are lost, since neither can be checked. The new secret is worked out from the damaged text, so it's the same in every tab and after a reload. The old text is kept under the key `counting-out-secret.replaced`. A save in which no list of games can be found goes under `counting-out-secret.unread`, and every yard starts afresh.
 - When a game is set aside, a notice names each yard that lost one, or says that all did. If the damage hides which yard it was, the notice says that. It stays, through moves and reloads and in every tab, until it's dismissed, and doesn't return for the same damage.
 - If another tab has changed a yard's game, guess, slate, help or kept game since this one showed it, a move, a mark, a request for help, a new secret or Go back is dropped, and the player is told. No help is shown. Tabs follow each other from yard to yard.
 
@@ -158,7 +158,7 @@ A game records which patterns its ring was chosen from. The release that tested 
 - That each rhyme is at least 24 pixels each way at 390 wide, and that the forecast's numbers are in a window of 1280 by 800. The slate's keys, roles and labels are tested, but it hasn't been tried with a real screen reader.
 - That nobody is covered in the big ring. Each size is measured in Chromium at six moments, though not in mid-step. The list of places is only held to a least width.
 - That a damaged game costs no other yard anything, leaves its own yard's earlier best and ribbon, and gets its notice. Likewise that damage to one of a yard's two games spares the other.
-- That a shared link is to the secret that its sender goes on to play, even if they hadn't begun it.
+- That a shared link is to the secret that its sender goes on to play, even if they hadn't begun it, or it has just replaced a damaged game. If the browser refuses to save, a secret that isn't in the save lasts only until a reload.
 - That two secrets with the same clues give the same page. Seven pairs are compared by their words, suggestions, checks, marks, timing, and the classes and styles in the picture.
 - That the proved rules are the ones that children would play. The count is compared with answers worked by hand, with Josephus's, and with a separate model that plays as a queue. That model also checks that the opening ring leaves no lucky theory for any of Lantern Night's 400 secrets, and which ring wins a full tie.
 - That a game which an earlier release joined has the very ring that it had then. 78 are compared.

@@ -1,4 +1,5 @@
 // What's kept between visits to the page, which is each yard's games and its best result.
+import crc
 import json { Json }
 import ./counting { Ring }
 import ./game { Answer, Game }
@@ -484,10 +485,11 @@ data VisitParts is Json {
 
 data GameParts is Json { yard: Yard }
 
-// A game that fails the checks is replaced by the secret with the `fresh` number, and listed as
-// lost. A kept game that fails them is dropped, and listed too. The rest of the save stays. Returns
-// none if there's no list of games to be found.
-pub fn read_save(text: Str, fresh: SecretNumber) -> Progress? {
+// A game that fails the checks is replaced by a new secret, and listed as lost. A kept game that
+// fails them is dropped, and listed too. The rest of the save stays. Returns none if there's no
+// list of games to be found. What this mends isn't saved until something changes, so it has to
+// depend on the text alone, or each tab and each reload would have its own secret.
+pub fn read_save(text: Str) -> Progress? {
   // A save that has lost its list of games would decode as an empty one.
   if json.try_decode<Progress>(text) is some(whole) {
     if not whole.visits.is_empty() or text == json.encode(whole) { return whole }
@@ -503,7 +505,7 @@ pub fn read_save(text: Str, fresh: SecretNumber) -> Progress? {
     kept = json.try_decode<Kept>(kept_text else "")
     whole = json.try_decode<Visit>(played_text)
     is_refused = whole is none
-    visit = whole else replace_visit(played_text, kept, fresh) else continue
+    visit = whole else replace_visit(played_text, kept) else continue
     yard = visit.game.yard
     if progress.has_game_in(yard) { continue }
     if is_refused { progress.lost.push(yard) }
@@ -576,7 +578,7 @@ fn split_off_kept(text: Str) -> (Text, Text?) {
 
 // A refused game's own stars and ribbon can't be checked, so only those of earlier games are kept.
 // A ribbon took three stars, so it stands in for a best that can't be read.
-fn replace_visit(text: Str, kept: Kept?, fresh: SecretNumber) -> Visit? {
+fn replace_visit(text: Str, kept: Kept?) -> Visit? {
   claim if result is some(visit) and kept is some(left) { visit.game.number != left.game.number }
 
   parts = try json.try_decode<VisitParts>(text)
@@ -587,6 +589,7 @@ fn replace_visit(text: Str, kept: Kept?, fresh: SecretNumber) -> Visit? {
     else => if had_ribbon { 3 } else { 0 }
   }
 
+  fresh = Int(crc.crc32(0, text)) % secret_numbers
   number = if kept?.game.number == fresh { (fresh + 1) % secret_numbers } else { fresh }
   Visit {
     game: Game(yard, number),
@@ -596,8 +599,8 @@ fn replace_visit(text: Str, kept: Kept?, fresh: SecretNumber) -> Visit? {
 }
 
 // The checks on a save never refuse one that the game itself made.
-pub proof fn a_save_reads_back(progress: Progress, fresh: SecretNumber) {
-  claim read_save(json.encode(progress), fresh) == progress
+pub proof fn a_save_reads_back(progress: Progress) {
+  claim read_save(json.encode(progress)) == progress
 }
 
 // The page's own marks never cross out the secret, whichever ring is still being shown.

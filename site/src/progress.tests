@@ -168,9 +168,9 @@ test "beginning the kept game's secret is going back, whether or not the other i
 
 test "a game from an older save is still helped, and has its old big ring, when it comes back" {
   save = `{"visits":[{"game":{"yard":"night","number":5,"rings":[{"hats":[false,false,true,false,false]}],"phase":"choosing_place"}}]}`
-  var progress = read_save(save, 7) else panic("all was lost")
+  var progress = read_save(save) else panic("all was lost")
   begin_secret(edit progress, :night, 6)
-  progress = read_save(json.encode(progress), 7) else panic("all was lost")
+  progress = read_save(json.encode(progress)) else panic("all was lost")
   go_back_in(edit progress, :night)
   back = progress.visit(:night, 0)
   expect back.is_helped() and back.game.big_ring() == ring_repeating(".^", 29)
@@ -190,6 +190,11 @@ fn well_played() -> Progress {
   progress
 }
 
+// Returns a game that hasn't been begun, at whichever secret this yard now has.
+fn blank_game(loaded: Progress, yard: Yard) -> Game {
+  Game(yard, loaded.visit(yard, 7).game.number)
+}
+
 const fields = [
   "yard", "number", "hats", "phase", "first", "guess", "stars", "earlier_stars", "earlier_ribbon",
   "helped", "slate", "crossed_out",
@@ -203,13 +208,17 @@ test "damage to one yard's save costs only that game, and its best only if that'
   visit = json.encode(played.visit(harmed, 0))
   for name in fields {
     damaged = visit.replace("\"{name}\":", "\"{name}\":{junk},\"was\":")
-    loaded = read_save(json.encode(played).replace(visit, damaged), 7) else panic("all was lost")
+    loaded = read_save(json.encode(played).replace(visit, damaged)) else panic("all was lost")
     expect loaded.yard == played.yard and loaded.lost == [some(harmed)]
     for yard in Yard.all {
       was = played.visit(yard, 0)
       earlier_stars = if name == "yard" or name == "earlier_stars" { 0 } else { was.earlier_stars }
       expect loaded.visit(yard, 7)
-        == if yard == harmed { Visit { game: Game(yard, 7), earlier_stars } } else { was }
+        == if yard == harmed {
+          Visit { game: blank_game(loaded, yard), earlier_stars }
+        } else {
+          was
+        }
     }
   }
 }
@@ -231,9 +240,9 @@ test "a slate that couldn't have been marked is a damaged game" {
     ),
   )
 
-  loaded = read_save(damaged, 7) else panic("all was lost")
+  loaded = read_save(damaged) else panic("all was lost")
   expect loaded.lost == [some(:school)]
-  expect loaded.visit(:school, 0) == Visit { game: Game(:school, 7), earlier_stars: 2 }
+  expect loaded.visit(:school, 0) == Visit { game: blank_game(loaded, :school), earlier_stars: 2 }
 }
 
 test "a damaged game's yard keeps an earlier ribbon, but none that its stars don't bear out" {
@@ -247,22 +256,23 @@ test "a damaged game's yard keeps an earlier ribbon, but none that its stars don
     (`"earlier_ribbon":true`, `"earlier_ribbon":null`, 3, false),
   )
 
-  loaded = read_save(json.encode(played).replace(good, bad), 7) else panic("all was lost")
+  loaded = read_save(json.encode(played).replace(good, bad)) else panic("all was lost")
   expect loaded.lost == [some(:school)]
-  expect loaded.visit(:school, 0) == Visit { game: Game(:school, 7), earlier_stars, earlier_ribbon }
+  expect loaded.visit(:school, 0)
+    == Visit { game: blank_game(loaded, :school), earlier_stars, earlier_ribbon }
 }
 
 test "a save that was left in an unknown yard keeps every game" {
   played = well_played()
   start = each(`{"yard":"moon","visits"`, `{"yard":7,"visits"`)
   text = json.encode(played).replace(`{"yard":"night","visits"`, start)
-  expect read_save(text, 7) == Progress { ..played, yard: :school }
+  expect read_save(text) == Progress { ..played, yard: :school }
 }
 
 test "a loss that hasn't been dismissed outlasts more damage, and a stale dismissal" {
-  first = read_save(json.encode(well_played()).replace(`"night","number"`, `"night","x"`), 7)
+  first = read_save(json.encode(well_played()).replace(`"night","number"`, `"night","x"`))
   again = json.encode(first).replace(`"green","number"`, `"green","x"`)
-  var loaded = read_save(again, 7) else panic("all was lost")
+  var loaded = read_save(again) else panic("all was lost")
   loaded.dismiss([some(:night)], [], [])
   expect loaded.lost == [some(:night), some(:green)]
 }
@@ -270,7 +280,7 @@ test "a loss that hasn't been dismissed outlasts more damage, and a stale dismis
 test "damage to the list of lost games costs no game" {
   played = well_played()
   damaged = json.encode(played).replace(`"lost":[]`, `"lost":["moon"]`)
-  expect damaged != json.encode(played) and read_save(damaged, 7) == played
+  expect damaged != json.encode(played) and read_save(damaged) == played
 }
 
 // Two yards keep a game. The Schoolyard has gone on to finish another.
@@ -311,7 +321,7 @@ test "a kept game that's damaged, or that no yard would have kept, is all that's
   }
 
   for damaged in spoiled {
-    loaded = read_save(json.encode(played).replace(kept, damaged), 7) else panic("all was lost")
+    loaded = read_save(json.encode(played).replace(kept, damaged)) else panic("all was lost")
     expect loaded.lost.is_empty() and loaded.lost_kept == [:school] and loaded.yard == :school
     expect loaded.visits == [Visit { ..school, kept: none }, played.visit(:fair, 0)]
   }
@@ -322,16 +332,16 @@ test "damage to the game that's being played leaves the kept one to go back to" 
   fair = played.visit(:fair, 0)
   game = json.encode(fair.game)
   damaged = each(game.replace(`"number":2`, `"number":-2`), game.replace("fair", "moon"), "7")
-  loaded = read_save(json.encode(played).replace(game, damaged), 7) else panic("all was lost")
+  loaded = read_save(json.encode(played).replace(game, damaged)) else panic("all was lost")
   expect loaded.lost == [some(:fair)] and loaded.lost_kept.is_empty()
   expect loaded.visits
-    == [played.visit(:school, 0), Visit { game: Game(:fair, 7), kept: fair.kept }]
+    == [played.visit(:school, 0), Visit { game: blank_game(loaded, :fair), kept: fair.kept }]
 }
 
 test "a kept game's loss outlasts more damage, and a stale dismissal" {
-  first = read_save(json.encode(with_kept_games()).replace(`"fair","number":1`, `"moon"`), 7)
+  first = read_save(json.encode(with_kept_games()).replace(`"fair","number":1`, `"moon"`))
   again = json.encode(first).replace(`"school","number":1`, `"school"`)
-  var loaded = read_save(again, 7) else panic("all was lost")
+  var loaded = read_save(again) else panic("all was lost")
   loaded.dismiss([], [:fair], [])
   expect loaded.lost_kept == [:fair, :school]
 }
@@ -339,8 +349,12 @@ test "a kept game's loss outlasts more damage, and a stale dismissal" {
 test "a damaged game's new secret is never the kept game's" {
   played = with_kept_games()
   damaged = json.encode(played).replace(`"fair","number":2`, `"fair","number":-2`)
-  loaded = read_save(damaged, 1) else panic("all was lost")
-  expect loaded.visit(:fair, 0) == Visit { game: Game(:fair, 2), kept: played.visit(:fair, 0).kept }
+  drawn = (read_save(damaged) else panic("all was lost")).visit(:fair, 0).game.number
+  clashing = damaged.replace(`"fair","number":1`, "\"fair\",\"number\":{drawn}")
+  loaded = read_save(clashing) else panic("all was lost")
+  expect loaded.visit(:fair, 0).game == Game(:fair, drawn + 1)
+    and loaded.visit(:fair, 0).keeps(drawn)
+  expect loaded.lost == [some(:fair)] and loaded.doubled.is_empty()
 }
 
 test "of two games at one secret, the one that goes on has the help of both and the yard's best" {
@@ -357,7 +371,7 @@ test "of two games at one secret, the one that goes on has the help of both and 
   if is_helped { make_move(edit played, :fair, 2, :ask_for_help) }
 
   doubled = json.encode(played).replace(`"number":2`, `"number":1`)
-  loaded = read_save(doubled, 7) else panic("all was lost")
+  loaded = read_save(doubled) else panic("all was lost")
   (now, chosen) = (loaded.visit(:fair, 0), if has_ring { played.visit(:fair, 0) } else { left })
   expect now.game.number == 1 and now.game.rings == chosen.game.rings and now.kept is none
   expect now.guess == chosen.guess and now.slate == chosen.slate
@@ -365,4 +379,11 @@ test "of two games at one secret, the one that goes on has the help of both and 
   expect now.best_stars() == 3 and now.has_ribbon()
   expect loaded.doubled.has(:fair) == has_ring
   expect loaded.lost.is_empty() and loaded.lost_kept.is_empty()
+}
+
+test "a damaged game gets another secret, which damage to another yard doesn't change" {
+  once = json.encode(well_played()).replace(`"night","number":1`, `"night","number":1,"rings":7`)
+  twice = once.replace(`"green","number"`, `"green","x"`)
+  night = (read_save(once) else panic("all was lost")).visit(:night, 1)
+  expect night.game.number != 1 and read_save(twice)?.visit(:night, 1) == night
 }

@@ -11,7 +11,7 @@ import ./slate { Check, Slate }
 import ./yard { SecretNumber, Yard, secret_numbers }
 
 var fresh_number: SecretNumber = Random.below(secret_numbers)
-live saved = storage.slot("counting-out-secret", Progress(), from_text: read_save(_, @fresh_number))
+live saved = storage.slot("counting-out-secret", Progress(), from_text: read_save)
 
 live visit = visit_to(@saved.value.yard)
 pub live current = @visit.game
