@@ -63,3 +63,60 @@ test "in a short window, a ring, a rehearsal and the big game all play in sight"
   opened("night", each((683, 650), (800, 600), (844, 390), (667, 375), (915, 412)))
     .watch_all_three()
 }
+
+// These have the smallest window, and those on each side of a change in the layout.
+const widths = [320, 639, 640, 896, 897, 1280, 1920]
+const heights = [320, 480, 481, 590, 800]
+
+fn Screen.with_height(self, height: Int) -> Screen {
+  @tab.resize(@width, height)
+  Screen { ..self, height }
+}
+
+// With few rhymes open the forecast has a list, which makes the picture's panel as tall as it gets.
+fn Screen.leave_twelve_open(self) {
+  @tab.click("Cross out group")
+  for first in 3..=8 {
+    for second in 11..=12 {
+      @tab.click("{first} then {second} beats, reversing, crossed out")
+    }
+  }
+}
+
+// The player has been working far down the slate.
+fn Screen.start_from_the_slate(self, button: Str) {
+  @tab.focus("3 beats, reversing, crossed out")
+  @tab.click(button)
+  @expect_ring_in_sight()
+  wait(2s)
+  @expect_ring_in_sight()
+}
+
+test "in every shape of window, each way of starting a count brings it into sight" {
+  set_time_limit(120s)
+  first = opened("night", (widths[each(0..widths.size)], 800))
+  tab = first.tab
+  first.leave_twelve_open()
+  for label in ["Play this ring", "Skip", "3 beats"] { tab.click(label) }
+  for height in heights {
+    screen = first.with_height(height)
+    screen.start_from_the_slate("Watch again")
+    screen.start_from_the_slate("Rehearse ring 1")
+    tab.click("To the end")
+    screen.start_from_the_slate("Play")
+    tab.click("Done")
+  }
+
+  tab.click("Join the big game")
+  tab.type("Your place", "18")
+  tab.click("Play, naming 3 beats")
+  for height in heights {
+    tab.click("Done")
+    first.with_height(height).start_from_the_slate("Watch again")
+  }
+}
+
+test "the picture keeps its size at 1280 by 800 and at 390 by 800" {
+  (width, picture) = each((1280, 687.0), (390, 369.0))
+  expect opened("night", (width, 800)).tab.bounding_box(css("#stage")).width.round() == picture
+}
