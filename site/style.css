@@ -45,9 +45,10 @@ main { padding: 0; }
   background: var(--sheet);
 }
 
-/* With the forecast's list it's taller than the window, so the sky may scroll off to make room. */
+/* With the forecast's list it's taller than the window, so the sky may scroll off to make room.
+   That takes the top of the arch too, so it's only while the ring is being arranged. */
 @media (max-height: 64rem) {
-  .playground:has(.forecast.with-list) { top: -5rem; }
+  .playground:has(.bench):has(.forecast.with-list) { top: -5rem; }
 }
 
 .controls {
@@ -60,7 +61,13 @@ main { padding: 0; }
   padding: 0.4rem 0.9rem;
 }
 
-.picture { position: relative; container-type: inline-size; }
+/* It's never taller than the window, and leaves room for its controls unless that would make it tiny. */
+.picture {
+  position: relative;
+  container-type: inline-size;
+  max-width: calc(max(100svh - 7rem, min(100svh - 1rem, 19rem)) * 760 / 640);
+  margin-inline: auto;
+}
 
 /* This lies over the empty middle of the ring, which is light in both color schemes. */
 .ring-center {

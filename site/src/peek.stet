@@ -38,6 +38,7 @@ pub action play(lineup: Lineup) {
   seen = session.try_ring(ring) else return
   @showing = Peek { ring, children: lineup.children, seen, is_new }
   @where_skip_was = none
+  Window.scroll_into_view("stage")
   await blink_to(:first_catch)
   await blink_to(:last_child)
   @where_skip_was = page.rect("#skip")

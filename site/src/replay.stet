@@ -66,6 +66,7 @@ fn jump_to(index: Int) {
 fn play_or_pause() {
   if @is_at_end { jump_to(0) }
   @is_running = not @is_running
+  if @is_running { Window.scroll_into_view("stage") }
 }
 
 task advance {
