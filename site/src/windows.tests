@@ -120,3 +120,30 @@ test "the picture keeps its size at 1280 by 800 and at 390 by 800" {
   (width, picture) = each((1280, 687.0), (390, 369.0))
   expect opened("night", (width, 800)).tab.bounding_box(css("#stage")).width.round() == picture
 }
+
+fn Screen.scroll(self, pixels: F64) { @tab.scroll_by(css("html"), 0.0, pixels) }
+
+// Scrolls as far as should show this part, but no more than 300 pixels.
+fn Screen.expect_in_reach(self, part: Str) {
+  box = @tab.bounding_box(css(part))
+  below = box.y + box.height - F64(@height)
+  if below > 0.0 { @scroll(min(below.ceil(), 300.0)) }
+  expect @holds(@tab.bounding_box(css(part)))
+}
+
+test "on a large phone on its side, the bench, Skip and the big game's controls are in reach" {
+  set_time_limit(120s)
+  screen = opened(each("night", "fair", "green", "school"), (915, 412))
+  tab = screen.tab
+  screen.expect_in_reach(".bench")
+  for label in ["Elsa", "Play this ring"] { tab.click(label) }
+  expect tab.count(css(".standing")) == 6
+  screen.expect_in_reach("#skip")
+  for label in ["Skip", "5 beats", "Join the big game"] { tab.click(label) }
+  screen.expect_in_reach(".place select")
+  screen.expect_in_reach(".place + button")
+}
+
+test "at 1280 by 590, so are the forecast's numbers" {
+  opened("night", (1280, 590)).expect_in_reach(".forecast p")
+}
