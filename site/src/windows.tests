@@ -147,3 +147,51 @@ test "on a large phone on its side, the bench, Skip and the big game's controls 
 test "at 1280 by 590, so are the forecast's numbers" {
   opened("night", (1280, 590)).expect_in_reach(".forecast p")
 }
+
+// Tries the first place on the page that shows the whole picture, and two places that are so far
+// down that it shows only if it sticks to the window.
+fn Screen.expect_in_reach_of_the_ring(self, part: Str) {
+  @scroll(-10_000.0)
+  @expect_in_reach(".picture")
+  @expect_in_reach(part)
+  for pixels in [400.0, 800.0] {
+    @scroll(pixels)
+    picture = @tab.bounding_box(css(".picture"))
+    if picture.y + picture.height / 2.0 > 0.0 { @expect_in_reach(part) }
+  }
+}
+
+fn Screen.expect_at_each_height(self, parts: [Str]) {
+  for height in heights {
+    screen = @with_height(height)
+    for part in parts { screen.expect_in_reach_of_the_ring(part) }
+    expect not @tab.overflows_horizontally(css("html"))
+  }
+}
+
+test "in every shape of window, whatever controls the ring has are a short scroll from it" {
+  set_time_limit(120s)
+  screen = opened("night", (widths[each(0..widths.size)], 800))
+  tab = screen.tab
+  screen.expect_at_each_height([".controls", ".forecast p"])
+  screen.leave_twelve_open()
+  screen.expect_at_each_height([".forecast p"])
+  tab.click("Play this ring")
+  screen.expect_at_each_height(["#skip", ".forecast p"])
+
+  // This guess has the longest name, which makes the controls as tall as they get.
+  for label in [
+    "Skip",
+    "10 beats",
+    "12 beats in the second verse",
+    "Hats are skipped",
+    "The ring reverses",
+    "Join the big game",
+  ] {
+    tab.click(label)
+  }
+
+  screen.expect_at_each_height([".controls"])
+  tab.click("Rehearse it")
+  screen.expect_at_each_height([".controls"])
+}
