@@ -45,6 +45,14 @@ The owner has agreed to both, so they are rules too.
 - When a game is set aside, a notice names each yard that lost one, or says that all did. If the damage hides which yard it was, the notice says that. It stays, through moves and reloads and in every tab, until it's dismissed, and doesn't return for the same damage.
 - If another tab has changed a yard's game, guess, slate, help or kept game since this one showed it, a move, a mark, a request for help, a new secret or Go back is dropped, and the player is told. No help is shown. Tabs follow each other from yard to yard.
 
+**The window**
+
+These hold in every window of at least 320 pixels each way.
+
+- When a ring, a rehearsal or the big game starts, the page scrolls if it has to, so that the arch and every child are in the window. They stay there until it ends or you scroll. Playing a paused count scrolls in the same way.
+- From wherever you can see the ring, a scroll of 300 pixels at most shows its controls and the forecast's numbers.
+- The picture shrinks to fit a short window. In one that's at least 640 wide and at most 480 high, such as a phone on its side, the controls and the forecast stand beside the picture, and the rest of the page is below.
+
 **Going back**
 
 - A game is *under way* if it has played a ring and hasn't been answered. New secret and a link ask before they replace such a game with a new one, and only then, so marks alone are rubbed out without asking. The question says that you can go back, and warns if an earlier kept game will be rubbed out.
@@ -156,6 +164,7 @@ A game records which patterns its ring was chosen from. The release that tested 
 - That a late press where Skip was changes nothing. Nine points of it are pressed in each of six windows.
 - Undo and when its history ends, when a check's numbers go, and that the ribbon and the secret wait for the end of the count.
 - That each rhyme is at least 24 pixels each way at 390 wide, and that the forecast's numbers are in a window of 1280 by 800. The slate's keys, roles and labels are tested, but it hasn't been tried with a real screen reader.
+- That a count starts in sight, and that its controls and the forecast's numbers are a short scroll away. Both are measured in Chromium, in 35 windows from 320 by 320 to 1920 by 800.
 - That nobody is covered in the big ring. Each size is measured in Chromium at six moments, though not in mid-step. The list of places is only held to a least width.
 - That a damaged game costs no other yard anything, leaves its own yard's earlier best and ribbon, and gets its notice. Likewise that damage to one of a yard's two games spares the other.
 - That a shared link is to the secret that its sender goes on to play, even if they hadn't begun it, or it has just replaced a damaged game. If the browser refuses to save, a secret that isn't in the save lasts only until a reload.

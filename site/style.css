@@ -27,10 +27,13 @@ h1 { margin: 0 auto 0 0; font-size: 1.75rem; }
 
 main { padding: 0; }
 
-/* The picture is as wide as it can be while it, its controls and the forecast still fit the window's height. */
+/* The picture is as wide as it can be while it, its controls and the forecast still fit the window's height.
+   In a short window the header may scroll off, but the rest has to fit, since it sticks to the window. */
 .game {
+  --widest-picture: calc((100dvh - 10.75rem) * 760 / 640);
+  --least-column: clamp(31rem, var(--widest-picture) + 2px, 36rem);
   display: grid;
-  grid-template-columns: minmax(0, max(36rem, (100dvh - 13.75rem) * 760 / 640)) minmax(23rem, 1fr);
+  grid-template-columns: minmax(0, max(var(--least-column), (100dvh - 13.75rem) * 760 / 640)) minmax(23rem, 1fr);
   gap: 1.25rem;
   align-items: start;
   padding: 0;
@@ -61,13 +64,7 @@ main { padding: 0; }
   padding: 0.4rem 0.9rem;
 }
 
-/* It's never taller than the window, and leaves room for its controls unless that would make it tiny. */
-.picture {
-  position: relative;
-  container-type: inline-size;
-  max-width: calc(max(100svh - 7rem, min(100svh - 1rem, 19rem)) * 760 / 640);
-  margin-inline: auto;
-}
+.picture { position: relative; container-type: inline-size; max-width: var(--widest-picture); margin-inline: auto; }
 
 /* This lies over the empty middle of the ring, which is light in both color schemes. */
 .ring-center {
@@ -124,10 +121,26 @@ p { margin: 0; }
 
   /* With Go back, the four buttons only just fit a phone on one line. */
   .tools:has(> :nth-child(4)) button { gap: 0.25rem; padding-inline: 0.3rem; font-size: 0.875rem; }
+}
 
-  .game { grid-template-columns: minmax(0, 1fr); gap: 0.75rem; }
-  .playground { position: static; }
+/* The picture is never taller than the window, and leaves room for its controls unless that would make it tiny. */
+@media (max-width: 56rem), (max-height: 30rem) {
+  .game {
+    --widest-picture: calc(max(100svh - 7rem, min(100svh - 1rem, 19rem)) * 760 / 640);
+    grid-template-columns: minmax(0, 1fr);
+    gap: 0.75rem;
+  }
+
+  .playground { position: static; justify-self: center; width: min(100%, max(31rem, var(--widest-picture) + 2px)); }
   .controls { justify-content: center; padding: 0.5rem 0.4rem 0.75rem; }
+}
+
+/* On a phone on its side, there's room for the controls beside the picture. */
+@media (min-width: 40rem) and (max-height: 30rem) {
+  .game { --widest-picture: calc((100svh - 1rem) * 760 / 640); }
+  .playground { display: grid; grid-template: auto 1fr / minmax(0, var(--widest-picture)) minmax(19rem, 1fr); width: 100%; }
+  .picture { grid-row: span 2; align-self: start; width: 100%; }
+  .controls { padding-inline: 0.6rem; }
 }
 
 @media (prefers-reduced-motion: reduce) {

@@ -1,4 +1,4 @@
-.bench { display: grid; flex: 1 1 21rem; justify-content: center; grid-template-columns: repeat(9, minmax(0, 3.4rem)); }
+.bench { display: grid; flex: 1 1 17rem; justify-content: center; grid-template-columns: repeat(9, minmax(0, 3.4rem)); }
 
 .bench button {
   display: grid;

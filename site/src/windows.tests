@@ -165,6 +165,11 @@ fn Screen.expect_at_each_height(self, parts: [Str]) {
   for height in heights {
     screen = @with_height(height)
     for part in parts { screen.expect_in_reach_of_the_ring(part) }
+    panel = @tab.bounding_box(css(".controls"))
+    for box in @tab.bounding_boxes(css(".controls :is(button, select, input, p)")) {
+      expect panel.x <= box.x and box.x + box.width <= panel.x + panel.width
+    }
+
     expect not @tab.overflows_horizontally(css("html"))
   }
 }
