@@ -30,7 +30,7 @@ The owner has agreed to both, so they are rules too.
 - A ring that reverses does so after every catch. Two verses take turns, starting with the first.
 - The same ring always gives the same order. Only the number of children and the places of the hats matter, so a ring that's played again costs nothing.
 - The yards allow 2, 3, 4 and 5 rings. A ring is spent as soon as it starts. The big game needs at least one, and no more can be played after joining it.
-- For a second after a ring ends by itself, a click or a tap where Skip was in the window changes nothing. The rest of the page works at once, and so does the next ring's Skip.
+- For a second after a ring ends by itself, a click or a tap where Skip was in the window changes nothing. The rest of the page works at once, and so does the next ring's Skip. The focus moves to Watch again, so a late Enter replays the ring, which costs nothing.
 - The best of some rings is the one with the fewest lucky theories among the survivors. In a tie, it's the one where the survivors predict the most different places. The final ring is the best with few hats, unless the best with many has fewer lucky theories.
 - Once the big game is joined, its ring never changes. A saved game that was joined when only few hats were tested keeps its ring, its safe place and its stars.
 - The final ring is chosen by the secret, though that hints at it.
@@ -164,7 +164,7 @@ A game records which patterns its ring was chosen from. The release that tested 
 - That a late press where Skip was changes nothing. Nine points of it are pressed in each of six windows.
 - Undo and when its history ends, when a check's numbers go, and that the ribbon and the secret wait for the end of the count.
 - That each rhyme is at least 24 pixels each way at 390 wide, and that the forecast's numbers are in a window of 1280 by 800. The slate's keys, roles and labels are tested, but it hasn't been tried with a real screen reader.
-- That a count starts in sight, and that its controls and the forecast's numbers are a short scroll away. Both are measured in Chromium, in 35 windows from 320 by 320 to 1920 by 800.
+- That a count starts in sight, and that its controls and the forecast's numbers are a short scroll away. Both are measured in Chromium, in 40 windows from 320 by 320 to 1920 by 800.
 - That nobody is covered in the big ring. Each size is measured in Chromium at six moments, though not in mid-step. The list of places is only held to a least width.
 - That a damaged game costs no other yard anything, leaves its own yard's earlier best and ribbon, and gets its notice. Likewise that damage to one of a yard's two games spares the other.
 - That a shared link is to the secret that its sender goes on to play, even if they hadn't begun it, or it has just replaced a damaged game. If the browser refuses to save, a secret that isn't in the save lasts only until a reload.

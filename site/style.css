@@ -126,7 +126,7 @@ p { margin: 0; }
 /* The picture is never taller than the window, and leaves room for its controls unless that would make it tiny. */
 @media (max-width: 56rem), (max-height: 30rem) {
   .game {
-    --widest-picture: calc(max(100svh - 7rem, min(100svh - 1rem, 19rem)) * 760 / 640);
+    --widest-picture: calc(max(100svh - 7rem, min(100svh - 3rem, 19rem)) * 760 / 640);
     grid-template-columns: minmax(0, 1fr);
     gap: 0.75rem;
   }

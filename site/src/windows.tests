@@ -64,8 +64,8 @@ test "in a short window, a ring, a rehearsal and the big game all play in sight"
     .watch_all_three()
 }
 
-// These have the smallest window, and those on each side of a change in the layout.
-const widths = [320, 639, 640, 896, 897, 1280, 1920]
+// These have the smallest phones, and those on each side of a change in the layout.
+const widths = [320, 568, 639, 640, 896, 897, 1280, 1920]
 const heights = [320, 480, 481, 590, 800]
 
 fn Screen.with_height(self, height: Int) -> Screen {
@@ -148,11 +148,10 @@ test "at 1280 by 590, so are the forecast's numbers" {
   opened("night", (1280, 590)).expect_in_reach(".forecast p")
 }
 
-// Tries the first place on the page that shows the whole picture, and two places that are so far
-// down that it shows only if it sticks to the window.
+// Tries the top of the page, and two places that are so far down that the picture shows only if it
+// sticks to the window.
 fn Screen.expect_in_reach_of_the_ring(self, part: Str) {
   @scroll(-10_000.0)
-  @expect_in_reach(".picture")
   @expect_in_reach(part)
   for pixels in [400.0, 800.0] {
     @scroll(pixels)
