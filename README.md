@@ -132,7 +132,7 @@ The proofs are about the game's rules, and say nothing of a step that crashes or
 
 **Going back**
 
-- A game that's under way is kept, with its rings, guess, marks and help, whenever another secret takes its place. That rubs out any game that the yard kept before. A new game that replaces any other leaves what the yard kept as it was, and so does every move.
+- A game that's under way is kept, with its rings, guess, marks and help, whenever another secret takes its place. That rubs out any game that the yard kept before, unless it's the one that is brought back. A new game that replaces any other leaves what the yard kept as it was, and so does every move.
 - Go back goes ahead just when the yard has a kept game, and the save still holds both games as this tab knew them. Otherwise nothing changes.
 - It brings back the very game that was left: its secret, rings, guess, marks and help, and its big ring if it was joined. The game that you go back from is kept if it's under way, and otherwise none is.
 - It changes nothing in any other yard.

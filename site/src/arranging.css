@@ -1,4 +1,6 @@
-.bench { display: grid; flex: 1 1 17rem; justify-content: center; grid-template-columns: repeat(9, minmax(0, 3.4rem)); }
+/* It shares a line with the shortcuts in the narrowest of two columns, even beside a scrollbar.
+   A second line would push the forecast out of the window. */
+.bench { display: grid; flex: 1 1 15rem; justify-content: center; grid-template-columns: repeat(9, minmax(0, 3.4rem)); }
 
 .bench button {
   display: grid;
