@@ -41,7 +41,7 @@ The owner has agreed to both, so they are rules too.
 - An old secret that the yard is neither playing nor keeping may be played again from its link, with all its rings and for stars too, even if its answer has been shown.
 - An unplayed ring and a picked place aren't saved. A reload forgets both, and a change of yard forgets the place.
 - Until the big game is joined, the page shows nothing of the secret but each ring's first catch and last child.
-- A saved game has to be one that could have been played. If one isn't, its yard gets a new secret and keeps the best of its earlier games, and the other yards are left alone. The stars and the ribbon that the damaged game earned itself are lost, since neither can be checked. The new secret is worked out from the damaged text, so it's the same in every tab and after a reload. The old text is kept under the key `counting-out-secret.replaced`. A save in which no list of games can be found goes under `counting-out-secret.unread`, and every yard starts afresh.
+- A saved game has to be one that could have been played. If one isn't, its yard gets a new secret and keeps the best of its earlier games. The other yards are left alone, unless the damage gave the game another yard's name (see Known limits). The stars and the ribbon that the damaged game earned itself are lost, since neither can be checked. The new secret is worked out from the damaged text, so it's the same in every tab and after a reload. The old text is kept under the key `counting-out-secret.replaced`. A save in which no list of games can be found goes under `counting-out-secret.unread`, and every yard starts afresh.
 - When a game is set aside, a notice names each yard that lost one, or says that all did. If the damage hides which yard it was, the notice says that. It stays, through moves and reloads and in every tab, until it's dismissed, and doesn't return for the same damage.
 - If another tab has changed a yard's game, guess, slate, help or kept game since this one showed it, a move, a mark, a request for help, a new secret or Go back is dropped, and the player is told. No help is shown. Tabs follow each other from yard to yard.
 
@@ -88,12 +88,19 @@ These hold in every window of at least 320 pixels each way.
 - Each yard's marks, help and ribbon are saved, and a shared link carries none of them. A damaged slate is a damaged game, whose yard keeps an earlier ribbon.
 - A save from before the slate keeps its games, rings and stars, and opens with no marks or ribbons. A game in it that has played a ring counts as helped.
 
+## Known limits
+
+- If a saved game's yard name is changed to another yard's, that other yard can lose its game, stars and ribbon.
+- A misspelt yard name costs that yard its earlier stars and ribbon.
+- A misspelt `kept`, `slate` or `earlier_ribbon` loses that part with no notice.
+- The panels move up as a game's first ring ends, so a click just then can land on another control. In the Schoolyard at 1280 by 800, Check my slate comes to where the disabled Join the big game was.
+
 ## What's proved
 
 The proofs are about the game's rules, and say nothing of a step that crashes or never ends. They also leave out three things:
 
 - **The page.** What it draws, and that each button makes the right move and saves it, are only tested.
-- **Damaged and older saves.** What they open with is only tested, but for the choice between two games at one secret. Damage can cost a game, its stars and its ribbon (see REVIEWS.md).
+- **Damaged and older saves.** What they open with is only tested, but for the choice between two games at one secret. Damage can cost a game, its stars and its ribbon (see Known limits).
 - **Some saves from other tabs.** A tab on an older release can drop kept games, marks and ribbons. If two tabs save in the same instant, one change can be lost.
 
 **The count**
@@ -166,7 +173,7 @@ A game records which patterns its ring was chosen from. The release that tested 
 - That each rhyme is at least 24 pixels each way at 390 wide, and that the forecast's numbers are in a window of 1280 by 800. The slate's keys, roles and labels are tested, but it hasn't been tried with a real screen reader.
 - That a count starts in sight, and that its controls and the forecast's numbers are a short scroll away. Both are measured in Chromium, in 40 windows from 320 by 320 to 1920 by 800.
 - That nobody is covered in the big ring. Each size is measured in Chromium at six moments, though not in mid-step. The list of places is only held to a least width.
-- That a damaged game costs no other yard anything, leaves its own yard's earlier best and ribbon, and gets its notice. Likewise that damage to one of a yard's two games spares the other.
+- That, but for the known limits, a damaged game costs no other yard anything, leaves its own yard's earlier best and ribbon, and gets its notice. Likewise that damage to one of a yard's two games spares the other.
 - That a shared link is to the secret that its sender goes on to play, even if they hadn't begun it, or it has just replaced a damaged game. If the browser refuses to save, a secret that isn't in the save lasts only until a reload.
 - That two secrets with the same clues give the same page. Seven pairs are compared by their words, suggestions, checks, marks, timing, and the classes and styles in the picture.
 - That the proved rules are the ones that children would play. The count is compared with answers worked by hand, with Josephus's, and with a separate model that plays as a queue. That model also checks that the opening ring leaves no lucky theory for any of Lantern Night's 400 secrets, and which ring wins a full tie.
