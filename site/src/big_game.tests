@@ -105,6 +105,16 @@ test "a player who's caught is told when, and where it was safe" {
   expect tab.is_visible("Caught!") and tab.count(css(".standing")) == size
 }
 
+test "the safe place with a wrong rhyme earns one star" {
+  tab = open_tab("/?yard=school&secret=1")
+  for label in ["Play this ring", "Skip", "4 beats", "Join the big game"] { tab.click(label) }
+  play_at(tab, 6, "4 beats")
+  tab.click("To the end")
+  expect tab.is_visible("Safe, but not for the reason you thought")
+  expect tab.texts(css(".earned strong")) == ["Safe"]
+  expect tab.is_visible("Your rings left only one rhyme, but you named another.")
+}
+
 test "a wrong rhyme that fits every clue still leads to the wrong place" {
   tab = open_tab(address_of(:school, threes))
   tab.click("Ada")

@@ -52,6 +52,17 @@ test "it says when there are too few children or no open rhymes, and the big gam
   expect tab.count(css(".forecast")) == 0
 }
 
+test "one open rhyme gives one outcome, and a rehearsal has no forecast" {
+  tab = open_tab("/?yard=school&secret=1")
+  play_ring(tab)
+  tab.click("Mark it for me")
+  expect summary(tab) == "Forecast: your open rhymes give 1 outcome, with 1 in the commonest."
+  expect tab.texts(css(".forecast li")) == ["First catch 5, last left 4: 10 beats"]
+  tab.click("10 beats")
+  tab.click("Rehearse it")
+  expect tab.is_visible("A rehearsal of 10 beats") and tab.count(css(".forecast")) == 0
+}
+
 test "it follows a child who's being dragged" {
   tab = open_tab("/?yard=green&secret=1")
   tab.type("Hats", "Not skipped")

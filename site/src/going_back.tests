@@ -92,6 +92,24 @@ test "a link to the kept game's secret brings that game back, and asks nothing" 
   expect_unhelped_77(tab)
 }
 
+test "a link brings the kept game back from a won one, whose stars and ribbon stay" {
+  tab = open_tab("/?yard=school&secret=2")
+  play_ring(tab)
+  tab.visit("/?yard=school&secret=1")
+  tab.click("Give it up")
+  play_ring(tab)
+  click_each(tab, ["10 beats", "Join the big game"])
+  tab.type("Your place", "6")
+  click_each(tab, ["Play, naming 10 beats", "To the end"])
+  expect tab.count(css(".verdict .earned")) == 3 and tab.count(css(".verdict .ribbon")) == 1
+
+  tab.visit("/?yard=school&secret=2")
+  expect not tab.is_visible("Give it up") and not tab.is_visible("Go back")
+  expect tab.texts(css(".seen")) == ["Caught first: 4. Last left: 1."]
+  expect tab.is_visible("1 ring left") and not is_helped(tab)
+  expect tab.count(css(".yard-stars .earned")) == 3 and tab.count(css(".yard-ribbon")) == 1
+}
+
 test "a link doesn't lead round help to the ribbon, but starts a finished secret afresh" {
   link = "/?yard=school&secret=1"
   tab = open_tab(link)

@@ -23,6 +23,16 @@ test "a click near Skip's top edge, just after the ring ends, isn't a request fo
   expect not is_helped(tab)
 }
 
+test "an Enter just after the ring ends plays it again, which costs nothing" {
+  tab = open_tab("/?yard=school&secret=1")
+  tab.click("Play this ring")
+  wait(ring_time + 100ms)
+  tab.press("enter")
+  expect tab.is_visible("Eyes shut! The ring begins to walk…") and tab.is_visible("1 ring left")
+  tab.click("Skip")
+  expect tab.is_visible("1 ring left") and not is_helped(tab)
+}
+
 // Plays the opening ring to its end, and returns where Skip last was.
 fn watch_to_the_end(tab: BrowserTab) -> BoundingBox {
   tab.click("Play this ring")

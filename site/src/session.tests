@@ -372,3 +372,58 @@ test "a tab that missed a change of yard shows the ring that it spends" {
   wait(2s)
   expect stale.is_visible("Dev, in place 5, is caught first.")
 }
+
+test "three kinds of loss share one notice, which one OK ends for good" {
+  set_time_limit(120s)
+  tab = open_tab("/?yard=school&secret=1")
+  play_ring(tab)
+  for yard in ["green", "fair"] {
+    tab.visit("/?yard={yard}&secret=1")
+    play_ring(tab)
+    tab.visit("/?yard={yard}&secret=2")
+    tab.click("Give it up")
+    play_ring(tab)
+  }
+
+  damaged = (tab.stored(:local, key) else panic("nothing was saved"))
+    .replace(`"school","number":1`, `"school","number":-1`)
+    .replace(`"green","number":1`, `"green","number":-1`)
+    .replace(`"fair","number":2`, `"fair","number":1`)
+  tab.store(:local, key, damaged)
+  tab.reload()
+  notice = [
+    "Your saved game in Schoolyard couldn't be read, so that yard starts afresh.",
+    "The game that Village Green kept couldn't be read, so you can't go back to it.",
+    "Harvest Fair had two games at one secret, so the one that it kept is gone.",
+  ].join(" ")
+  expect tab.is_visible(notice) and tab.count(css(".toast")) == 1
+  tab.click("5 beats")
+  tab.reload()
+  expect tab.is_visible(notice) and tab.count(css(".toast")) == 1
+  tab.click("OK")
+  expect tab.count(css(".toast")) == 0
+  tab.reload()
+  expect tab.count(css(".toast")) == 0
+
+  expect tab.texts(css(".seen")) == ["Caught first: 2. Last left: 4."]
+  expect not tab.is_visible("Go back")
+  tab.click(css(".yard", text: "Village Green"))
+  expect tab.texts(css(".seen")) == ["Caught first: 3. Last left: 1."]
+  expect not tab.is_visible("Go back")
+  tab.click(css(".yard", text: "Schoolyard"))
+  expect tab.is_visible("2 rings left") and not tab.is_visible("Go back")
+}
+
+// The secret that replaces a damaged game comes from its text, so neither may change.
+test "a game is saved as just this text, and damage to it gives just this secret" {
+  tab = open_tab("/?yard=night&secret=5")
+  play_ring(tab)
+  save = `{"yard":"night","visits":[{"game":{"yard":"night","number":5,"rings":[{"hats":[false,false,true,false,false]}],"phase":"trying_rings","patterns":"few_hats"},"guess":{"skips_hats":false,"reverses":false},"stars":0,"earlier_stars":0,"earlier_ribbon":false,"slate":{"crossed_out":[]},"helped":false}],"lost":[],"lost_kept":[],"doubled":[]}`
+  expect tab.stored(:local, key) == save
+
+  tab.store(:local, key, save.replace(`"stars":0`, `"stars":9`))
+  tab.reload()
+  expect shared_link(tab).ends_with("/?yard=night&secret=97493")
+  play_ring(tab)
+  expect tab.texts(css(".seen")) == ["Caught first: 2. Last left: 3."]
+}

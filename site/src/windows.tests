@@ -121,6 +121,25 @@ test "the picture keeps its size at 1280 by 800 and at 390 by 800" {
   expect opened("night", (width, 800)).tab.bounding_box(css("#stage")).width.round() == picture
 }
 
+test "the picture's width follows the window, and the bench is beside it only on a phone's side" {
+  set_time_limit(120s)
+  (size, width, is_beside) = each(
+    ((1920, 1080), 818.0, false),
+    ((768, 1024), 747.0, false),
+    ((683, 650), 639.0, false),
+    ((1280, 590), 496.0, false),
+    ((320, 320), 299.0, false),
+    ((915, 412), 470.0, true),
+    ((667, 375), 342.0, true),
+  )
+
+  tab = opened("night", size).tab
+  (picture, bench) = (tab.bounding_box(css("#stage")), tab.bounding_box(css(".bench")))
+  expect picture.width.round() == width
+  expect (bench.x >= picture.x + picture.width) == is_beside
+  expect (bench.y >= picture.y + picture.height) == not is_beside
+}
+
 fn Screen.scroll(self, pixels: F64) { @tab.scroll_by(css("html"), 0.0, pixels) }
 
 // Scrolls as far as should show this part, but no more than 300 pixels.
