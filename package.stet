@@ -5,8 +5,8 @@ limits site
   may connect to self
 
   // A game's number gives its secret away, so the views mustn't be able to turn one into the other.
-  only site/src/game, site/src/progress may use site/src/yard.Yard.secret
-  only site/src/yard_bar may use site/src/progress.number_after
+  only site/src/game, site/src/new_number may use site/src/yard.Yard.secret
+  only site/src/yard_bar may use site/src/new_number.number_after
 
   // Nor may they play on a copy of the game, where a ring or an answer would cost nothing.
   only site/src/progress may use site/src/game.Game.try_ring, site/src/game.Game.join_big_game

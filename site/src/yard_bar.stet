@@ -5,7 +5,7 @@ import router
 import widgets/dialog
 import widgets/tabs
 import widgets/toasts
-import ./progress { number_after }
+import ./new_number { number_after }
 import ./replay
 import ./session
 import ./yard { SecretNumber, Yard, secret_numbers }
