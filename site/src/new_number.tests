@@ -8,5 +8,5 @@ test "a new secret is never the one before" (yard: Yard, number: SecretNumber) {
 test "a new secret never has the kept game's number" {
   var progress = Progress()
   _ = leave_a_game(edit progress, :night)
-  expect number_after(progress.visit(:night, 0), 1) == 3
+  expect number_after(progress.visit_in(:night), 1) == 3
 }

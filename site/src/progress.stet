@@ -39,9 +39,9 @@ pub type Progress {
   // A ribbon is never taken away, and only three stars without help earn one.
   claim every pub method {
     every yard: Yard {
-      now = @visit(yard, 0)
+      now = @visit_in(yard)
       now.has_ribbon()
-        == ((old self).visit(yard, 0).has_ribbon()
+        == ((old self).visit_in(yard).has_ribbon()
           or (now.game.stars() == 3 and not now.is_helped()))
     }
   }
@@ -49,7 +49,7 @@ pub type Progress {
   // Nothing takes help back while a game lasts.
   claim every pub method {
     every yard: Yard {
-      (was, now) = ((old self).visit(yard, 0), @visit(yard, 0))
+      (was, now) = ((old self).visit_in(yard), @visit_in(yard))
       if was.is_helped() and now.game.number == was.game.number { now.is_helped() }
     }
   }
@@ -57,14 +57,14 @@ pub type Progress {
   // A game that's kept, or brought back, is the very one that the yard had at that secret.
   claim every pub method {
     every yard: Yard {
-      (was, now) = ((old self).visit(yard, 0), @visit(yard, 0))
+      (was, now) = ((old self).visit_in(yard), @visit_in(yard))
       now.kept is none or now.kept == was.kept or is_same_game(now.kept, was)
     }
   }
 
   claim every pub method {
     every yard: Yard {
-      (was, now) = ((old self).visit(yard, 0), @visit(yard, 0))
+      (was, now) = ((old self).visit_in(yard), @visit_in(yard))
       if was.keeps(now.game.number) { is_same_game(was.kept, now) }
     }
   }
@@ -72,7 +72,7 @@ pub type Progress {
   // No other secret rubs out a game that's under way.
   claim every pub method {
     every yard: Yard {
-      (was, now) = ((old self).visit(yard, 0), @visit(yard, 0))
+      (was, now) = ((old self).visit_in(yard), @visit_in(yard))
       if was.is_under_way() and now.game.number != was.game.number { is_same_game(now.kept, was) }
     }
   }
@@ -83,6 +83,15 @@ spec fn same_losses(one: Progress, other: Progress) -> Bool {
   one.lost == other.lost and one.lost_kept == other.lost_kept and one.doubled == other.doubled
 }
 
+// Whether every yard but this one is the same in both.
+spec fn same_elsewhere(one: Progress, other: Progress, yard: Yard) -> Bool {
+  every elsewhere: Yard {
+    every fresh: SecretNumber {
+      elsewhere == yard or one.visit(elsewhere, fresh) == other.visit(elsewhere, fresh)
+    }
+  }
+}
+
 pub fn Progress.new() -> Progress { Progress {} }
 
 // A yard that hasn't been played in yet gets the secret with the `fresh` number.
@@ -90,7 +99,12 @@ pub fn Progress.visit(self, yard: Yard, fresh: SecretNumber) -> Visit {
   @visits.first_where(visit => visit.game.yard == yard) else Visit { game: Game(yard, fresh) }
 }
 
-pub fn Progress.best_stars(self, yard: Yard) -> Int { @visit(yard, 0).best_stars() }
+// This is how claims and tests look at a yard. The number matters only in a yard that hasn't been
+// played in, and 0 will do there, since every number gives it no stars, ribbon, help, ring or kept
+// game. any_fresh_number_will_do proves that.
+pub fn Progress.visit_in(self, yard: Yard) -> Visit { @visit(yard, 0) }
+
+pub fn Progress.best_stars(self, yard: Yard) -> Int { @visit_in(yard).best_stars() }
 
 pub fn Progress.go_to(edit self, yard: Yard) {
   claim identical(self, Progress { ..old self, yard })
@@ -131,21 +145,19 @@ pub fn Progress.play(edit self, seen: Visit, move: Move) -> Bool {
     identical(self, old self)
   }
 
-  claim if result { is_outcome(seen, move, @visit(yard, 0)) }
-  claim if result { has_right_slate(seen, move, @visit(yard, 0)) }
-  claim if result { @visit(yard, 0).kept == seen.kept }
+  claim if result { is_outcome(seen, move, @visit_in(yard)) }
+  claim if result { has_right_slate(seen, move, @visit_in(yard)) }
+  claim if result { @visit_in(yard).kept == seen.kept }
   claim if result {
-    @visit(yard, 0).is_helped() == (seen.is_helped() or costs_help(seen, move))
+    @visit_in(yard).is_helped() == (seen.is_helped() or costs_help(seen, move))
   }
 
   claim if result and seen.game.phase != :trying_rings {
-    @visit(yard, 0).game.big_ring() == seen.game.big_ring()
+    @visit_in(yard).game.big_ring() == seen.game.big_ring()
   }
 
-  claim @best_stars(yard) == max((old self).best_stars(yard), @visit(yard, 0).game.stars())
-  claim every other: Yard {
-    other == yard or @visit(other, 0) == (old self).visit(other, 0)
-  }
+  claim @best_stars(yard) == max((old self).best_stars(yard), @visit_in(yard).game.stars())
+  claim same_elsewhere(self, old self, yard)
 
   if not @still_has(seen) { return false }
   var visit = seen
@@ -176,9 +188,9 @@ fn Progress.put(edit self, visit: Visit) {
   }
 }
 
-// Goes to the yard of `seen` and to its game at this secret, which is begun if the yard has none.
-// Returns false if another tab has changed either game since it was seen.
-pub fn Progress.begin(edit self, seen: Visit, number: SecretNumber) -> Bool {
+// Goes to the yard of `seen` and to its game at this secret. That's the one being played, the kept
+// one, or else a new one. Returns false if another tab has changed either game since it was seen.
+pub fn Progress.open_secret(edit self, seen: Visit, number: SecretNumber) -> Bool {
   spec yard = seen.game.yard
   spec is_kept = seen.kept is some(left) and left.game.number == number
   spec is_new = seen.game.number != number and not is_kept
@@ -190,20 +202,18 @@ pub fn Progress.begin(edit self, seen: Visit, number: SecretNumber) -> Bool {
   }
 
   claim every any_yard: Yard { @best_stars(any_yard) == (old self).best_stars(any_yard) }
-  claim every other: Yard {
-    other == yard or @visit(other, 0) == (old self).visit(other, 0)
-  }
+  claim same_elsewhere(self, old self, yard)
 
   // Opening a link to the secret that's being played doesn't give its rings back.
-  claim if result and seen.game.number == number { @visit(yard, 0) == seen }
-  claim if result and is_kept { has_gone_back(seen, @visit(yard, 0)) }
-  claim if result and is_new { @visit(yard, 0).game == Game(yard, number) }
+  claim if result and seen.game.number == number { @visit_in(yard) == seen }
+  claim if result and is_kept { has_gone_back(seen, @visit_in(yard)) }
+  claim if result and is_new { @visit_in(yard).game == Game(yard, number) }
   claim if result and is_new {
-    @visit(yard, 0).slate == Slate() and not @visit(yard, 0).is_helped()
+    @visit_in(yard).slate == Slate() and not @visit_in(yard).is_helped()
   }
 
   claim if result and is_new {
-    kept = @visit(yard, 0).kept
+    kept = @visit_in(yard).kept
     if seen.is_under_way() { is_same_game(kept, seen) } else { kept == seen.kept }
   }
 
@@ -236,18 +246,21 @@ pub fn Progress.go_back(edit self, seen: Visit) -> Bool {
     identical(self, old self)
   }
 
-  claim if result { has_gone_back(seen, @visit(yard, 0)) }
+  claim if result { has_gone_back(seen, @visit_in(yard)) }
   claim every any_yard: Yard { @best_stars(any_yard) == (old self).best_stars(any_yard) }
-  claim every other: Yard {
-    every fresh: SecretNumber {
-      other == yard or @visit(other, fresh) == (old self).visit(other, fresh)
-    }
-  }
+  claim same_elsewhere(self, old self, yard)
 
   kept = seen.kept else return false
   if not @still_has(seen) { return false }
   @put(Visit { ..seen.replaced_by(kept), kept: seen.to_keep() })
   true
+}
+
+// A yard's visit is the same whatever the fresh number, or else it's always a blank one.
+pub proof fn any_fresh_number_will_do(progress: Progress, yard: Yard, fresh: SecretNumber) {
+  claim progress.visit(yard, fresh) == progress.visit_in(yard)
+    or (progress.visit(yard, fresh) == Visit { game: Game(yard, fresh) }
+      and progress.visit_in(yard) == Visit { game: Game(yard, 0) })
 }
 
 // A hasty new secret costs nothing, even if a second one follows it.
@@ -257,11 +270,11 @@ pub proof fn going_back_brings_the_game_that_was_left(
   first: SecretNumber,
   second: SecretNumber,
 ) {
-  spec left = start.visit(yard, 0)
+  spec left = start.visit_in(yard)
 
   require left.is_under_way() and first != left.game.number and not left.keeps(first)
 
-  // A link to the game that was left is itself a way back, as `begin` claims.
+  // A link to the game that was left is itself a way back, as `open_secret` claims.
   require second != left.game.number
 
   claim left_and_returned(start, yard, first, second) is some(back)
@@ -280,7 +293,7 @@ spec fn left_and_returned(
   second: SecretNumber,
 ) -> Visit? {
   var progress = start
-  _ = progress.begin(progress.visit(yard, 0), first)
-  _ = progress.begin(progress.visit(yard, 0), second)
-  if progress.go_back(progress.visit(yard, 0)) { progress.visit(yard, 0) } else { none }
+  _ = progress.open_secret(progress.visit_in(yard), first)
+  _ = progress.open_secret(progress.visit_in(yard), second)
+  if progress.go_back(progress.visit_in(yard)) { progress.visit_in(yard) } else { none }
 }

@@ -7,9 +7,9 @@ fn make_move(edit progress: Progress, yard: Yard, number: SecretNumber, move: Mo
   expect is_made
 }
 
-fn begin_secret(edit progress: Progress, yard: Yard, number: SecretNumber) {
-  is_begun = progress.begin(progress.visit(yard, 0), number)
-  expect is_begun
+fn open_secret_in(edit progress: Progress, yard: Yard, number: SecretNumber) {
+  is_opened = progress.open_secret(progress.visit_in(yard), number)
+  expect is_opened
 }
 
 // Tries one small ring, and then names the secret and stands in the safe place.
@@ -25,13 +25,13 @@ test "a new game keeps the yard's best stars, and leaves the other yards alone" 
   fair = Visit { game: Game(:fair, 1), guess: Guess { first: 4 } }
   var progress = Progress { visits: [fair, Visit { game: Game(:green, 1), earlier_stars: 1 }] }
   name_the_secret(edit progress, :green, 1)
-  expect progress.visit(:green, 0).stars == 2
+  expect progress.visit_in(:green).stars == 2
 
-  begin_secret(edit progress, :green, 2)
-  begin_secret(edit progress, :green, 3)
-  expect progress.visit(:green, 0) == Visit { game: Game(:green, 3), earlier_stars: 2 }
-  begin_secret(edit progress, :fair, 1)
-  expect progress.yard == :fair and progress.visit(:fair, 0) == fair
+  open_secret_in(edit progress, :green, 2)
+  open_secret_in(edit progress, :green, 3)
+  expect progress.visit_in(:green) == Visit { game: Game(:green, 3), earlier_stars: 2 }
+  open_secret_in(edit progress, :fair, 1)
+  expect progress.yard == :fair and progress.visit_in(:fair) == fair
 }
 
 test "a guess with a custom that the yard doesn't offer is refused" (yard: Yard, chosen: Guess) {
@@ -54,27 +54,27 @@ test "marks are kept until the answer, and a new secret starts with none" {
   make_move(edit progress, :green, 1, :mark(without_fours(:green)))
   name_the_secret(edit progress, :green, 1)
   make_move(edit progress, :green, 1, :mark(Slate()))
-  expect progress.visit(:green, 0).slate.open(:green).size == 18
-  begin_secret(edit progress, :green, 2)
-  expect progress.visit(:green, 0).slate.open(:green).size == 20
+  expect progress.visit_in(:green).slate.open(:green).size == 18
+  open_secret_in(edit progress, :green, 2)
+  expect progress.visit_in(:green).slate.open(:green).size == 20
 }
 
 test "a mark on a rhyme that the yard doesn't allow is refused" {
   var progress = Progress()
   make_move(edit progress, :green, 1, :mark(without_fours(:fair)))
-  expect progress.visit(:green, 0).slate == Slate()
+  expect progress.visit_in(:green).slate == Slate()
 }
 
 test "help is given once it's asked for, and can't be asked for after the answer" {
   var progress = Progress()
   make_move(edit progress, :school, 1, :try_ring(ring_of("..^..")))
-  expect progress.visit(:school, 0).check(none) is none
-  expect progress.visit(:school, 0).suggestion() is none
+  expect progress.visit_in(:school).check(none) is none
+  expect progress.visit_in(:school).suggestion() is none
 
   var helped = copy progress
   make_move(edit helped, :school, 1, :ask_for_help)
-  expect helped.visit(:school, 0).check(none) == Check { ruled_out: 9, still_fit: 0 }
-  expect helped.visit(:school, 0).check(ring_of("..^..")) == Check { ruled_out: 0, still_fit: 0 }
+  expect helped.visit_in(:school).check(none) == Check { ruled_out: 9, still_fit: 0 }
+  expect helped.visit_in(:school).check(ring_of("..^..")) == Check { ruled_out: 0, still_fit: 0 }
 
   name_the_secret(edit progress, :school, 1)
   answered = copy progress
@@ -93,21 +93,21 @@ test "marking for the player leaves open just what a queue of children would" (
   }
 
   truth = order_by_queue(seen, yard.secret(number))
-  expect progress.visit(yard, 0).slate.open(yard) == yard.theories().filter(theory => {
+  expect progress.visit_in(yard).slate.open(yard) == yard.theories().filter(theory => {
     order = order_by_queue(seen, theory)
     order.first() == truth.first() and order.last() == truth.last()
   })
 }
 
 fn go_back_in(edit progress: Progress, yard: Yard) {
-  has_gone = progress.go_back(progress.visit(yard, 0))
+  has_gone = progress.go_back(progress.visit_in(yard))
   expect has_gone
 }
 
 // Leaves a helped game at secret 1, with a ring, a guess and marks, for secret 2. Returns that
 // game.
 pub fn leave_a_game(edit progress: Progress, yard: Yard) -> Visit {
-  begin_secret(edit progress, yard, 1)
+  open_secret_in(edit progress, yard, 1)
   for move in [
     Move.try_ring(ring_of(".^..")),
     Move.guess(Guess { first: 5 }),
@@ -117,8 +117,8 @@ pub fn leave_a_game(edit progress: Progress, yard: Yard) -> Visit {
     make_move(edit progress, yard, 1, move)
   }
 
-  left = copy progress.visit(yard, 0)
-  begin_secret(edit progress, yard, 2)
+  left = copy progress.visit_in(yard)
+  open_secret_in(edit progress, yard, 2)
   left
 }
 
@@ -126,23 +126,23 @@ test "a game that's under way is kept through new secrets that aren't, and comes
   var progress = Progress()
   left = leave_a_game(edit progress, :green)
   make_move(edit progress, :green, 2, :mark(without_fours(:green)))
-  begin_secret(edit progress, :green, 3)
+  open_secret_in(edit progress, :green, 3)
   go_back_in(edit progress, :green)
-  expect progress.visit(:green, 0) == left
+  expect progress.visit_in(:green) == left
   has_gone_again = progress.go_back(left)
-  expect not has_gone_again and progress.visit(:green, 0) == left
+  expect not has_gone_again and progress.visit_in(:green) == left
 }
 
 test "going back from an answered game keeps only its stars and its ribbon" {
   var progress = Progress()
   left = leave_a_game(edit progress, :school)
-  make_move(edit progress, :school, 2, :try_ring(progress.visit(:school, 0).game.suggestion()))
+  make_move(edit progress, :school, 2, :try_ring(progress.visit_in(:school).game.suggestion()))
   name_the_secret(edit progress, :school, 2)
   go_back_in(edit progress, :school)
-  expect progress.visit(:school, 0) == Visit { ..left, earlier_stars: 3, earlier_ribbon: true }
+  expect progress.visit_in(:school) == Visit { ..left, earlier_stars: 3, earlier_ribbon: true }
 }
 
-test "beginning the kept game's secret is going back, whether or not the other is under way" {
+test "opening the kept game's secret is going back, whether or not the other is under way" {
   var progress = Progress()
   left = leave_a_game(edit progress, :fair)
   if each(false, true) {
@@ -151,16 +151,16 @@ test "beginning the kept game's secret is going back, whether or not the other i
 
   var gone_back = copy progress
   go_back_in(edit gone_back, :fair)
-  begin_secret(edit progress, :fair, 1)
-  expect progress == gone_back and Visit { ..progress.visit(:fair, 0), kept: none } == left
+  open_secret_in(edit progress, :fair, 1)
+  expect progress == gone_back and Visit { ..progress.visit_in(:fair), kept: none } == left
 }
 
 test "a game from an older save is still helped, and has its old big ring, when it comes back" {
   save = `{"visits":[{"game":{"yard":"night","number":5,"rings":[{"hats":[false,false,true,false,false]}],"phase":"choosing_place"}}]}`
   var progress = read_save(save) else panic("all was lost")
-  begin_secret(edit progress, :night, 6)
+  open_secret_in(edit progress, :night, 6)
   progress = read_save(json.encode(progress)) else panic("all was lost")
   go_back_in(edit progress, :night)
-  back = progress.visit(:night, 0)
+  back = progress.visit_in(:night)
   expect back.is_helped() and back.game.big_ring() == ring_repeating(".^", 29)
 }

@@ -29,13 +29,13 @@ test "damage to one yard's save costs only that game, and its best only if that'
   harmed = each(Yard.school, Yard.green, Yard.fair, Yard.night)
   junk = each(`"x"`, "-1", "100000")
   played = well_played()
-  visit = json.encode(played.visit(harmed, 0))
+  visit = json.encode(played.visit_in(harmed))
   for name in fields {
     damaged = visit.replace("\"{name}\":", "\"{name}\":{junk},\"was\":")
     loaded = read_save(json.encode(played).replace(visit, damaged)) else panic("all was lost")
     expect loaded.yard == played.yard and loaded.lost == [some(harmed)]
     for yard in Yard.all {
-      was = played.visit(yard, 0)
+      was = played.visit_in(yard)
       earlier_stars = if name == "yard" or name == "earlier_stars" { 0 } else { was.earlier_stars }
       expect loaded.visit(yard, 7)
         == if yard == harmed {
@@ -66,7 +66,7 @@ test "a slate that couldn't have been marked is a damaged game" {
 
   loaded = read_save(damaged) else panic("all was lost")
   expect loaded.lost == [some(:school)]
-  expect loaded.visit(:school, 0) == Visit { game: blank_game(loaded, :school), earlier_stars: 2 }
+  expect loaded.visit_in(:school) == Visit { game: blank_game(loaded, :school), earlier_stars: 2 }
 }
 
 test "a damaged game's yard keeps an earlier ribbon, but none that its stars don't bear out" {
@@ -82,7 +82,7 @@ test "a damaged game's yard keeps an earlier ribbon, but none that its stars don
 
   loaded = read_save(json.encode(played).replace(good, bad)) else panic("all was lost")
   expect loaded.lost == [some(:school)]
-  expect loaded.visit(:school, 0)
+  expect loaded.visit_in(:school)
     == Visit { game: blank_game(loaded, :school), earlier_stars, earlier_ribbon }
 }
 
@@ -117,7 +117,7 @@ fn with_kept_games() -> Progress {
 
 test "a kept game that's damaged, or that no yard would have kept, is all that's lost" {
   played = with_kept_games()
-  school = played.visit(:school, 0)
+  school = played.visit_in(:school)
   kept = json.encode(school.kept)
   ring = `{"hats":[false,true,false,false]}`
   var spoiled: List<Text> = [
@@ -125,7 +125,7 @@ test "a kept game that's damaged, or that no yard would have kept, is all that's
     "7",
     `{}`,
     "[".repeat(200) + "]".repeat(200),
-    json.encode(played.visit(:fair, 0).kept),
+    json.encode(played.visit_in(:fair).kept),
     kept.replace(`"number":1`, `"number":1,"number":2`),
     kept.replace(ring, ""),
     kept.replace(ring, "{ring},{ring}"),
@@ -147,19 +147,19 @@ test "a kept game that's damaged, or that no yard would have kept, is all that's
   for damaged in spoiled {
     loaded = read_save(json.encode(played).replace(kept, damaged)) else panic("all was lost")
     expect loaded.lost.is_empty() and loaded.lost_kept == [:school] and loaded.yard == :school
-    expect loaded.visits == [Visit { ..school, kept: none }, played.visit(:fair, 0)]
+    expect loaded.visits == [Visit { ..school, kept: none }, played.visit_in(:fair)]
   }
 }
 
 test "damage to the game that's being played leaves the kept one to go back to" {
   played = with_kept_games()
-  fair = played.visit(:fair, 0)
+  fair = played.visit_in(:fair)
   game = json.encode(fair.game)
   damaged = each(game.replace(`"number":2`, `"number":-2`), game.replace("fair", "moon"), "7")
   loaded = read_save(json.encode(played).replace(game, damaged)) else panic("all was lost")
   expect loaded.lost == [some(:fair)] and loaded.lost_kept.is_empty()
   expect loaded.visits
-    == [played.visit(:school, 0), Visit { game: blank_game(loaded, :fair), kept: fair.kept }]
+    == [played.visit_in(:school), Visit { game: blank_game(loaded, :fair), kept: fair.kept }]
 }
 
 test "a kept game's loss outlasts more damage, and a stale dismissal" {
@@ -173,11 +173,11 @@ test "a kept game's loss outlasts more damage, and a stale dismissal" {
 test "a damaged game's new secret is never the kept game's" {
   played = with_kept_games()
   damaged = json.encode(played).replace(`"fair","number":2`, `"fair","number":-2`)
-  drawn = (read_save(damaged) else panic("all was lost")).visit(:fair, 0).game.number
+  drawn = (read_save(damaged) else panic("all was lost")).visit_in(:fair).game.number
   clashing = damaged.replace(`"fair","number":1`, "\"fair\",\"number\":{drawn}")
   loaded = read_save(clashing) else panic("all was lost")
-  expect loaded.visit(:fair, 0).game == Game(:fair, drawn + 1)
-    and loaded.visit(:fair, 0).keeps(drawn)
+  expect loaded.visit_in(:fair).game == Game(:fair, drawn + 1)
+    and loaded.visit_in(:fair).keeps(drawn)
   expect loaded.lost == [some(:fair)] and loaded.doubled.is_empty()
 }
 
@@ -188,15 +188,15 @@ test "of two games at one secret, the one that goes on has the help of both and 
   make_move(edit played, :fair, 1, :try_ring(ring_of("....")))
   make_move(edit played, :fair, 1, :guess(Guess { first: 5 }))
   if is_kept_helped { make_move(edit played, :fair, 1, :ask_for_help) }
-  left = copy played.visit(:fair, 0)
-  begin_secret(edit played, :fair, 2)
+  left = copy played.visit_in(:fair)
+  open_secret_in(edit played, :fair, 2)
   make_move(edit played, :fair, 2, :mark(without_fours(:fair)))
   if has_ring { make_move(edit played, :fair, 2, :try_ring(ring_of("..."))) }
   if is_helped { make_move(edit played, :fair, 2, :ask_for_help) }
 
   doubled = json.encode(played).replace(`"number":2`, `"number":1`)
   loaded = read_save(doubled) else panic("all was lost")
-  (now, chosen) = (loaded.visit(:fair, 0), if has_ring { played.visit(:fair, 0) } else { left })
+  (now, chosen) = (loaded.visit_in(:fair), if has_ring { played.visit_in(:fair) } else { left })
   expect now.game.number == 1 and now.game.rings == chosen.game.rings and now.kept is none
   expect now.guess == chosen.guess and now.slate == chosen.slate
   expect now.is_helped() == (is_helped or is_kept_helped)

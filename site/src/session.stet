@@ -34,10 +34,10 @@ pub fn visit_to(yard: Yard) -> Visit { @saved.value.visit(yard, @fresh_number) }
 
 pub fn go_to(yard: Yard) { change(it => it.go_to(yard)) }
 
-pub fn begin(seen: Visit, number: SecretNumber) -> Bool {
-  is_begun = change(it => it.begin(seen, number))
-  if not is_begun { say_dropped() }
-  is_begun
+pub fn open_secret(seen: Visit, number: SecretNumber) -> Bool {
+  is_opened = change(it => it.open_secret(seen, number))
+  if not is_opened { say_dropped() }
+  is_opened
 }
 
 pub fn go_back() {
@@ -45,8 +45,8 @@ pub fn go_back() {
   if not change(it => it.go_back(seen)) { say_dropped() }
 }
 
-// Until a yard has been played in, its secret lasts only as long as the page, unless it's kept.
-pub fn keep_secret() -> Bool { begin(@visit, @current.number) }
+// Until a yard has been played in, its secret lasts only as long as the page, unless it's saved.
+pub fn save_secret() -> Bool { open_secret(@visit, @current.number) }
 
 pub fn set_guess(chosen: Guess) { _ = play(:guess(chosen)) }
 

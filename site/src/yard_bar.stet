@@ -75,7 +75,7 @@ fn offer(yard: Yard, number: SecretNumber) {
     if not is_sure { return }
   }
 
-  _ = session.begin(before, number)
+  _ = session.open_secret(before, number)
 }
 
 // If the button goes, the focus mustn't go with it.
@@ -87,7 +87,7 @@ pub fn go_back() {
 pub action share() {
   skip if running
 
-  if not session.keep_secret() { return }
+  if not session.save_secret() { return }
   page = "{window.location.origin}{window.location.pathname}"
   link = "{page}?yard={session.current.yard.name}&secret={session.current.number}"
   if await Clipboard.write(link) {
