@@ -9,7 +9,7 @@ import ./slate { Check, Slate }
 import ./yard { SecretNumber, Yard, secret_numbers }
 
 // These are parts, and not modules, so that nothing outside can build or change a visit.
-part visit, rescue
+part visit, switching, rescue
 
 pub type Progress {
   pub readonly yard: Yard = :school,
@@ -217,21 +217,8 @@ pub fn Progress.open_secret(edit self, seen: Visit, number: SecretNumber) -> Boo
     if seen.is_under_way() { is_same_game(kept, seen) } else { kept == seen.kept }
   }
 
-  if seen.keeps(number) { return @go_back(seen) }
   if not @still_has(seen) { return false }
-  @put(
-    if seen.game.number == number {
-      seen
-    } else {
-      Visit {
-        game: Game(seen.game.yard, number),
-        earlier_stars: seen.best_stars(),
-        earlier_ribbon: seen.has_ribbon(),
-        kept: if seen.is_under_way() { seen.to_keep() } else { seen.kept },
-      }
-    }
-  )
-
+  @put(seen.at_secret(number))
   true
 }
 
@@ -251,9 +238,7 @@ pub fn Progress.go_back(edit self, seen: Visit) -> Bool {
   claim same_elsewhere(self, old self, yard)
 
   kept = seen.kept else return false
-  if not @still_has(seen) { return false }
-  @put(Visit { ..seen.replaced_by(kept), kept: seen.to_keep() })
-  true
+  @open_secret(seen, kept.game.number)
 }
 
 // A yard's visit is the same whatever the fresh number, or else it's always a blank one.

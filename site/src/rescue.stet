@@ -77,6 +77,7 @@ pub fn read_save(text: Str) -> Progress? {
 
 // An earlier release could save two games at one secret. Returns the one that goes on.
 fn one_of_two(played: Visit, kept: Kept) -> Visit {
+  proved require kept.game.yard == played.game.yard
   claim result.kept is none
   claim (result.game, result.guess, result.slate)
     == if played.game.rings.size > 0 {
@@ -89,7 +90,7 @@ fn one_of_two(played: Visit, kept: Kept) -> Visit {
   claim result.best_stars() == played.best_stars() and result.has_ribbon() == played.has_ribbon()
 
   helped = played.is_helped() or (kept.helped and not played.is_answered())
-  chosen = if played.game.rings.is_empty() { played.replaced_by(kept) } else { played }
+  chosen = if played.game.rings.is_empty() { played.switched_to(kept.resumed()) } else { played }
   Visit { ..chosen, helped, kept: none }
 }
 

@@ -1,4 +1,4 @@
-// One yard's games, the moves that can be made there, and its best result.
+// One yard's game and its best result, and the moves that can be made there.
 part of progress
 
 // This is all that a player can do to a game. `ask_for_help` pays for a suggestion or a check, and
@@ -11,15 +11,6 @@ pub type Move =
   | try_ring(Ring)
   | join_big_game
   | answer(Answer)
-
-// A game that was left while it was under way, with all that the player had done in it.
-pub type Kept { game: Game, guess: Guess, slate: Slate, helped: Bool }
-  // A saved one is checked against these as it's read.
-  claim not @game.rings.is_empty() and @game.phase is not :over(_)
-  claim @guess.is_offered_in(@game.yard)
-  claim @slate.suits(@game.yard)
-
-pub Kept is Json
 
 // `stars` is for this game, and `earlier_stars` is the best of those before it in the same yard.
 // `earlier_ribbon` says whether any of those earned the ribbon.
@@ -156,54 +147,6 @@ spec fn costs_help(before: Visit, move: Move) -> Bool {
   match move {
     :ask_for_help | :mark_for_me(_) => before.game.phase is not :over(_)
     :guess(_) | :mark(_) | :try_ring(_) | :join_big_game | :answer(_) => false
-  }
-}
-
-// Whether this game is worth asking about, and keeping, when another takes its place.
-pub fn Visit.is_under_way(self) -> Bool {
-  claim result
-    == (@game.phase == :choosing_place or (@game.phase == :trying_rings and @game.rings.size > 0))
-
-  not @game.rings.is_empty() and @game.phase is not :over(_)
-}
-
-// Whether the yard's kept game is at this secret.
-pub fn Visit.keeps(self, number: SecretNumber) -> Bool {
-  claim result == (@kept is some(left) and left.game.number == number)
-
-  @kept?.game.number == number
-}
-
-// Returns this game as its yard would keep it, or none if it isn't under way.
-fn Visit.to_keep(self) -> Kept? {
-  if not @is_under_way() { return none }
-  Kept { game: @game, guess: @guess, slate: @slate, helped: @is_helped() }
-}
-
-// Whether `kept` is the very game that's being played in `visit`.
-spec fn is_same_game(kept: Kept?, visit: Visit) -> Bool {
-  kept is some(left)
-    and left.game == visit.game
-    and left.guess == visit.guess
-    and left.slate == visit.slate
-    and left.helped == visit.is_helped()
-}
-
-// Whether the kept game has been brought back, and the other kept just if it was under way.
-spec fn has_gone_back(before: Visit, after: Visit) -> Bool {
-  is_same_game(before.kept, after)
-    and if before.is_under_way() { is_same_game(after.kept, before) } else { after.kept is none }
-}
-
-// Returns the visit in which a kept game is played again, with this yard's best and nothing kept.
-fn Visit.replaced_by(self, kept: Kept) -> Visit {
-  Visit {
-    game: kept.game,
-    guess: kept.guess,
-    slate: kept.slate,
-    helped: kept.helped,
-    earlier_stars: @best_stars(),
-    earlier_ribbon: @has_ribbon(),
   }
 }
 
