@@ -4,6 +4,7 @@ import json { Json }
 import ./counting { Ring }
 import ./game { Answer, Game }
 import ./guess { Guess }
+import ./losses { Losses }
 import ./rhyme { Rhyme }
 import ./slate { Check, Slate }
 import ./yard { SecretNumber, Yard, secret_numbers }
@@ -15,15 +16,10 @@ pub type Progress {
   pub readonly yard: Yard = :school,
   visits: List<Visit> = [],
 
-  // The yards whose games couldn't be read, until the player dismisses the notice. There's a none
-  // for a game whose yard can't be told.
-  pub readonly lost: List<Yard?> = [],
-
-  // The same for the yards whose kept games couldn't be read.
-  pub readonly lost_kept: List<Yard> = [],
-
-  // And for those whose kept games were dropped for being at the secret that's being played.
-  pub readonly doubled: List<Yard> = [],
+  // These are the lists of Losses, where the saved text has them. Go by `losses` and `set_losses`.
+  lost: List<Yard?> = [],
+  lost_kept: List<Yard> = [],
+  doubled: List<Yard> = [],
 }
   // A yard has one game that's being played.
   // allow(slow-guard): there are four yards, so a longer list fails by its fifth item.
@@ -79,10 +75,6 @@ pub type Progress {
 
 pub Progress is Json
 
-spec fn same_losses(one: Progress, other: Progress) -> Bool {
-  one.lost == other.lost and one.lost_kept == other.lost_kept and one.doubled == other.doubled
-}
-
 // Whether every yard but this one is the same in both.
 spec fn same_elsewhere(one: Progress, other: Progress, yard: Yard) -> Bool {
   every elsewhere: Yard {
@@ -112,27 +104,31 @@ pub fn Progress.go_to(edit self, yard: Yard) {
   @yard = yard
 }
 
-// These are what the notice said. If more has been lost since, that's still to be told.
-pub fn Progress.dismiss(edit self, told: [Yard?], told_kept: [Yard], told_doubled: [Yard]) {
-  claim identical(self, Progress {
-    ..old self,
-    lost: @lost,
-    lost_kept: @lost_kept,
-    doubled: @doubled,
-  })
+// Returns what has been lost, until the player dismisses the notice of it.
+pub fn Progress.losses(self) -> Losses {
+  Losses { games: @lost, kept_games: @lost_kept, doubled: @doubled }
+}
 
-  claim if old @lost == told { @lost.is_empty() } else { @lost == old @lost }
-  claim if old @lost_kept == told_kept {
-    @lost_kept.is_empty()
-  } else {
-    @lost_kept == old @lost_kept
-  }
+fn Progress.set_losses(edit self, take losses: Losses) {
+  claim @losses() == losses and @yard == old @yard and identical(@visits, old @visits)
 
-  claim if old @doubled == told_doubled { @doubled.is_empty() } else { @doubled == old @doubled }
+  Losses { games, kept_games, doubled } = take losses
+  (@lost, @lost_kept, @doubled) = (games, kept_games, doubled)
+}
 
-  if @lost == told { @lost.clear() }
-  if @lost_kept == told_kept { @lost_kept.clear() }
-  if @doubled == told_doubled { @doubled.clear() }
+// `told` is what the notice said. If more has been lost since, that's still to be told.
+pub fn Progress.dismiss(edit self, told: Losses) {
+  claim @yard == old @yard and identical(@visits, old @visits)
+  claim is_dismissed(old @losses().games, told.games, @losses().games)
+  claim is_dismissed(old @losses().kept_games, told.kept_games, @losses().kept_games)
+  claim is_dismissed(old @losses().doubled, told.doubled, @losses().doubled)
+
+  @set_losses(@losses().without(told))
+}
+
+// Whether a kind of loss is gone if the notice told all of it, and is otherwise as it was.
+spec fn is_dismissed<T: Equal>(before: [T], told: [T], after: [T]) -> Bool {
+  if before == told { after.is_empty() } else { after == before }
 }
 
 // `seen` is what the player was looking at. Returns false if another tab has changed that since.
@@ -140,7 +136,7 @@ pub fn Progress.play(edit self, seen: Visit, move: Move) -> Bool {
   spec yard = seen.game.yard
   claim result == ((old self).visit(yard, seen.game.number) == seen)
   claim if result {
-    @yard == yard and same_losses(self, old self)
+    @yard == yard and @losses() == old @losses()
   } else {
     identical(self, old self)
   }
@@ -172,7 +168,7 @@ fn Progress.still_has(self, seen: Visit) -> Bool {
 
 // Keeps this visit, and goes to its yard.
 fn Progress.put(edit self, visit: Visit) {
-  claim @yard == visit.game.yard and same_losses(self, old self)
+  claim @yard == visit.game.yard and @losses() == old @losses()
   claim every yard: Yard {
     every fresh: SecretNumber {
       @visit(yard, fresh)
@@ -196,7 +192,7 @@ pub fn Progress.open_secret(edit self, seen: Visit, number: SecretNumber) -> Boo
   spec is_new = seen.game.number != number and not is_kept
   claim result == ((old self).visit(yard, seen.game.number) == seen)
   claim if result {
-    @yard == yard and same_losses(self, old self)
+    @yard == yard and @losses() == old @losses()
   } else {
     identical(self, old self)
   }
@@ -228,7 +224,7 @@ pub fn Progress.go_back(edit self, seen: Visit) -> Bool {
   spec yard = seen.game.yard
   claim result == (seen.kept is not none and (old self).visit(yard, seen.game.number) == seen)
   claim if result {
-    @yard == yard and same_losses(self, old self)
+    @yard == yard and @losses() == old @losses()
   } else {
     identical(self, old self)
   }

@@ -2,7 +2,11 @@
 part of progress
 
 // This takes the place of a save in which no list of games can be found.
-pub fn Progress.all_lost() -> Progress { Progress { lost: Yard.all.map(yard => some(yard)) } }
+pub fn Progress.all_lost() -> Progress {
+  var progress = Progress()
+  progress.set_losses(Losses { games: Yard.all.map(yard => some(yard)) })
+  progress
+}
 
 // These take a save apart without checking it, so that each part can be read by itself.
 data SaveParts is Json {
@@ -12,6 +16,18 @@ data SaveParts is Json {
   lost_kept: json.RawJson? = none,
   doubled: json.RawJson? = none,
 }
+
+// Returns the losses whose notice hadn't been dismissed when this was saved.
+fn SaveParts.losses(self) -> Losses {
+  Losses {
+    games: read_part<List<Yard?>>(@lost) else [],
+    kept_games: read_part<List<Yard>>(@lost_kept) else [],
+    doubled: read_part<List<Yard>>(@doubled) else [],
+  }
+}
+
+// Returns none if the part is missing or damaged.
+fn read_part<T: Json>(part: json.RawJson?) -> T? { json.try_decode<T>(try part?.text()) }
 
 data VisitParts is Json {
   game: json.RawJson? = none,
@@ -32,10 +48,7 @@ pub fn read_save(text: Str) -> Progress? {
   }
 
   parts = try json.try_decode<SaveParts>(text)
-  untold = json.try_decode<List<Yard?>>(parts.lost?.text() else "") else []
-  untold_kept = json.try_decode<List<Yard>>(parts.lost_kept?.text() else "") else []
-  untold_doubled = json.try_decode<List<Yard>>(parts.doubled?.text() else "") else []
-  var progress = Progress { lost: untold, lost_kept: untold_kept, doubled: untold_doubled }
+  var progress = Progress(), losses = parts.losses()
   for part in parts.visits {
     (played_text, kept_text) = split_off_kept(part.text()) catch _ { continue }
     kept = json.try_decode<Kept>(kept_text else "")
@@ -44,19 +57,19 @@ pub fn read_save(text: Str) -> Progress? {
     visit = whole else replace_visit(played_text, kept) else continue
     yard = visit.game.yard
     if progress.has_game_in(yard) { continue }
-    if is_refused { progress.lost.push(yard) }
+    if is_refused { losses.games.push(yard) }
     match kept {
       some(left) if left.game.yard == yard => {
         if left.game.number != visit.game.number {
           progress.put(Visit { ..visit, kept: left })
         } else {
           progress.put(one_of_two(visit, left))
-          if not visit.game.rings.is_empty() { progress.doubled.push(yard) }
+          if not visit.game.rings.is_empty() { losses.doubled.push(yard) }
         }
       }
       else => {
         progress.put(visit)
-        if kept_text is not none { progress.lost_kept.push(yard) }
+        if kept_text is not none { losses.kept_games.push(yard) }
       }
     }
   }
@@ -66,12 +79,13 @@ pub fn read_save(text: Str) -> Progress? {
   strays = parts.visits.size - progress.visits.size
   empty = Yard.all.filter(yard => not progress.has_game_in(yard))
   if strays >= empty.size {
-    for yard in empty { progress.lost.push(yard) }
+    for yard in empty { losses.games.push(yard) }
   } else if strays > 0 {
-    progress.lost.push(none)
+    losses.games.push(none)
   }
 
-  progress.go_to(json.try_decode<Yard>(parts.yard?.text() else "") else :school)
+  progress.set_losses(losses)
+  progress.go_to(read_part<Yard>(parts.yard) else :school)
   progress
 }
 
@@ -119,7 +133,7 @@ fn replace_visit(text: Str, kept: Kept?) -> Visit? {
   claim if result is some(visit) and kept is some(left) { visit.game.number != left.game.number }
 
   parts = try json.try_decode<VisitParts>(text)
-  yard = json.try_decode<GameParts>(parts.game?.text() else "")?.yard else try kept?.game.yard
+  yard = read_part<GameParts>(parts.game)?.yard else try kept?.game.yard
   had_ribbon = parts.earlier_ribbon?.text() == "true"
   earlier_stars = match parts.earlier_stars?.text().to_int() {
     some(stars) if 0 <= stars <= 3 => stars

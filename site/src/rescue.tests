@@ -33,7 +33,7 @@ test "damage to one yard's save costs only that game, and its best only if that'
   for name in fields {
     damaged = visit.replace("\"{name}\":", "\"{name}\":{junk},\"was\":")
     loaded = read_save(json.encode(played).replace(visit, damaged)) else panic("all was lost")
-    expect loaded.yard == played.yard and loaded.lost == [some(harmed)]
+    expect loaded.yard == played.yard and loaded.losses() == Losses { games: [harmed] }
     for yard in Yard.all {
       was = played.visit_in(yard)
       earlier_stars = if name == "yard" or name == "earlier_stars" { 0 } else { was.earlier_stars }
@@ -65,7 +65,7 @@ test "a slate that couldn't have been marked is a damaged game" {
   )
 
   loaded = read_save(damaged) else panic("all was lost")
-  expect loaded.lost == [some(:school)]
+  expect loaded.losses() == Losses { games: [:school] }
   expect loaded.visit_in(:school) == Visit { game: blank_game(loaded, :school), earlier_stars: 2 }
 }
 
@@ -81,7 +81,7 @@ test "a damaged game's yard keeps an earlier ribbon, but none that its stars don
   )
 
   loaded = read_save(json.encode(played).replace(good, bad)) else panic("all was lost")
-  expect loaded.lost == [some(:school)]
+  expect loaded.losses() == Losses { games: [:school] }
   expect loaded.visit_in(:school)
     == Visit { game: blank_game(loaded, :school), earlier_stars, earlier_ribbon }
 }
@@ -97,8 +97,8 @@ test "a loss that hasn't been dismissed outlasts more damage, and a stale dismis
   first = read_save(json.encode(well_played()).replace(`"night","number"`, `"night","x"`))
   again = json.encode(first).replace(`"green","number"`, `"green","x"`)
   var loaded = read_save(again) else panic("all was lost")
-  loaded.dismiss([some(:night)], [], [])
-  expect loaded.lost == [some(:night), some(:green)]
+  loaded.dismiss(Losses { games: [:night] })
+  expect loaded.losses() == Losses { games: [:night, :green] }
 }
 
 test "damage to the list of lost games costs no game" {
@@ -146,7 +146,7 @@ test "a kept game that's damaged, or that no yard would have kept, is all that's
 
   for damaged in spoiled {
     loaded = read_save(json.encode(played).replace(kept, damaged)) else panic("all was lost")
-    expect loaded.lost.is_empty() and loaded.lost_kept == [:school] and loaded.yard == :school
+    expect loaded.losses() == Losses { kept_games: [:school] } and loaded.yard == :school
     expect loaded.visits == [Visit { ..school, kept: none }, played.visit_in(:fair)]
   }
 }
@@ -157,7 +157,7 @@ test "damage to the game that's being played leaves the kept one to go back to" 
   game = json.encode(fair.game)
   damaged = each(game.replace(`"number":2`, `"number":-2`), game.replace("fair", "moon"), "7")
   loaded = read_save(json.encode(played).replace(game, damaged)) else panic("all was lost")
-  expect loaded.lost == [some(:fair)] and loaded.lost_kept.is_empty()
+  expect loaded.losses() == Losses { games: [:fair] }
   expect loaded.visits
     == [played.visit_in(:school), Visit { game: blank_game(loaded, :fair), kept: fair.kept }]
 }
@@ -166,8 +166,8 @@ test "a kept game's loss outlasts more damage, and a stale dismissal" {
   first = read_save(json.encode(with_kept_games()).replace(`"fair","number":1`, `"moon"`))
   again = json.encode(first).replace(`"school","number":1`, `"school"`)
   var loaded = read_save(again) else panic("all was lost")
-  loaded.dismiss([], [:fair], [])
-  expect loaded.lost_kept == [:fair, :school]
+  loaded.dismiss(Losses { kept_games: [:fair] })
+  expect loaded.losses() == Losses { kept_games: [:fair, :school] }
 }
 
 test "a damaged game's new secret is never the kept game's" {
@@ -178,7 +178,7 @@ test "a damaged game's new secret is never the kept game's" {
   loaded = read_save(clashing) else panic("all was lost")
   expect loaded.visit_in(:fair).game == Game(:fair, drawn + 1)
     and loaded.visit_in(:fair).keeps(drawn)
-  expect loaded.lost == [some(:fair)] and loaded.doubled.is_empty()
+  expect loaded.losses() == Losses { games: [:fair] }
 }
 
 test "of two games at one secret, the one that goes on has the help of both and the yard's best" {
@@ -201,8 +201,7 @@ test "of two games at one secret, the one that goes on has the help of both and 
   expect now.guess == chosen.guess and now.slate == chosen.slate
   expect now.is_helped() == (is_helped or is_kept_helped)
   expect now.best_stars() == 3 and now.has_ribbon()
-  expect loaded.doubled.has(:fair) == has_ring
-  expect loaded.lost.is_empty() and loaded.lost_kept.is_empty()
+  expect loaded.losses() == if has_ring { Losses { doubled: [:fair] } } else { Losses {} }
 }
 
 test "a damaged game gets another secret, which damage to another yard doesn't change" {

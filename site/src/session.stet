@@ -5,7 +5,6 @@ import ./clue { Glimpse }
 import ./counting { Ring }
 import ./game { Answer }
 import ./guess { Guess }
-import ./losses
 import ./progress { Move, Progress, Visit, read_save }
 import ./slate { Check, Slate }
 import ./yard { SecretNumber, Yard, secret_numbers }
@@ -87,18 +86,19 @@ fn change<R: Owned>(make_change: pure fn(edit Progress) -> R) -> R {
   @saved.change(make_change)
 }
 
-live lost = if @saved.is_unreadable { Progress.all_lost().lost } else { @saved.value.lost }
-live lost_kept = @saved.value.lost_kept
-live doubled = @saved.value.doubled
+live losses = if @saved.is_unreadable {
+  Progress.all_lost().losses()
+} else {
+  @saved.value.losses()
+}
 
 task tell_of_losses {
-  run while not @lost.is_empty() or not @lost_kept.is_empty() or not @doubled.is_empty()
-  restart on @lost, @lost_kept, @doubled
+  run while not @losses.is_empty()
+  restart on @losses
 
-  (told, told_kept, told_doubled) = (@lost, @lost_kept, @doubled)
-  notice = losses.notice(told, told_kept, told_doubled)
-  _ = await toasts.show_with_button(notice, "OK", kind: :warning, duration: 0s)
-  change(it => it.dismiss(told, told_kept, told_doubled))
+  told = @losses
+  _ = await toasts.show_with_button(told.notice(), "OK", kind: :warning, duration: 0s)
+  change(it => it.dismiss(told))
 }
 
 fn say_dropped() {
