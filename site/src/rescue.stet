@@ -1,10 +1,36 @@
-// Reading a save, and making the most of one that's damaged.
+// Reading a save, and making the most of one that's damaged. What's mended here isn't saved until
+// something changes, so it has to depend on the text alone, or each tab and each reload would have
+// its own secret.
 part of progress
+
+// Returns none if there's no list of games to be found.
+pub fn read_save(text: Str) -> Progress? {
+  // A save that has lost its list of games would decode as an empty one.
+  if json.try_decode<Progress>(text) is some(whole) {
+    if not whole.visits.is_empty() or text == json.encode(whole) { return whole }
+  }
+
+  rescue(try json.try_decode<SaveParts>(text))
+}
+
+// The checks on a save never refuse one that the game itself made.
+pub proof fn a_save_reads_back(progress: Progress) {
+  claim read_save(json.encode(progress)) == progress
+}
 
 // This takes the place of a save in which no list of games can be found.
 pub fn Progress.all_lost() -> Progress {
   var progress = Progress()
   progress.set_losses(Losses { games: Yard.all.map(yard => some(yard)) })
+  progress
+}
+
+fn rescue(parts: SaveParts) -> Progress {
+  readings = read_visits(parts.visits)
+  var progress = Progress()
+  for reading in readings { progress.put(reading.mended()) }
+  progress.set_losses(list_losses(parts, readings))
+  progress.go_to(read_part<Yard>(parts.yard) else :school)
   progress
 }
 
@@ -17,18 +43,6 @@ data SaveParts is Json {
   doubled: json.RawJson? = none,
 }
 
-// Returns the losses whose notice hadn't been dismissed when this was saved.
-fn SaveParts.losses(self) -> Losses {
-  Losses {
-    games: read_part<List<Yard?>>(@lost) else [],
-    kept_games: read_part<List<Yard>>(@lost_kept) else [],
-    doubled: read_part<List<Yard>>(@doubled) else [],
-  }
-}
-
-// Returns none if the part is missing or damaged.
-fn read_part<T: Json>(part: json.RawJson?) -> T? { json.try_decode<T>(try part?.text()) }
-
 data VisitParts is Json {
   game: json.RawJson? = none,
   earlier_stars: json.RawJson? = none,
@@ -37,78 +51,38 @@ data VisitParts is Json {
 
 data GameParts is Json { yard: Yard }
 
-// A game that fails the checks is replaced by a new secret, and listed as lost. A kept game that
-// fails them is dropped, and listed too. The rest of the save stays. Returns none if there's no
-// list of games to be found. What this mends isn't saved until something changes, so it has to
-// depend on the text alone, or each tab and each reload would have its own secret.
-pub fn read_save(text: Str) -> Progress? {
-  // A save that has lost its list of games would decode as an empty one.
-  if json.try_decode<Progress>(text) is some(whole) {
-    if not whole.visits.is_empty() or text == json.encode(whole) { return whole }
+// Returns none if the part is missing or damaged.
+fn read_part<T: Json>(part: json.RawJson?) -> T? { json.try_decode<T>(try part?.text()) }
+
+// What could be read of one yard's two games. If the one being played failed the checks, a new one
+// has replaced it.
+type Reading { played: Visit, is_replaced: Bool, kept: Kept?, is_kept_lost: Bool }
+  claim if @kept is some(kept) { kept.game.yard == @played.game.yard }
+
+fn Reading.yard(self) -> Yard { @played.game.yard }
+
+// Leaves out the strays, which are the visits that have no yard, or an earlier visit's.
+fn read_visits(saved: [json.RawJson]) -> List<Reading> {
+  var readings = List<Reading>()
+  for part in saved {
+    reading = read_visit(part.text()) else continue
+    if not readings.any(earlier => earlier.yard() == reading.yard()) { readings.push(reading) }
   }
 
-  parts = try json.try_decode<SaveParts>(text)
-  var progress = Progress(), losses = parts.losses()
-  for part in parts.visits {
-    (played_text, kept_text) = split_off_kept(part.text()) catch _ { continue }
-    kept = json.try_decode<Kept>(kept_text else "")
-    whole = json.try_decode<Visit>(played_text)
-    is_refused = whole is none
-    visit = whole else replace_visit(played_text, kept) else continue
-    yard = visit.game.yard
-    if progress.has_game_in(yard) { continue }
-    if is_refused { losses.games.push(yard) }
-    match kept {
-      some(left) if left.game.yard == yard => {
-        if left.game.number != visit.game.number {
-          progress.put(Visit { ..visit, kept: left })
-        } else {
-          progress.put(one_of_two(visit, left))
-          if not visit.game.rings.is_empty() { losses.doubled.push(yard) }
-        }
-      }
-      else => {
-        progress.put(visit)
-        if kept_text is not none { losses.kept_games.push(yard) }
-      }
-    }
-  }
-
-  // A stray game has no yard, or another game's. So it came from a yard that now has none, and
-  // which that was can be told only if there are enough strays to go round.
-  strays = parts.visits.size - progress.visits.size
-  empty = Yard.all.filter(yard => not progress.has_game_in(yard))
-  if strays >= empty.size {
-    for yard in empty { losses.games.push(yard) }
-  } else if strays > 0 {
-    losses.games.push(none)
-  }
-
-  progress.set_losses(losses)
-  progress.go_to(read_part<Yard>(parts.yard) else :school)
-  progress
+  readings
 }
 
-// An earlier release could save two games at one secret. Returns the one that goes on.
-fn one_of_two(played: Visit, kept: Kept) -> Visit {
-  proved require kept.game.yard == played.game.yard
-  claim result.kept is none
-  claim (result.game, result.guess, result.slate)
-    == if played.game.rings.size > 0 {
-      (played.game, played.guess, played.slate)
-    } else {
-      (kept.game, kept.guess, kept.slate)
-    }
-
-  claim result.is_helped() == (played.is_helped() or (kept.helped and not result.is_answered()))
-  claim result.best_stars() == played.best_stars() and result.has_ribbon() == played.has_ribbon()
-
-  helped = played.is_helped() or (kept.helped and not played.is_answered())
-  chosen = if played.game.rings.is_empty() { played.switched_to(kept.resumed()) } else { played }
-  Visit { ..chosen, helped, kept: none }
+// Returns none if its yard can't be told.
+fn read_visit(text: Str) -> Reading? {
+  (played_text, kept_text) = split_off_kept(text) catch _ { return none }
+  any_kept = json.try_decode<Kept>(kept_text else "")
+  sound = json.try_decode<Visit>(played_text)
+  is_replaced = sound is none
+  played = sound else try replace_visit(played_text, any_kept)
+  kept = if any_kept?.game.yard == played.game.yard { any_kept } else { none }
+  is_kept_lost = kept is none and kept_text is not none
+  Reading { played, is_replaced, kept, is_kept_lost }
 }
-
-fn Progress.has_game_in(self, yard: Yard) -> Bool { @visits.any(visit => visit.game.yard == yard) }
 
 // Returns a saved visit without its kept game, and that game, so that each can be read by itself.
 // Fails if the visit isn't an object.
@@ -149,7 +123,59 @@ fn replace_visit(text: Str, kept: Kept?) -> Visit? {
   }
 }
 
-// The checks on a save never refuse one that the game itself made.
-pub proof fn a_save_reads_back(progress: Progress) {
-  claim read_save(json.encode(progress)) == progress
+// An earlier release could save two games at one secret.
+fn Reading.is_doubled(self) -> Bool { @kept?.game.number == @played.game.number }
+
+// Puts the yard's two games back together.
+fn Reading.mended(self) -> Visit {
+  kept = @kept else return @played
+  if @is_doubled() { one_of_two(@played, kept) } else { Visit { ..@played, kept } }
+}
+
+// Of two games at one secret, returns the one that goes on.
+fn one_of_two(played: Visit, kept: Kept) -> Visit {
+  proved require kept.game.yard == played.game.yard
+  claim result.kept is none
+  claim (result.game, result.guess, result.slate)
+    == if played.game.rings.size > 0 {
+      (played.game, played.guess, played.slate)
+    } else {
+      (kept.game, kept.guess, kept.slate)
+    }
+
+  claim result.is_helped() == (played.is_helped() or (kept.helped and not result.is_answered()))
+  claim result.best_stars() == played.best_stars() and result.has_ribbon() == played.has_ribbon()
+
+  helped = played.is_helped() or (kept.helped and not played.is_answered())
+  chosen = if played.game.rings.is_empty() { played.switched_to(kept.resumed()) } else { played }
+  Visit { ..chosen, helped, kept: none }
+}
+
+// Returns the losses that the save had still to tell of, and then those found in reading it.
+fn list_losses(parts: SaveParts, readings: [Reading]) -> Losses {
+  var losses = Losses {
+    games: read_part<List<Yard?>>(parts.lost) else [],
+    kept_games: read_part<List<Yard>>(parts.lost_kept) else [],
+    doubled: read_part<List<Yard>>(parts.doubled) else [],
+  }
+
+  for reading in readings {
+    yard = reading.yard()
+    if reading.is_replaced { losses.games.push(yard) }
+    if reading.is_kept_lost { losses.kept_games.push(yard) }
+    if reading.is_doubled() and not reading.played.game.rings.is_empty() {
+      losses.doubled.push(yard)
+    }
+  }
+
+  losses.games += yards_of_strays(parts.visits.size - readings.size, readings)
+  losses
+}
+
+// A stray came from a yard that now has no game. Which that was can be told only if there are
+// enough strays to go round.
+fn yards_of_strays(strays: Int, readings: [Reading]) -> List<Yard?> {
+  if strays == 0 { return [] }
+  empty = Yard.all.filter(yard => not readings.any(reading => reading.yard() == yard))
+  if strays >= empty.size { empty.map(yard => some(yard)) } else { [none] }
 }
