@@ -86,34 +86,32 @@ fn clues_from(rings: [Ring], secret: Rhyme) -> List<Clue> {
   rings.map(ring => Clue { ring, seen: glimpse(ring, secret) })
 }
 
-// Returns the theories that fit everything that the player has seen.
-pub fn Game.survivors(self) -> List<Rhyme> {
-  claim every theory: Rhyme { result.has(theory) == @is_possible(theory) }
+// Returns the theories that fit every ring but `unseen`, which the player is still being shown.
+pub fn Game.fitting(self, unseen: Ring?) -> List<Rhyme> {
+  claim every theory: Rhyme { result.has(theory) == @fits(theory, unseen) }
 
   // The clues never rule out the truth.
   claim result.has(@secret())
   claim result.all_distinct(theory => theory)
 
-  clue.survivors(@yard.theories(), @clues())
-}
-
-// Whether the yard allows this theory, and it would have shown the same in every ring.
-pub spec fn Game.is_possible(self, theory: Rhyme) -> Bool {
-  @yard.allows(theory) and @rings.all(ring => glimpse(ring, theory) == glimpse(ring, @secret()))
-}
-
-// Returns the theories that fit, leaving out a ring that the player is still being shown.
-pub fn Game.fitting(self, unseen: Ring?) -> List<Rhyme> {
-  claim every theory: Rhyme { result.has(theory) == @fits(theory, unseen) }
-  claim result.has(@secret())
-
   clue.survivors(@yard.theories(), @clues().filter(clue => clue.ring != unseen))
 }
 
+// Whether the yard allows this theory, and it would have shown the same in every ring but `unseen`.
 pub spec fn Game.fits(self, theory: Rhyme, unseen: Ring?) -> Bool {
   @yard.allows(theory) and every ring in @rings {
     ring == unseen or glimpse(ring, theory) == glimpse(ring, @secret())
   }
+}
+
+// Returns the theories that fit every ring. Views may ask for these, but `fitting` is what help is
+// made from, so package.stet keeps that from them.
+pub fn Game.survivors(self) -> List<Rhyme> {
+  claim every theory: Rhyme { result.has(theory) == @fits(theory, none) }
+  claim result.has(@secret())
+  claim result.all_distinct(theory => theory)
+
+  @fitting(none)
 }
 
 pub fn Game.suggestion(self) -> Ring { advice.best_ring(@survivors()) }
@@ -234,7 +232,7 @@ pub fn Game.verdict(self) -> Verdict? {
   claim if @phase is :over(answer) and result is some(verdict) {
     verdict.was_certain
       == (verdict.is_named and every theory: Rhyme {
-        if @is_possible(theory) { theory == answer.named }
+        if @fits(theory, none) { theory == answer.named }
       })
   }
 
