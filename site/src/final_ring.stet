@@ -23,18 +23,21 @@ pub fn best(patterns: Patterns, shift: Size, secret: Rhyme, survivors: [Rhyme]) 
     }
   }
 
-  usual =
-    choose(candidates(shift), secret, survivors, survivors.size) else panic("there are no rings")
+  usual = choose(rings_with(:few_hats, shift), secret, survivors, survivors.size)
+    else panic("there are no rings")
   if patterns == :few_hats or usual.lucky == 0 { return usual.ring }
-  better = choose(candidates_with_many_hats(shift), secret, survivors, usual.lucky - 1)
+  better = choose(rings_with(:many_hats, shift), secret, survivors, usual.lucky - 1)
   (better else usual).ring
 }
 
-// Returns the rings that are tested first. Each size comes with a hat on every second, third or
-// fourth child. `shift` only changes which size is listed first, and so which wins a tie.
-fn candidates(shift: Size) -> List<Ring> {
+// With few hats, children at regular gaps wear one. With many, all but those children do.
+type Kind = few_hats | many_hats
+
+// Returns the tested rings of one kind. `shift` only changes which size is listed first, and so
+// which wins a tie.
+fn rings_with(kind: Kind, shift: Size) -> List<Ring> {
   claim never panics
-  claim every ring: Ring { result.has(ring) == has_few_hats(ring) }
+  claim every ring: Ring { result.has(ring) == is_of_kind(ring, kind) }
   claim not result.is_empty()
 
   sizes = largest - smallest + 1
@@ -42,56 +45,35 @@ fn candidates(shift: Size) -> List<Ring> {
   for i in 0..sizes {
     invariant every ring: Ring {
       rings.has(ring)
-        == (has_few_hats(ring) and (ring.hats.size - smallest - shift).floor_mod(sizes) < i)
+        == (is_of_kind(ring, kind) and (ring.hats.size - smallest - shift).floor_mod(sizes) < i)
     }
 
     size = smallest + (i + shift) % sizes
-    rings.extend([ring_with(size, 3), ring_with(size, 4), ring_with(size, 2)])
+    rings.append(gaps(kind).map(gap => patterned_ring(kind, size, gap)))
   }
 
   rings
 }
 
-fn ring_with(size: Size, gap: Int) -> Ring {
-  require size >= 2 and gap >= 1
-  claim every ring: Ring {
-    (ring == result) == (ring.hats.size == size and has_hats_every(ring, gap))
+// Of two rings of one size that tie, the one whose gap is listed first wins.
+fn gaps(kind: Kind) -> List<Int> {
+  match kind {
+    :few_hats => [3, 4, 2]
+    :many_hats => [3, 4, 5, 6, 7, 8, 9, 10, 11, 12]
   }
-
-  Ring { hats: List.filled_by(size, place => (place + 1) % gap == 0) }
 }
 
-// Each size comes with a hat on all but every third child, every fourth, and so on to every
-// twelfth.
-fn candidates_with_many_hats(shift: Size) -> List<Ring> {
-  claim never panics
-  claim every ring: Ring { result.has(ring) == has_many_hats(ring) }
-
-  sizes = largest - smallest + 1
-  var rings = List<Ring>()
-  for i in 0..sizes {
-    size = smallest + (i + shift) % sizes
-    for gap in 3..=12 {
-      invariant every ring: Ring {
-        rings.has(ring)
-          == ((has_many_hats(ring) and (ring.hats.size - smallest - shift).floor_mod(sizes) < i)
-            or (ring.hats.size == size and any done in 3..gap { has_bare_heads_every(ring, done) }))
-      }
-
-      rings.push(ring_without(size, gap))
-    }
-  }
-
-  rings
-}
-
-fn ring_without(size: Size, gap: Int) -> Ring {
+fn patterned_ring(kind: Kind, size: Size, gap: Int) -> Ring {
   require size >= 2 and gap >= 1
   claim every ring: Ring {
-    (ring == result) == (ring.hats.size == size and has_bare_heads_every(ring, gap))
+    (ring == result)
+      == (ring.hats.size == size and match kind {
+        :few_hats => has_hats_every(ring, gap)
+        :many_hats => has_bare_heads_every(ring, gap)
+      })
   }
 
-  Ring { hats: List.filled_by(size, place => (place + 1) % gap != 0) }
+  Ring { hats: List.filled_by(size, place => ((place + 1) % gap == 0) == (kind == :few_hats)) }
 }
 
 pub fn safe_place(ring: Ring, rhyme: Rhyme) -> Int { count_out(ring, rhyme).last_left }
@@ -169,6 +151,10 @@ pub spec fn exposes(ring: Ring, secret: Rhyme, survivors: [Rhyme]) -> Bool {
 
 // The rest is for claims alone, and repeats the numbers above so that a slip there is noticed.
 pub spec fn is_tested(ring: Ring) -> Bool { has_few_hats(ring) or has_many_hats(ring) }
+
+spec fn is_of_kind(ring: Ring, kind: Kind) -> Bool {
+  if kind == :few_hats { has_few_hats(ring) } else { has_many_hats(ring) }
+}
 
 pub spec fn is_tested_with(ring: Ring, patterns: Patterns) -> Bool {
   if patterns == :few_hats { has_few_hats(ring) } else { is_tested(ring) }

@@ -9,9 +9,9 @@ const fives = Rhyme { first: 5, second: 5 }
 fn bare(size: Size) -> Ring { ring_of(".".repeat(size)) }
 
 test "every size from 24 to 36 is tested, whatever the shift" (shift: u16) {
-  sizes = candidates(shift).map(ring => Int(ring.size())).sorted()
+  sizes = rings_with(:few_hats, shift).map(ring => Int(ring.size())).sorted()
   expect sizes == List<Int>.filled_by(39, i => 24 + i / 3)
-  more = candidates_with_many_hats(shift).map(ring => Int(ring.size())).sorted()
+  more = rings_with(:many_hats, shift).map(ring => Int(ring.size())).sorted()
   expect more == List<Int>.filled_by(130, i => 24 + i / 10)
 }
 
@@ -79,7 +79,8 @@ test "on Lantern Night, a wrong theory is saved after a ring of six only if that
   for secret in Yard.night.theories().filter(theory => theory.first == first) {
     left = night_survivors("..^..^", secret)
     lucky = lucky_by_queue(best(:few_hats, 0, secret, left), secret, left)
-    expect lucky == 0 or candidates(0).all(ring => lucky_by_queue(ring, secret, left) >= lucky)
+    expect lucky == 0
+      or rings_with(:few_hats, 0).all(ring => lucky_by_queue(ring, secret, left) >= lucky)
   }
 }
 
@@ -94,7 +95,7 @@ test "when no ring with few hats exposes every wrong theory, the best of them sa
 
   left = night_survivors("^..^", secret)
   expect left.size == 112
-  expect candidates(0).map(ring => lucky_by_queue(ring, secret, left)).min() == fewest
+  expect rings_with(:few_hats, 0).map(ring => lucky_by_queue(ring, secret, left)).min() == fewest
   expect lucky_by_queue(best(:few_hats, 0, secret, left), secret, left) == fewest
 }
 
