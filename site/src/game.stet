@@ -137,6 +137,8 @@ fn Game.final_ring(self) -> Ring {
   // Even when none could, no tested ring would have been better.
   claim is_best(result, @patterns, @secret(), @survivors())
 
+  // With no ring unseen every clue counts, so these are the survivors that ring_after works out.
+  prove @survivors() == clue.survivors(@yard.theories(), @clues())
   ring_after(@yard, @number, @rings, @patterns)
 }
 

@@ -77,6 +77,7 @@ fn Visit.play(edit self, move: Move) {
   claim @game.yard == old @game.yard and @game.number == old @game.number
   claim @stars >= old @stars and @earlier_stars == old @earlier_stars
   claim @earlier_ribbon == old @earlier_ribbon and @kept == old @kept
+  claim if old @game.phase != :trying_rings { @game.big_ring() == old @game.big_ring() }
 
   @helped = @is_helped() or (move is :ask_for_help | :mark_for_me(_) and not @is_answered())
   match move {
