@@ -1,4 +1,5 @@
 import test_tabs { css, open_tab, wait }
+import ./helpers { guess_and_join, play_ring }
 
 with test_tabs
 
@@ -14,16 +15,14 @@ test "the rules open and close" {
 
 test "a copied link gives a friend the same secret, and none of the clues" {
   tab = open_tab("/?yard=night&secret=5")
-  tab.click("Play this ring")
-  tab.click("Skip")
+  play_ring(tab)
   tab.click("Share")
   link = tab.copied() else panic("nothing was copied")
   expect link.starts_with("http") and link.ends_with("/?yard=night&secret=5")
 
   friend = open_tab("/?{link.cut('?').1 else ""}", browser: "friend")
   expect friend.count(css(".seen")) == 0
-  friend.click("Play this ring")
-  friend.click("Skip")
+  play_ring(friend)
   expect friend.texts(css(".seen")) == tab.texts(css(".seen"))
 }
 
@@ -39,8 +38,7 @@ test "the page fits a phone, and its buttons stay put as the guess changes" {
   tab = open_tab("/?yard=night&secret=5")
   tab.resize(360, 740)
   tab.click("Suggest a ring")
-  tab.click("Play this ring")
-  tab.click("Skip")
+  play_ring(tab)
   height = tab.bounding_box(css(".clues")).height
   for beats in 3..=12 {
     tab.click("{beats} beats")
@@ -57,7 +55,8 @@ test "nothing panics under random use, before or in the big game" {
   set_time_limit(120s)
   tab = open_tab("/?yard=night&secret=5")
   if each(false, true) {
-    for label in ["Play this ring", "Skip", "5 beats", "Join the big game"] { tab.click(label) }
+    play_ring(tab)
+    guess_and_join(tab, ["5 beats"])
   }
 
   tab.run_random_steps(80)

@@ -1,4 +1,5 @@
 import test_tabs { css, open_blank_tab, open_tab, wait }
+import ./helpers { click_each, play_ring }
 
 with test_tabs
 
@@ -59,7 +60,7 @@ test "the ring can be cleared, and filled again in any order" {
   tab = open_tab("/")
   tab.click("Clear the ring")
   expect tab.count(css(".player")) == 0 and tab.is_disabled("Clear the ring")
-  for name in ["Iris in a hat", "Femi", "Ada"] { tab.click(name) }
+  click_each(tab, ["Iris in a hat", "Femi", "Ada"])
   expect tab.is_visible("Iris in a hat, place 1") and tab.is_visible("Ada, place 3")
 }
 
@@ -67,8 +68,7 @@ test "playing the suggested rings leaves one rhyme" {
   tab = open_tab("/?yard=night&secret=5")
   while not tab.is_disabled("Suggest a ring") {
     tab.click("Suggest a ring")
-    tab.click("Play this ring")
-    tab.click("Skip")
+    play_ring(tab)
   }
 
   expect tab.is_visible("Only one rhyme fits now.")

@@ -1,5 +1,8 @@
 import test_tabs { BrowserTab, css, open_tab, wait }
-import ./helpers { address_of, order_by_queue, ring_repeating, ring_shown }
+import ./helpers {
+  address_of, answer_at, arrange, click_each, guess_and_join, joined, order_by_queue, pick_place,
+  play_ring, ring_repeating, ring_shown,
+}
 import ./rhyme { Rhyme }
 
 with test_tabs
@@ -13,43 +16,32 @@ fn josephus(size: Int, beats: Int) -> Int {
   safe + 1
 }
 
-fn stand_at(tab: BrowserTab, place: Int) { tab.click(css(".player", text: "{place}")) }
-
-// Plays the opening ring, guesses a length and joins the big game.
-fn joined(beats: Int) -> BrowserTab {
-  tab = open_tab(address_of(:school, threes))
-  tab.click("Play this ring")
-  tab.click("Skip")
-  tab.click("{beats} beats")
-  tab.click("Join the big game")
-  tab
-}
+fn tap_in_ring(tab: BrowserTab, place: Int) { tab.click(css(".player", text: "{place}")) }
 
 test "the big game needs a ring to have been seen, and a guess" {
   tab = open_tab(address_of(:school, threes))
   expect tab.is_disabled("Join the big game") and tab.is_visible("Play a ring first.")
-  tab.click("Play this ring")
-  tab.click("Skip")
+  play_ring(tab)
   expect tab.is_disabled("Join the big game") and tab.is_visible("Choose a number of beats first.")
   tab.click("3 beats")
   expect not tab.is_disabled("Join the big game")
 }
 
 test "a place is picked in the ring or from the list, and no more rings can be played" {
-  tab = joined(3)
+  tab = joined(address_of(:school, threes), ["3 beats"])
   size = tab.count(css(".player"))
   expect 24 <= size <= 36 and tab.is_visible("{size} children, one safe place")
   expect tab.count(css("#play")) == 0 and tab.count(css(".rings-left")) == 0
-  stand_at(tab, 17)
+  tap_in_ring(tab, 17)
   expect tab.value("Your place") == "17"
-  tab.type("Your place", "24")
+  pick_place(tab, 24)
   expect tab.texts(css(".picked .bib")) == ["24"]
 }
 
 test "a rehearsal in the big ring follows the guess" {
-  tab = joined(5)
+  tab = joined(address_of(:school, threes), ["5 beats"])
   size = tab.count(css(".player"))
-  stand_at(tab, 17)
+  tap_in_ring(tab, 17)
   tab.click("Rehearse it")
   wait(90s)
   expect tab.is_visible("Number {josephus(size, 5)} is the last one left.")
@@ -57,16 +49,11 @@ test "a rehearsal in the big ring follows the guess" {
   expect tab.value("Your place") == "17"
 }
 
-fn play_at(tab: BrowserTab, place: Int, naming: Str) {
-  tab.type("Your place", "{place}")
-  tab.click("Play, naming {naming}")
-}
-
 test "the right rhyme and the safe place earn three stars, once the count has played out" {
-  tab = joined(3)
+  tab = joined(address_of(:school, threes), ["3 beats"])
   size = tab.count(css(".player"))
   expect tab.is_disabled("Play, naming 3 beats")
-  play_at(tab, josephus(size, 3), "3 beats")
+  answer_at(tab, josephus(size, 3), "3 beats")
   wait(1200ms)
   expect tab.texts(css(".counter")) == ["pop,"] and tab.is_visible("{size} still standing")
   expect tab.count(css(".verdict")) == 0
@@ -84,9 +71,9 @@ test "the right rhyme and the safe place earn three stars, once the count has pl
 }
 
 test "a player who's caught is told when, and where it was safe" {
-  tab = joined(8)
+  tab = joined(address_of(:school, threes), ["8 beats"])
   size = tab.count(css(".player"))
-  play_at(tab, 6, "8 beats")
+  answer_at(tab, 6, "8 beats")
   wait(10s)
   expect tab.is_visible("You are caught.")
   tab.click("Done")
@@ -106,9 +93,8 @@ test "a player who's caught is told when, and where it was safe" {
 }
 
 test "the safe place with a wrong rhyme earns one star" {
-  tab = open_tab("/?yard=school&secret=1")
-  for label in ["Play this ring", "Skip", "4 beats", "Join the big game"] { tab.click(label) }
-  play_at(tab, 6, "4 beats")
+  tab = joined("/?yard=school&secret=1", ["4 beats"])
+  answer_at(tab, 6, "4 beats")
   tab.click("To the end")
   expect tab.is_visible("Safe, but not for the reason you thought")
   expect tab.texts(css(".earned strong")) == ["Safe"]
@@ -117,26 +103,24 @@ test "the safe place with a wrong rhyme earns one star" {
 
 test "a wrong rhyme that fits every clue still leads to the wrong place" {
   tab = open_tab(address_of(:school, threes))
-  tab.click("Ada")
-  tab.click("Ben")
-  tab.click("Play this ring")
-  tab.click("Skip")
+  click_each(tab, ["Ada", "Ben"])
+  play_ring(tab)
   tab.click("9 beats")
   expect tab.is_visible("Your guess fits this ring.")
   tab.click("Join the big game")
-  play_at(tab, josephus(tab.count(css(".player")), 9), "9 beats")
+  answer_at(tab, josephus(tab.count(css(".player")), 9), "9 beats")
   tab.click("To the end")
   expect tab.is_visible("Caught!")
   expect tab.is_visible("Your rings left 1 wrong rhyme standing, and 1 would have got you caught.")
 }
 
 test "the guess can be changed in the big ring, and has to be filled in" {
-  tab = joined(8)
-  tab.type("Your place", "3")
+  tab = joined(address_of(:school, threes), ["8 beats"])
+  pick_place(tab, 3)
   tab.click("8 beats")
   expect tab.is_disabled("Name a rhyme to play")
   tab.click("3 beats")
-  play_at(tab, 3, "3 beats")
+  answer_at(tab, 3, "3 beats")
   tab.click("To the end")
   expect tab.is_visible("The right rhyme, but the wrong place")
   expect tab.texts(css(".earned strong")) == ["Named", "Certain"]
@@ -146,21 +130,11 @@ test "the guess can be changed in the big ring, and has to be filled in" {
 
 test "with every custom, the safe place is the one that the ring on the screen gives" {
   secret = Rhyme { first: 7, second: 4, skips_hats: true, reverses: true }
-  tab = open_tab(address_of(:night, secret))
-  steps = [
-    "Play this ring",
-    "Skip",
-    "7 beats",
-    "4 beats in the second verse",
-    "Hats are skipped",
-    "The ring reverses",
-    "Join the big game",
-  ]
-  for label in steps { tab.click(label) }
-
+  guess = ["7 beats", "4 beats in the second verse", "Hats are skipped", "The ring reverses"]
+  tab = joined(address_of(:night, secret), guess)
   ring = ring_shown(tab)
   safe = order_by_queue(ring, secret)[ring.size() - 1]
-  play_at(tab, safe, "7 then 4 beats, skipping hats, reversing")
+  answer_at(tab, safe, "7 then 4 beats, skipping hats, reversing")
   tab.click("To the end")
   expect tab.texts(css(".standing:has(.hat) .bib")) == ["{safe}"]
   expect tab.texts(css(".earned strong")) == ["Safe", "Named"]
@@ -168,15 +142,10 @@ test "with every custom, the safe place is the one that the ring on the screen g
     == ["Bell in the well, I won't tell!", "Salt, spoon, cat, moon!"]
 }
 
-// Plays the ring that's standing, names 12 beats that skip hats, and joins the big game.
-fn play_and_join(tab: BrowserTab) {
-  for label in ["Play this ring", "Skip", "12 beats", "Hats are skipped", "Join the big game"] {
-    tab.click(label)
-  }
-}
+const twelves_skipping_hats = ["12 beats", "Hats are skipped"]
 
 fn expect_ending(tab: BrowserTab, safe: Int, rivals: Int, misleading: Int) {
-  play_at(tab, 24, "12 beats, skipping hats")
+  answer_at(tab, 24, "12 beats, skipping hats")
   tab.click("To the end")
   tab.reload()
   expect tab.is_visible("Caught!") and tab.is_visible("Number {safe} is the last one left.")
@@ -187,8 +156,7 @@ fn expect_ending(tab: BrowserTab, safe: Int, rivals: Int, misleading: Int) {
 
 test "a ring that's nearly all hats catches the wrong rhymes that a few hats would save" {
   set_time_limit(120s)
-  tab = open_tab("/?yard=night&secret=5")
-  play_and_join(tab)
+  tab = joined("/?yard=night&secret=5", twelves_skipping_hats)
   expect tab.texts(css(".seen")) == ["Caught first: 5. Last left: 3."]
   expect ring_shown(tab) == ring_repeating("^^^^^^^^^^^.", 36)
   tab.reload()
@@ -197,10 +165,9 @@ test "a ring that's nearly all hats catches the wrong rhymes that a few hats wou
 }
 
 test "a ring with few hats is kept if none with more would save fewer wrong rhymes" {
-  tab = open_tab("/?yard=night&secret=3")
-  play_and_join(tab)
+  tab = joined("/?yard=night&secret=3", twelves_skipping_hats)
   expect ring_shown(tab) == ring_repeating(".^", 34)
-  play_at(tab, 2, "12 beats, skipping hats")
+  answer_at(tab, 2, "12 beats, skipping hats")
   tab.click("To the end")
   expect tab.is_visible("You stood at 2, and outlasted 33 children.")
 }
@@ -208,23 +175,22 @@ test "a ring with few hats is kept if none with more would save fewer wrong rhym
 test "a weak clue can still leave one lucky rhyme" {
   set_time_limit(120s)
   tab = open_tab("/?yard=night&secret=4")
-  for label in ["Clear the ring", "Ada", "Gus in a hat", "Ben"] { tab.click(label) }
-  play_and_join(tab)
+  arrange(tab, ["Ada", "Gus in a hat", "Ben"])
+  play_ring(tab)
+  guess_and_join(tab, twelves_skipping_hats)
   expect tab.texts(css(".seen")) == ["Caught first: 1. Last left: 2."]
   expect ring_shown(tab) == ring_repeating("^^^.", 34)
   expect_ending(tab, 30, 129, 128)
 }
 
 test "the list of places says who wears a hat" {
-  tab = open_tab("/?yard=night&secret=5")
-  play_and_join(tab)
+  tab = joined("/?yard=night&secret=5", twelves_skipping_hats)
   expect tab.texts(css(".place option"))[11..14] == ["11, in a hat", "12", "13, in a hat"]
 }
 
 test "in every yard, the list of places tells all that the picture does" {
   set_time_limit(120s)
-  tab = open_tab("/?yard={each("school", "green", "fair", "night")}&secret={each(0..3)}")
-  for label in ["Play this ring", "Skip", "5 beats", "Join the big game"] { tab.click(label) }
+  tab = joined("/?yard={each("school", "green", "fair", "night")}&secret={each(0..3)}", ["5 beats"])
   ring = ring_shown(tab)
   listed = tab.texts(css(".place option"))
   expect listed.size == ring.size() + 1
@@ -237,8 +203,7 @@ test "in every yard, the list of places tells all that the picture does" {
 // is 93, and the padding and the arrow take 56.
 test "the list of places isn't cut short" {
   set_time_limit(120s)
-  tab = open_tab("/?yard=night&secret=5")
-  play_and_join(tab)
+  tab = joined("/?yard=night&secret=5", twelves_skipping_hats)
   for width in [320, 390, 1280] {
     tab.resize(width, 800)
     list = tab.bounding_box(css(".place select"))

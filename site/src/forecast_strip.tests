@@ -1,5 +1,5 @@
 import test_tabs { BrowserTab, css, open_tab }
-import ./helpers { arrange, open_count, play_ring }
+import ./helpers { arrange, click_each, guess_and_join, open_count, play_ring }
 
 with test_tabs
 
@@ -47,8 +47,7 @@ test "it says when there are too few children or no open rhymes, and the big gam
   tab.click("Cleo")
   tab.click("Cross out group")
   expect tab.texts(css(".forecast")) == ["Forecast: no rhyme is open on your slate."]
-  tab.click("5 beats")
-  tab.click("Join the big game")
+  guess_and_join(tab, ["5 beats"])
   expect tab.count(css(".forecast")) == 0
 }
 
@@ -96,7 +95,7 @@ test "a long list can be seen whole beside Lantern Night's slate" {
     }
   }
 
-  for name in ["Elsa", "Femi", "Hana in a hat", "Iris in a hat"] { tab.click(name) }
+  click_each(tab, ["Elsa", "Femi", "Hana in a hat", "Iris in a hat"])
   tab.focus("3 beats, reversing, crossed out")
   list = tab.bounding_box(css(".forecast ul"))
   expect tab.count(css(".forecast li")) >= 10 and list.y + list.height <= 800.0

@@ -2,8 +2,8 @@ import json
 import test_tabs { BrowserTab, css, open_tab, wait }
 import ./clue { glimpse }
 import ./helpers {
-  dropped, is_helped, key, miss_save, open_count, opened_with, play_ring, ring_of, ring_repeating,
-  ring_shown,
+  answer_at, click_each, dropped, guess_and_join, is_helped, joined, key, miss_save, open_count,
+  opened_with, pick_place, play_ring, ring_of, ring_repeating, ring_shown,
 }
 import ./rhyme { Rhyme }
 import ./yard { Yard }
@@ -12,10 +12,6 @@ with test_tabs
 
 const may_return = "Lantern Night will keep this game, and you can go back to it."
 const warned = "{may_return} The earlier game that it kept will be rubbed out."
-
-fn click_each(tab: BrowserTab, labels: [Str]) {
-  for label in labels { tab.click(label) }
-}
 
 fn expect_secret(tab: BrowserTab, number: Int) {
   tab.click("Share")
@@ -98,9 +94,9 @@ test "a link brings the kept game back from a won one, whose stars and ribbon st
   tab.visit("/?yard=school&secret=1")
   tab.click("Give it up")
   play_ring(tab)
-  click_each(tab, ["10 beats", "Join the big game"])
-  tab.type("Your place", "6")
-  click_each(tab, ["Play, naming 10 beats", "To the end"])
+  guess_and_join(tab, ["10 beats"])
+  answer_at(tab, 6, "10 beats")
+  tab.click("To the end")
   expect tab.count(css(".verdict .earned")) == 3 and tab.count(css(".verdict .ribbon")) == 1
 
   tab.visit("/?yard=school&secret=2")
@@ -113,17 +109,18 @@ test "a link brings the kept game back from a won one, whose stars and ribbon st
 test "a link doesn't lead round help to the ribbon, but starts a finished secret afresh" {
   link = "/?yard=school&secret=1"
   tab = open_tab(link)
-  click_each(tab, ["Play this ring", "Skip", "New secret", "Give it up"])
+  play_ring(tab)
+  click_each(tab, ["New secret", "Give it up"])
   tab.visit(link)
   expect tab.texts(css(".seen")) == ["Caught first: 5. Last left: 4."]
   expect tab.is_visible("1 ring left") and not tab.is_visible("Go back")
 
   tab.click("Mark it for me")
   expect open_count(tab) == 1
-  click_each(tab, ["10 beats", "Join the big game"])
+  guess_and_join(tab, ["10 beats"])
   expect tab.is_visible("25 children, one safe place")
-  tab.type("Your place", "6")
-  click_each(tab, ["Play, naming 10 beats", "To the end"])
+  answer_at(tab, 6, "10 beats")
+  tab.click("To the end")
   expect tab.count(css(".verdict .earned")) == 3 and tab.count(css(".ribbon, .yard-ribbon")) == 0
 
   tab.click("New secret")
@@ -133,19 +130,13 @@ test "a link doesn't lead round help to the ribbon, but starts a finished secret
 }
 
 test "a big game comes back with its ring, and with no place picked" {
-  tab = open_tab("/?yard=night&secret=5")
-  play_ring(tab)
-  click_each(tab, [
-    "8 beats",
-    "12 beats in the second verse",
-    "Hats are skipped",
-    "Join the big game",
-  ])
-  tab.type("Your place", "18")
+  guess = ["8 beats", "12 beats in the second verse", "Hats are skipped"]
+  tab = joined("/?yard=night&secret=5", guess)
+  pick_place(tab, 18)
   click_each(tab, ["New secret", "Give it up", "Go back"])
   expect ring_shown(tab) == ring_repeating("^^^^^^^^^^^.", 36) and tab.value("Your place") == ""
-  tab.type("Your place", "18")
-  click_each(tab, ["Play, naming 8 then 12 beats, skipping hats", "To the end"])
+  answer_at(tab, 18, "8 then 12 beats, skipping hats")
+  tab.click("To the end")
   expect tab.count(css(".verdict .earned")) == 2
 }
 
@@ -175,9 +166,9 @@ test "each yard keeps its own game, and never one that was answered" {
   expect not tab.is_visible("Go back")
   tab.visit("/?yard=school&secret=1")
   play_ring(tab)
-  click_each(tab, ["10 beats", "Join the big game"])
-  tab.type("Your place", "6")
-  click_each(tab, ["Play, naming 10 beats", "New secret"])
+  guess_and_join(tab, ["10 beats"])
+  answer_at(tab, 6, "10 beats")
+  tab.click("New secret")
   expect tab.is_visible("2 rings left") and not tab.is_visible("Go back")
   tab.click(css(".yard", text: "Lantern Night"))
   tab.click("Go back")
@@ -218,19 +209,13 @@ test "an answer to the question can't rub out a kept game that it didn't warn of
 }
 
 test "going back ends Undo and forgets the place, in every tab" {
-  one = open_tab("/?yard=school&secret=1")
-  click_each(one, ["Play this ring", "Skip", "5 beats", "Join the big game"])
+  one = joined("/?yard=school&secret=1", ["5 beats"])
   one.visit("/?yard=school&secret=2")
-  click_each(one, [
-    "Give it up",
-    "Play this ring",
-    "Skip",
-    "6 beats",
-    "Join the big game",
-    "3 beats, open",
-    "3 beats, crossed out",
-  ])
-  one.type("Your place", "3")
+  one.click("Give it up")
+  play_ring(one)
+  guess_and_join(one, ["6 beats"])
+  click_each(one, ["3 beats, open", "3 beats, crossed out"])
+  pick_place(one, 3)
   expect one.is_enabled("Undo")
   match each("here", "in another tab", "by a link") {
     "here" => one.click("Go back")

@@ -1,5 +1,5 @@
 import test_tabs { css, open_tab }
-import ./helpers { address_of }
+import ./helpers { address_of, play_ring }
 import ./rhyme { Rhyme }
 
 with test_tabs
@@ -13,8 +13,7 @@ test "the notebook checks each part of a guess against what was seen" {
     reverses: true,
   }))
 
-  tab.click("Play this ring")
-  tab.click("Skip")
+  play_ring(tab)
   tab.click("Hats are skipped")
   expect tab.count(css(".check")) == 0
 

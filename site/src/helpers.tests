@@ -1,4 +1,4 @@
-import test_tabs { BrowserTab, css, open_blank_tab }
+import test_tabs { BrowserTab, css, open_blank_tab, open_tab }
 import ./counting { Ring }
 import ./rhyme { Rhyme }
 import ./yard { SecretNumber, Yard, secret_numbers }
@@ -50,9 +50,35 @@ pub fn ring_repeating(picture: Str, size: Size) -> Ring {
   ring_of(picture.repeat(size).first_bytes(size))
 }
 
+pub fn click_each(tab: BrowserTab, labels: [Str]) {
+  for label in labels { tab.click(label) }
+}
+
 pub fn play_ring(tab: BrowserTab) {
   tab.click("Play this ring")
   tab.click("Skip")
+}
+
+// `guess` has the labels to click, such as "5 beats" and "Hats are skipped".
+pub fn guess_and_join(tab: BrowserTab, guess: [Str]) {
+  click_each(tab, guess)
+  tab.click("Join the big game")
+}
+
+// Opens a tab, plays the opening ring, guesses and joins the big game.
+pub fn joined(address: Str, guess: [Str]) -> BrowserTab {
+  tab = open_tab(address)
+  play_ring(tab)
+  guess_and_join(tab, guess)
+  tab
+}
+
+pub fn pick_place(tab: BrowserTab, place: Int) { tab.type("Your place", "{place}") }
+
+// Starts the big game's count. `naming` is the guess in words, which its button has to show.
+pub fn answer_at(tab: BrowserTab, place: Int, naming: Str) {
+  pick_place(tab, place)
+  tab.click("Play, naming {naming}")
 }
 
 // Reads how many rhymes the slate says are open, and checks that it draws as many.
@@ -72,7 +98,7 @@ pub fn miss_save(stale: BrowserTab, other: BrowserTab) {
 
 pub fn arrange(tab: BrowserTab, names: [Str]) {
   tab.click("Clear the ring")
-  for name in names { tab.click(name) }
+  click_each(tab, names)
 }
 
 // Reads whether the game is helped, which the bench and the slate have to agree on.

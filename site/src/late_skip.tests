@@ -1,6 +1,6 @@
 // A ring ends by itself just before the player presses Skip. These need Chromium's layout.
 import test_tabs { BoundingBox, BrowserTab, css, open_blank_tab, open_tab, wait }
-import ./helpers { is_helped, key }
+import ./helpers { is_helped, key, play_ring }
 
 with test_tabs
 
@@ -90,6 +90,8 @@ test "nor does a press that begins in that second and ends after it, by mouse or
 test "the rest of the bench works at once, and so does the next ring's Skip" {
   tab = open_tab("/?yard=night&secret=5")
   _ = watch_to_the_end(tab)
-  for label in ["Elsa", "Play this ring", "Skip", "Suggest a ring"] { tab.click(label) }
+  tab.click("Elsa")
+  play_ring(tab)
+  tab.click("Suggest a ring")
   expect tab.is_visible("3 rings left") and is_helped(tab)
 }

@@ -1,13 +1,8 @@
 // These measure the picture in Chromium, since the style sheet does the placing.
 import test_tabs { BoundingBox, BrowserTab, css, open_tab }
+import ./helpers { joined }
 
 with test_tabs
-
-fn joined(address: Str) -> BrowserTab {
-  tab = open_tab(address)
-  for label in ["Play this ring", "Skip", "3 beats", "Join the big game"] { tab.click(label) }
-  tab
-}
 
 // Returns the positions of each two boxes that overlap.
 fn overlaps(boxes: [BoundingBox]) -> List<(Int, Int)> {
@@ -23,7 +18,7 @@ fn overlaps(boxes: [BoundingBox]) -> List<(Int, Int)> {
 
 test "in a ring of 36 that's nearly all hats, no child covers another" {
   set_time_limit(120s)
-  tab = joined("/?yard=night&secret=5")
+  tab = joined("/?yard=night&secret=5", ["3 beats"])
   for pixels in [1280, 390] {
     tab.resize(pixels, 800)
     children = tab.bounding_boxes(css(".figure"))
@@ -54,7 +49,7 @@ fn expect_all_in_view(tab: BrowserTab, size: Int) {
 test "at every size, nobody is covered while waiting, during the count or at its end" {
   set_time_limit(120s)
   size = each(24..=36)
-  tab = joined("/?yard=school&secret={size - 24}")
+  tab = joined("/?yard=school&secret={size - 24}", ["3 beats"])
   tab.set_reduced_motion(true)
   expect_all_in_view(tab, size)
 

@@ -1,5 +1,5 @@
 import test_tabs { BrowserTab, css, open_tab }
-import ./helpers { dropped, is_helped, miss_save, open_count, play_ring }
+import ./helpers { click_each, dropped, is_helped, miss_save, open_count, play_ring }
 
 with test_tabs
 
@@ -48,9 +48,7 @@ test "Undo goes back one change at a time, past rings, guesses and presses that 
   tab = open_tab("/?yard=school&secret=1")
   tab.click("3 beats, open")
   play_ring(tab)
-  for label in ["Cross out group", "Cross out group", "5 beats", "4 beats, crossed out"] {
-    tab.click(label)
-  }
+  click_each(tab, ["Cross out group", "Cross out group", "5 beats", "4 beats, crossed out"])
 
   for left_open in [0, 9, 10] {
     tab.click("Undo")

@@ -1,5 +1,5 @@
 import test_tabs { css, open_tab, wait }
-import ./helpers { address_of }
+import ./helpers { address_of, play_ring }
 import ./rhyme { Rhyme }
 
 with test_tabs
@@ -42,8 +42,7 @@ test "a ring shows its first catch and its last child, with eyes shut in between
 test "the notebook draws the ring, and counts what's left" {
   tab = open_tab(address_of(:green, threes))
   expect tab.is_visible("3 rings left") and tab.is_visible("20 of 20 rhymes could be the secret.")
-  tab.click("Play this ring")
-  tab.click("Skip")
+  play_ring(tab)
   expect tab.attribute(css(".beads"), "aria-label") == "5 children, hats on 3"
   expect tab.texts(css(".beads .caught")) == ["3"] and tab.texts(css(".beads .left")) == ["4"]
   expect tab.texts(css(".beads .hatted")) == ["3"]
@@ -54,8 +53,7 @@ test "the notebook draws the ring, and counts what's left" {
 
 test "other children in the same hats make the same ring, which costs nothing" {
   tab = open_tab(address_of(:school, threes))
-  tab.click("Play this ring")
-  tab.click("Skip")
+  play_ring(tab)
   tab.click("Dev")
   tab.click("Elsa")
   tab.click("Watch again")
@@ -67,8 +65,7 @@ test "other children in the same hats make the same ring, which costs nothing" {
 test "a ring can't be played with two children, or once the rings are used up" {
   tab = open_tab(address_of(:school, threes))
   for name in ["Ada", "Ben"] {
-    tab.click("Play this ring")
-    tab.click("Skip")
+    play_ring(tab)
     tab.click(name)
   }
 

@@ -1,5 +1,5 @@
 import test_tabs { css, open_tab, wait }
-import ./helpers { address_of }
+import ./helpers { address_of, play_ring }
 
 with test_tabs
 
@@ -47,8 +47,7 @@ test "a rehearsal can be paused, wound on and played again" {
 
 test "a clue's ring can be rehearsed, even while another is being played" {
   tab = open_tab(address_of(:school, threes))
-  tab.click("Play this ring")
-  tab.click("Skip")
+  play_ring(tab)
   tab.click("4 beats")
   tab.click("Elsa")
   tab.click("Play this ring")

@@ -1,26 +1,13 @@
 import test_tabs { BrowserTab, css, open_tab, wait }
-import ./helpers { is_helped, key, open_count, opened_with, play_ring }
+import ./helpers {
+  answer_at, guess_and_join, is_helped, joined, key, open_count, opened_with, play_ring,
+}
 
 with test_tabs
 
 // The opening ring leaves only the secret, which is 10 beats, and place 6 of 25 is safe.
 const link = "/?yard=school&secret=1"
-
-fn join(tab: BrowserTab) {
-  tab.click("Tap to guess")
-  tab.click("10 beats, open")
-  tab.click("Join the big game")
-}
-
-fn stand_at(tab: BrowserTab, place: Str) {
-  tab.type("Your place", place)
-  tab.click("Play, naming 10 beats")
-}
-
-fn finish_at(tab: BrowserTab, place: Str) {
-  stand_at(tab, place)
-  tab.click("To the end")
-}
+const tens = ["Tap to guess", "10 beats, open"]
 
 // Returns the stars and the ribbons on the tabs.
 fn on_tabs(tab: BrowserTab) -> (Int, Int) {
@@ -32,10 +19,9 @@ fn in_verdict(tab: BrowserTab) -> (Int, Int) {
 }
 
 fn with_ribbon() -> BrowserTab {
-  tab = open_tab(link)
-  play_ring(tab)
-  join(tab)
-  finish_at(tab, "6")
+  tab = joined(link, tens)
+  answer_at(tab, 6, "10 beats")
+  tab.click("To the end")
   tab
 }
 
@@ -43,9 +29,9 @@ test "three stars without help earn the ribbon, and neither shows until the coun
   tab = open_tab(link)
   play_ring(tab)
   expect tab.texts(css(".seen")) == ["Caught first: 5. Last left: 4."]
-  join(tab)
+  guess_and_join(tab, tens)
   expect tab.is_visible("25 children, one safe place")
-  stand_at(tab, "6")
+  answer_at(tab, 6, "10 beats")
   wait(5s)
   expect on_tabs(tab) == (0, 0) and in_verdict(tab) == (0, 0)
   tab.click("To the end")
@@ -61,11 +47,11 @@ test "the ribbon outlasts a reload, a new secret, and a later game that's helped
   expect on_tabs(tab) == (3, 1)
 
   tab.visit(link)
-  (is_help_used, place, stars) = each((true, "6", 3), (false, "7", 2))
+  (is_help_used, place, stars) = each((true, 6, 3), (false, 7, 2))
   if is_help_used { tab.click("Check my slate") }
   play_ring(tab)
-  join(tab)
-  stand_at(tab, place)
+  guess_and_join(tab, tens)
+  answer_at(tab, place, "10 beats")
   expect on_tabs(tab) == (3, 1)
   tab.click("To the end")
   expect on_tabs(tab) == (3, 1) and in_verdict(tab) == (stars, 0)
@@ -82,9 +68,10 @@ test "help before the first ring, or after joining, leaves three stars and no ri
   }
 
   play_ring(tab)
-  join(tab)
+  guess_and_join(tab, tens)
   if late_help != "" { tab.click(late_help) }
-  finish_at(tab, "6")
+  answer_at(tab, 6, "10 beats")
+  tab.click("To the end")
   expect on_tabs(tab) == (3, 0) and in_verdict(tab) == (3, 0)
   expect tab.is_visible("This game was helped, so it earns no ribbon.")
 }
@@ -131,8 +118,9 @@ test "an older save of a finished game keeps its three stars, with no ribbon and
 test "an older game that has played a ring is helped" {
   tab = opened_with(after_ring)
   expect open_count(tab) == 10 and is_helped(tab) and tab.is_visible("1 ring left")
-  join(tab)
-  finish_at(tab, "6")
+  guess_and_join(tab, tens)
+  answer_at(tab, 6, "10 beats")
+  tab.click("To the end")
   expect on_tabs(tab) == (3, 0) and in_verdict(tab) == (3, 0)
 }
 
@@ -141,7 +129,8 @@ test "an older game with no ring played isn't, and goes on to earn the ribbon" {
   expect not is_helped(tab)
   play_ring(tab)
   tab.reload()
-  join(tab)
-  finish_at(tab, "6")
+  guess_and_join(tab, tens)
+  answer_at(tab, 6, "10 beats")
+  tab.click("To the end")
   expect on_tabs(tab) == (3, 1)
 }

@@ -1,5 +1,8 @@
 import test_tabs { BrowserTab, css, open_tab, wait }
-import ./helpers { key, miss_save, opened_with, play_ring, ring_repeating, ring_shown, shared_link }
+import ./helpers {
+  answer_at, click_each, guess_and_join, key, miss_save, opened_with, pick_place, play_ring,
+  ring_repeating, ring_shown, shared_link,
+}
 
 with test_tabs
 
@@ -59,8 +62,7 @@ fn expect_safe_at_24(tab: BrowserTab) {
 test "a big game that an earlier release joined keeps its ring, and is played out in it" {
   tab = opened_with(joined_earlier)
   expect ring_shown(tab) == ring_repeating(".^", 29) and tab.count(css(".toast")) == 0
-  tab.type("Your place", "24")
-  tab.click("Play, naming 12 beats, skipping hats")
+  answer_at(tab, 24, "12 beats, skipping hats")
   tab.click("To the end")
   tab.reload()
   expect_safe_at_24(tab)
@@ -277,11 +279,10 @@ test "a tab that missed a new secret doesn't answer it" {
   other = open_tab("/?yard=school&secret=0", browser: "other")
   for tab in [stale, other] {
     play_ring(tab)
-    tab.click("5 beats")
-    tab.click("Join the big game")
+    guess_and_join(tab, ["5 beats"])
   }
 
-  stale.type("Your place", "3")
+  pick_place(stale, 3)
   miss_save(stale, other)
   stale.click("Play, naming 5 beats")
   expect stale.stored(:local, key) == other.stored(:local, key)
@@ -291,11 +292,10 @@ test "a tab that missed a new secret doesn't answer it" {
 test "a tab that missed the answer shows the place that was really taken" {
   stale = open_tab("/?yard=school&secret=5")
   other = open_tab("/?yard=school&secret=5", browser: "other")
-  for (tab, place) in [(stale, "3"), (other, "5")] {
+  for (tab, place) in [(stale, 3), (other, 5)] {
     play_ring(tab)
-    tab.click("5 beats")
-    tab.click("Join the big game")
-    tab.type("Your place", place)
+    guess_and_join(tab, ["5 beats"])
+    pick_place(tab, place)
   }
 
   other.click("Play, naming 5 beats")
@@ -337,7 +337,7 @@ test "giving up one secret doesn't end the game that another tab began meanwhile
 test "a tab that missed a guess doesn't rub it out" {
   stale = open_tab("/?yard=fair&secret=5")
   other = open_tab("/?yard=fair&secret=5", browser: "other")
-  for label in ["5 beats", "The ring reverses"] { other.click(label) }
+  click_each(other, ["5 beats", "The ring reverses"])
   miss_save(stale, other)
   stale.click("Hats are skipped")
   expect stale.is_checked("The ring reverses") and not stale.is_checked("Hats are skipped")
@@ -351,12 +351,11 @@ test "a tab that missed a fresh start doesn't take a place in a ring that it nev
   other.click("Suggest a ring")
   for tab in [stale, other] {
     play_ring(tab)
-    tab.click("5 beats")
-    tab.click("Join the big game")
+    guess_and_join(tab, ["5 beats"])
   }
 
   expect stale.count(css(".player")) != other.count(css(".player"))
-  stale.type("Your place", "3")
+  pick_place(stale, 3)
   miss_save(stale, other)
   stale.click("Play, naming 5 beats")
   expect stale.stored(:local, key) == other.stored(:local, key)

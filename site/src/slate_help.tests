@@ -1,5 +1,5 @@
 import test_tabs { BrowserTab, css, open_tab, wait }
-import ./helpers { arrange, dropped, is_helped, key, miss_save, open_count, play_ring }
+import ./helpers { arrange, click_each, dropped, is_helped, key, miss_save, open_count, play_ring }
 
 with test_tabs
 
@@ -58,7 +58,7 @@ test "help doesn't count a ring while it's being shown for the first time" {
   expect numbers(tab).is_empty() and check(tab) == ["1", "0"]
   tab.click("Watch again")
   expect check(tab) == ["1", "0"]
-  for label in ["3 beats, reversing, open", "8 beats, open"] { tab.click(label) }
+  click_each(tab, ["3 beats, reversing, open", "8 beats, open"])
   expect tab.texts(css(".forecast")) == ["Forecast: no rhyme is open on your slate."]
 }
 
@@ -68,7 +68,7 @@ test "a check's numbers outlast a guess, but go for good at a mark or in another
   tab.click("5 beats")
   expect numbers(tab) == ["0", "0"]
   match each("mark", "other tab", "yard", "secret") {
-    "mark" => for label in ["3 beats, open", "Undo"] { tab.click(label) }
+    "mark" => click_each(tab, ["3 beats, open", "Undo"])
     "other tab" => open_tab("/").click("3 beats, open")
     "yard" => for title in ["Harvest Fair", "Schoolyard"] { tab.click(css(".yard", text: title)) }
     else => tab.click("New secret")
@@ -92,7 +92,7 @@ test "each kind of help makes just that game helped, and its secret starts unhel
 test "marks, Undo, rings, guesses and rehearsals are free" {
   tab = open_tab("/?yard=school&secret=1")
   play_ring(tab)
-  for label in ["3 beats, open", "Undo", "5 beats", "Rehearse it", "Done"] { tab.click(label) }
+  click_each(tab, ["3 beats, open", "Undo", "5 beats", "Rehearse it", "Done"])
   tab.reload()
   expect not is_helped(tab)
 }

@@ -1,5 +1,8 @@
 import test_tabs { BrowserTab, css, open_blank_tab, open_tab, wait }
-import ./helpers { arrange, is_helped, key, open_count, play_ring, ring_repeating, ring_shown }
+import ./helpers {
+  answer_at, arrange, click_each, guess_and_join, is_helped, key, open_count, play_ring,
+  ring_repeating, ring_shown,
+}
 import ./yard { Yard }
 
 with test_tabs
@@ -132,19 +135,15 @@ test "the answer fixes the slate, and the verdict says that the secret was cross
   tab = open_tab("/?yard=night&secret=5")
   play_ring(tab)
   tab.type("Hats", "Skipped")
-  for label in [
-    "Cross out group",
+  tab.click("Cross out group")
+  guess_and_join(tab, [
     "Tap to guess",
     "8 then 12 beats, skipping hats, crossed out",
     "Tap to mark",
-    "Join the big game",
-  ] {
-    tab.click(label)
-  }
+  ])
 
   expect ring_shown(tab) == ring_repeating("^^^^^^^^^^^.", 36)
-  tab.type("Your place", "18")
-  tab.click("Play, naming 8 then 12 beats, skipping hats")
+  answer_at(tab, 18, "8 then 12 beats, skipping hats")
   expect tab.count(css(".secret, .found, [aria-label$='the secret']")) == 0
   expect not tab.is_visible(had_crossed_out)
 
@@ -164,13 +163,12 @@ test "the answer fixes the slate, and the verdict says that the secret was cross
 test "marks and Undo work in the big game, and a secret that was left open is pointed out too" {
   tab = open_tab("/?yard=school&secret=1")
   play_ring(tab)
-  for label in ["10 beats, open", "5 beats", "Join the big game", "Undo", "3 beats, open"] {
-    tab.click(label)
-  }
+  tab.click("10 beats, open")
+  guess_and_join(tab, ["5 beats"])
+  click_each(tab, ["Undo", "3 beats, open"])
 
   expect open_count(tab) == 9 and tab.count(css(".secret")) == 0
-  tab.type("Your place", "1")
-  tab.click("Play, naming 5 beats")
+  answer_at(tab, 1, "5 beats")
   tab.click("Done")
   expect tab.is_visible("10 beats, open, the secret") and not tab.is_visible(had_crossed_out)
   expect tab.texts(css(".found")) == ["The secret, 10 beats, is circled. You had left it open."]

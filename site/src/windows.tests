@@ -1,6 +1,7 @@
 // What's in sight in windows of every shape, from 320 pixels each way. These need Chromium's
 // layout.
 import test_tabs { BoundingBox, BrowserTab, css, open_blank_tab, wait }
+import ./helpers { answer_at, click_each, guess_and_join, play_ring }
 
 with test_tabs
 
@@ -40,9 +41,7 @@ fn Screen.watch_ring(self) {
 
 fn Screen.watch_all_three(self) {
   @watch_ring()
-  for label in ["8 beats", "12 beats in the second verse", "Hats are skipped", "Rehearse it"] {
-    @tab.click(label)
-  }
+  click_each(@tab, ["8 beats", "12 beats in the second verse", "Hats are skipped", "Rehearse it"])
 
   @expect_ring_in_sight()
   wait(4s)
@@ -50,8 +49,7 @@ fn Screen.watch_all_three(self) {
 
   @tab.click("Join the big game")
   @expect_ring_in_sight()
-  @tab.type("Your place", "18")
-  @tab.click("Play, naming 8 then 12 beats, skipping hats")
+  answer_at(@tab, 18, "8 then 12 beats, skipping hats")
   expect @tab.is_visible("36 still standing")
   @expect_ring_in_sight()
   wait(4s)
@@ -97,7 +95,8 @@ test "in every shape of window, each way of starting a count brings it into sigh
   first = opened("night", (widths[each(0..widths.size)], 800))
   tab = first.tab
   first.leave_twelve_open()
-  for label in ["Play this ring", "Skip", "3 beats"] { tab.click(label) }
+  play_ring(tab)
+  tab.click("3 beats")
   for height in heights {
     screen = first.with_height(height)
     screen.start_from_the_slate("Watch again")
@@ -108,8 +107,7 @@ test "in every shape of window, each way of starting a count brings it into sigh
   }
 
   tab.click("Join the big game")
-  tab.type("Your place", "18")
-  tab.click("Play, naming 3 beats")
+  answer_at(tab, 18, "3 beats")
   for height in heights {
     tab.click("Done")
     first.with_height(height).start_from_the_slate("Watch again")
@@ -155,10 +153,11 @@ test "on a large phone on its side, the bench, Skip and the big game's controls 
   screen = opened(each("night", "fair", "green", "school"), (915, 412))
   tab = screen.tab
   screen.expect_in_reach(".bench")
-  for label in ["Elsa", "Play this ring"] { tab.click(label) }
+  click_each(tab, ["Elsa", "Play this ring"])
   expect tab.count(css(".standing")) == 6
   screen.expect_in_reach("#skip")
-  for label in ["Skip", "5 beats", "Join the big game"] { tab.click(label) }
+  tab.click("Skip")
+  guess_and_join(tab, ["5 beats"])
   screen.expect_in_reach(".place select")
   screen.expect_in_reach(".place + button")
 }
@@ -203,16 +202,13 @@ test "in every shape of window, whatever controls the ring has are a short scrol
   screen.expect_at_each_height(["#skip", ".forecast p"])
 
   // This guess has the longest name, which makes the controls as tall as they get.
-  for label in [
-    "Skip",
+  tab.click("Skip")
+  guess_and_join(tab, [
     "10 beats",
     "12 beats in the second verse",
     "Hats are skipped",
     "The ring reverses",
-    "Join the big game",
-  ] {
-    tab.click(label)
-  }
+  ])
 
   screen.expect_at_each_height([".controls"])
   tab.click("Rehearse it")

@@ -1,5 +1,5 @@
 import test_tabs { BrowserTab, css, open_tab, wait }
-import ./helpers { address_of, key, play_ring, shared_link }
+import ./helpers { address_of, answer_at, guess_and_join, key, pick_place, play_ring, shared_link }
 import ./rhyme { Rhyme }
 import ./yard { Yard }
 
@@ -10,8 +10,7 @@ const first_clue = "Caught first: 3. Last left: 4."
 
 fn with_one_clue() -> BrowserTab {
   tab = open_tab(address_of(:school, threes))
-  tab.click("Play this ring")
-  tab.click("Skip")
+  play_ring(tab)
   tab.click("3 beats")
   tab
 }
@@ -57,8 +56,7 @@ test "a new secret, or a link to one, asks before it ends a game that's under wa
 test "a yard's stars wait for the end of the count, and outlast the game" {
   tab = with_one_clue()
   tab.click("Join the big game")
-  tab.type("Your place", "3")
-  tab.click("Play, naming 3 beats")
+  answer_at(tab, 3, "3 beats")
   expect tab.count(css(".yard-stars .earned")) == 0
   tab.click("To the end")
   expect tab.count(css(".yard-stars .earned")) == 2
@@ -69,12 +67,10 @@ test "a yard's stars wait for the end of the count, and outlast the game" {
 test "a place that's picked in one yard isn't carried to another" {
   tab = with_one_clue()
   tab.click("Join the big game")
-  tab.type("Your place", "3")
+  pick_place(tab, 3)
   go_to(tab, "Village Green")
-  tab.click("Play this ring")
-  tab.click("Skip")
-  tab.click("3 beats")
-  tab.click("Join the big game")
+  play_ring(tab)
+  guess_and_join(tab, ["3 beats"])
   expect tab.value("Your place") == ""
 }
 
@@ -97,8 +93,7 @@ test "the game can be played with a bad link, a damaged save or no room to save"
   tab.store(:local, "counting-out-secret", `{"yard": "fair", "visits": [{"game": 7}]}`)
   tab.reload()
   tab.set_storage_full(true)
-  tab.click("Play this ring")
-  tab.click("Skip")
+  play_ring(tab)
   expect tab.count(css(".yard-fair")) == 1 and tab.is_visible("3 rings left")
 }
 
