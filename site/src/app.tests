@@ -1,5 +1,5 @@
 import test_tabs { css, open_tab, wait }
-import ./helpers { guess_and_join, play_ring }
+import ./helpers { friend_at, guess_and_join, play_ring, shared_link }
 
 with test_tabs
 
@@ -16,11 +16,10 @@ test "the rules open and close" {
 test "a copied link gives a friend the same secret, and none of the clues" {
   tab = open_tab("/?yard=night&secret=5")
   play_ring(tab)
-  tab.click("Share")
-  link = tab.copied() else panic("nothing was copied")
+  link = shared_link(tab)
   expect link.starts_with("http") and link.ends_with("/?yard=night&secret=5")
 
-  friend = open_tab("/?{link.cut('?').1 else ""}", browser: "friend")
+  friend = friend_at(link)
   expect friend.count(css(".seen")) == 0
   play_ring(friend)
   expect friend.texts(css(".seen")) == tab.texts(css(".seen"))

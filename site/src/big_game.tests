@@ -1,13 +1,11 @@
 import test_tabs { BrowserTab, css, open_tab, wait }
 import ./helpers {
   address_of, answer_at, arrange, click_each, guess_and_join, joined, order_by_queue, pick_place,
-  play_ring, ring_repeating, ring_shown,
+  play_ring, ring_repeating, ring_shown, threes,
 }
 import ./rhyme { Rhyme }
 
 with test_tabs
-
-const threes = Rhyme { first: 3, second: 3 }
 
 // Josephus's recurrence gives the safe place for a plain rhyme, counting from 1.
 fn josephus(size: Int, beats: Int) -> Int {

@@ -1,4 +1,4 @@
-import ./helpers { order_by_queue, ring_of }
+import ./helpers { order_by_queue, ring_of, threes }
 
 // Returns the places in the order that they're caught, and then the one that's left, counting from
 // 1 as a player does.
@@ -6,8 +6,6 @@ fn order(ring: Ring, rhyme: Rhyme) -> List<Int> {
   count = count_out(ring, rhyme)
   count.turns.map(turn => turn.caught() + 1) + [count.last_left + 1]
 }
-
-const threes = Rhyme { first: 3, second: 3 }
 
 test "a plain rhyme gives Josephus's answers" {
   expect order(ring_of("......."), threes) == [3, 6, 2, 7, 5, 1, 4]

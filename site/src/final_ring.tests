@@ -1,8 +1,7 @@
 import ./clue { Clue, glimpse, survivors }
-import ./helpers { order_by_queue, ring_of, ring_repeating }
+import ./helpers { order_by_queue, ring_of, ring_repeating, threes }
 import ./yard { Yard }
 
-const threes = Rhyme { first: 3, second: 3 }
 const fours = Rhyme { first: 4, second: 4 }
 const fives = Rhyme { first: 5, second: 5 }
 

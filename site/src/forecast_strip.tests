@@ -1,5 +1,5 @@
 import test_tabs { BrowserTab, css, open_tab }
-import ./helpers { arrange, click_each, guess_and_join, open_count, play_ring }
+import ./helpers { arrange, click_each, guess_and_join, leave_twelve_open, open_count, play_ring }
 
 with test_tabs
 
@@ -88,13 +88,7 @@ test "at 1280 by 800, the ring, the bench and the forecast's numbers are all in 
 test "a long list can be seen whole beside Lantern Night's slate" {
   tab = open_tab("/?yard=night&secret=5")
   tab.resize(1280, 800)
-  tab.click("Cross out group")
-  for first in 3..=8 {
-    for second in 11..=12 {
-      tab.click("{first} then {second} beats, reversing, crossed out")
-    }
-  }
-
+  leave_twelve_open(tab)
   click_each(tab, ["Elsa", "Femi", "Hana in a hat", "Iris in a hat"])
   tab.focus("3 beats, reversing, crossed out")
   list = tab.bounding_box(css(".forecast ul"))

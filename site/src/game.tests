@@ -1,6 +1,5 @@
-import ./helpers { number_of, order_by_queue, ring_of, ring_repeating }
+import ./helpers { number_of, order_by_queue, ring_of, ring_repeating, threes }
 
-const threes = Rhyme { first: 3, second: 3 }
 const nines = Rhyme { first: 9, second: 9 }
 
 fn game_after(pictures: [Str]) -> Game {

@@ -2,8 +2,9 @@ import json
 import test_tabs { BrowserTab, css, open_tab, wait }
 import ./clue { glimpse }
 import ./helpers {
-  answer_at, click_each, dropped, guess_and_join, is_helped, joined, key, miss_save, open_count,
-  opened_with, pick_place, play_ring, ring_of, ring_repeating, ring_shown,
+  answer_at, click_each, dropped, go_to_yard, guess_and_join, is_helped, joined, key, miss_save,
+  night_lost, open_count, opened_with, pick_place, play_ring, ring_of, ring_repeating, ring_shown,
+  save_in, shared_link,
 }
 import ./rhyme { Rhyme }
 import ./yard { Yard }
@@ -14,8 +15,7 @@ const may_return = "Lantern Night will keep this game, and you can go back to it
 const warned = "{may_return} The earlier game that it kept will be rubbed out."
 
 fn expect_secret(tab: BrowserTab, number: Int) {
-  tab.click("Share")
-  expect tab.copied()?.ends_with("&secret={number}") == true
+  expect shared_link(tab).ends_with("&secret={number}")
 }
 
 fn expect_helped_5(tab: BrowserTab) {
@@ -80,7 +80,7 @@ test "two games that are under way change places, each with its own marks and he
 
 test "a link to the kept game's secret brings that game back, and asks nothing" {
   tab = with_two_games()
-  tab.click(css(".yard", text: "Schoolyard"))
+  go_to_yard(tab, "Schoolyard")
   tab.visit("/?yard=night&secret=5")
   expect not tab.is_visible("Give it up") and tab.count(css(".yard-night")) == 1
   expect_helped_5(tab)
@@ -162,7 +162,7 @@ test "the question warns of an earlier kept game, which only a game that's under
 
 test "each yard keeps its own game, and never one that was answered" {
   tab = with_two_games()
-  tab.click(css(".yard", text: "Harvest Fair"))
+  go_to_yard(tab, "Harvest Fair")
   expect not tab.is_visible("Go back")
   tab.visit("/?yard=school&secret=1")
   play_ring(tab)
@@ -170,7 +170,7 @@ test "each yard keeps its own game, and never one that was answered" {
   answer_at(tab, 6, "10 beats")
   tab.click("New secret")
   expect tab.is_visible("2 rings left") and not tab.is_visible("Go back")
-  tab.click(css(".yard", text: "Lantern Night"))
+  go_to_yard(tab, "Lantern Night")
   tab.click("Go back")
   expect_helped_5(tab)
 }
@@ -321,10 +321,9 @@ const kept_lost = "The game that Lantern Night kept couldn't be read, so you can
 
 // Gives the kept game at secret 5 six rings.
 fn with_six_rings(tab: BrowserTab) -> Text {
-  save = tab.stored(:local, key) else panic("nothing was saved")
   five_more = ["...", "^..", ".^.", "..^", "...."].map(picture => json.encode(ring_of(picture)))
   start = `"number":5,"rings":[`
-  save.replace(start, "{start}{five_more.join(",")},")
+  save_in(tab).replace(start, "{start}{five_more.join(",")},")
 }
 
 test "a damaged kept game is dropped, with a notice that stays until it's dismissed" {
@@ -346,9 +345,7 @@ test "a damaged kept game is dropped, with a notice that stays until it's dismis
 
 test "if both of a yard's games are damaged, the notice says so of each" {
   tab = opened_with(with_six_rings(with_two_games()).replace(`"number":77`, `"number":-1`))
-  expect tab.is_visible(
-    "Your saved game in Lantern Night couldn't be read, so that yard starts afresh. {kept_lost}"
-  )
+  expect tab.is_visible("{night_lost} {kept_lost}")
   expect tab.is_visible("5 rings left") and not tab.is_visible("Go back")
 }
 
@@ -368,6 +365,6 @@ test "at 1280 by 800, Go back moves nothing else as it comes and goes" {
   tab.resize(1280, 800)
   parts = css(".yards, .tools button:nth-last-child(-n+3), #stage")
   before = tab.bounding_boxes(parts)
-  tab.click(css(".yard", text: "Harvest Fair"))
+  go_to_yard(tab, "Harvest Fair")
   expect before.size == 5 and tab.bounding_boxes(parts) == before
 }

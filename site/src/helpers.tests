@@ -3,6 +3,8 @@ import ./counting { Ring }
 import ./rhyme { Rhyme }
 import ./yard { SecretNumber, Yard, secret_numbers }
 
+pub const threes = Rhyme { first: 3, second: 3 }
+
 // In a picture such as "..^.", each ^ is a child in a hat.
 pub fn ring_of(picture: Str) -> Ring { Ring { hats: picture.bytes.map(mark => mark == '^') } }
 
@@ -54,9 +56,16 @@ pub fn click_each(tab: BrowserTab, labels: [Str]) {
   for label in labels { tab.click(label) }
 }
 
+pub fn go_to_yard(tab: BrowserTab, title: Str) { tab.click(css(".yard", text: title)) }
+
 pub fn play_ring(tab: BrowserTab) {
   tab.click("Play this ring")
   tab.click("Skip")
+}
+
+pub fn arrange(tab: BrowserTab, names: [Str]) {
+  tab.click("Clear the ring")
+  click_each(tab, names)
 }
 
 // `guess` has the labels to click, such as "5 beats" and "Hats are skipped".
@@ -81,24 +90,21 @@ pub fn answer_at(tab: BrowserTab, place: Int, naming: Str) {
   tab.click("Play, naming {naming}")
 }
 
+// At Lantern Night this gives the forecast a list, which makes the stage as tall as it gets.
+pub fn leave_twelve_open(tab: BrowserTab) {
+  tab.click("Cross out group")
+  for first in 3..=8 {
+    for second in 11..=12 {
+      tab.click("{first} then {second} beats, reversing, crossed out")
+    }
+  }
+}
+
 // Reads how many rhymes the slate says are open, and checks that it draws as many.
 pub fn open_count(tab: BrowserTab) -> Int {
   said = tab.texts(css(".open-count strong"))[0].to_int() else panic("the slate has no count")
   expect tab.count(css(".rhyme:not(.crossed-out)")) == said
   said
-}
-
-pub const key = "counting-out-secret"
-pub const dropped = "That wasn't done, because another tab had changed this game."
-
-// A tab that's frozen, or in the back/forward cache, misses another tab's saves like this.
-pub fn miss_save(stale: BrowserTab, other: BrowserTab) {
-  stale.store(:local, key, other.stored(:local, key), is_heard: false)
-}
-
-pub fn arrange(tab: BrowserTab, names: [Str]) {
-  tab.click("Clear the ring")
-  click_each(tab, names)
 }
 
 // Reads whether the game is helped, which the bench and the slate have to agree on.
@@ -109,6 +115,14 @@ pub fn is_helped(tab: BrowserTab) -> Bool {
   is_said
 }
 
+pub const key = "counting-out-secret"
+pub const dropped = "That wasn't done, because another tab had changed this game."
+
+pub const night_lost =
+  "Your saved game in Lantern Night couldn't be read, so that yard starts afresh."
+
+pub fn save_in(tab: BrowserTab) -> Text { tab.stored(:local, key) else panic("nothing was saved") }
+
 pub fn opened_with(save: Str) -> BrowserTab {
   tab = open_blank_tab()
   tab.store(:local, key, save)
@@ -116,7 +130,23 @@ pub fn opened_with(save: Str) -> BrowserTab {
   tab
 }
 
+// Opens two tabs that don't hear of each other's saves, until miss_save passes one on.
+pub fn apart(address: Str, other_address: Str? = none) -> (BrowserTab, BrowserTab) {
+  (open_tab(address), open_tab(other_address else address, browser: "other"))
+}
+
+// A tab that's frozen, or in the back/forward cache, misses another tab's saves like this.
+pub fn miss_save(stale: BrowserTab, other: BrowserTab) {
+  stale.store(:local, key, other.stored(:local, key), is_heard: false)
+}
+
 pub fn shared_link(tab: BrowserTab) -> Text {
   tab.click("Share")
   tab.copied() else panic("nothing was copied")
+}
+
+// Opens a shared link in a browser that has nothing saved.
+pub fn friend_at(link: Str) -> BrowserTab {
+  query = link.cut('?').1 else panic("the link has no secret")
+  open_tab("/?{query}", browser: "friend")
 }

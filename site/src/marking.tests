@@ -1,5 +1,7 @@
 import test_tabs { BrowserTab, css, open_tab }
-import ./helpers { click_each, dropped, is_helped, miss_save, open_count, play_ring }
+import ./helpers {
+  apart, click_each, dropped, go_to_yard, is_helped, miss_save, open_count, play_ring,
+}
 
 with test_tabs
 
@@ -22,7 +24,7 @@ test "groups are crossed out and reopened, Undo takes back one, and a reload kee
   tab.reload()
   expect open_count(tab) == 180 and tab.is_disabled("Undo") and tab.is_visible("5 rings left")
   expect tab.is_visible("400 of 400 rhymes could be the secret.") and not is_helped(tab)
-  tab.click(css(".yard", text: "Harvest Fair"))
+  go_to_yard(tab, "Harvest Fair")
   expect open_count(tab) == 40
 }
 
@@ -33,7 +35,7 @@ test "a group has only the choices that its yard offers, and none is carried to 
   for (title, choices, size) in [
     ("Harvest Fair", 3, 40), ("Village Green", 2, 20), ("Schoolyard", 1, 10),
   ] {
-    tab.click(css(".yard", text: title))
+    go_to_yard(tab, title)
     expect tab.count(css(".group select")) == choices
     expect tab.texts(css(".group-size")) == ["{size} rhymes"]
   }
@@ -61,9 +63,9 @@ test "Undo goes back one change at a time, past rings, guesses and presses that 
 test "Undo's history ends at a change of yard or secret" {
   tab = open_tab("/?yard=school&secret=1")
   tab.click("3 beats, open")
-  tab.click(css(".yard", text: "Village Green"))
+  go_to_yard(tab, "Village Green")
   expect tab.is_disabled("Undo")
-  tab.click(css(".yard", text: "Schoolyard"))
+  go_to_yard(tab, "Schoolyard")
   expect tab.is_disabled("Undo") and open_count(tab) == 9
 
   // The new secret's slate looks just like this one.
@@ -83,12 +85,8 @@ test "another tab follows a mark, which ends its history, though a guess doesn't
   expect open_count(one) == 9 and one.is_disabled("Undo")
 }
 
-fn apart() -> (BrowserTab, BrowserTab) {
-  (open_tab("/?yard=school&secret=1"), open_tab("/?yard=school&secret=1", browser: "other"))
-}
-
 test "a tab that missed a mark has its own change dropped, and is told" {
-  (stale, other) = apart()
+  (stale, other) = apart("/?yard=school&secret=1")
   stale.click("9 beats, open")
   other.click("3 beats, open")
   miss_save(stale, other)
@@ -98,7 +96,7 @@ test "a tab that missed a mark has its own change dropped, and is told" {
 }
 
 test "an Undo that's dropped for a missed guess can be tried again" {
-  (stale, other) = apart()
+  (stale, other) = apart("/?yard=school&secret=1")
   for tab in [stale, other] { tab.click("3 beats, open") }
   other.click("5 beats")
   miss_save(stale, other)

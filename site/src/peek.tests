@@ -1,12 +1,9 @@
 import test_tabs { css, open_tab, wait }
-import ./helpers { address_of, play_ring }
-import ./rhyme { Rhyme }
+import ./helpers { address_of, play_ring, threes }
 
 with test_tabs
 
 // The page opens with Ada, Ben, Gus in a hat, Cleo and Dev. Threes catch them as 3, 1, 5, 2.
-const threes = Rhyme { first: 3, second: 3 }
-
 test "a ring shows its first catch and its last child, with eyes shut in between" {
   tab = open_tab(address_of(:school, threes))
   tab.click("Play this ring")

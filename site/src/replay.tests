@@ -1,9 +1,8 @@
 import test_tabs { css, open_tab, wait }
-import ./helpers { address_of, play_ring }
+import ./helpers { address_of, play_ring, threes }
 
 with test_tabs
 
-const threes = Rhyme { first: 3, second: 3 }
 const under_arch = `.standing[style*="--angle: 0deg"] .bib`
 
 test "a rehearsal counts out the guess and not the secret, and costs no ring" {

@@ -1,6 +1,6 @@
 import test_tabs { BrowserTab, css, open_tab, wait }
 import ./helpers {
-  answer_at, guess_and_join, is_helped, joined, key, open_count, opened_with, play_ring,
+  answer_at, guess_and_join, is_helped, joined, key, open_count, opened_with, play_ring, save_in,
 }
 
 with test_tabs
@@ -80,8 +80,7 @@ test "a damaged slate costs its game, with a notice, but not an earlier ribbon" 
   tab = with_ribbon()
   tab.click("New secret")
   tab.click("3 beats, open")
-  save = tab.stored(:local, key) else panic("nothing was saved")
-  tab.store(:local, key, save.replace(`"second":3`, `"second":4`))
+  tab.store(:local, key, save_in(tab).replace(`"second":3`, `"second":4`))
   tab.reload()
   expect tab.is_visible(
     "Your saved game in Schoolyard couldn't be read, so that yard starts afresh."

@@ -1,7 +1,7 @@
 // The same player sits down to two secrets that give the same clues, and has to see the same page.
 import json
 import test_tabs { BrowserTab, css, open_tab, wait }
-import ./helpers { number_of }
+import ./helpers { number_of, save_in }
 import ./lineup { Child }
 import ./progress { Progress }
 import ./rhyme { Beats }
@@ -84,7 +84,7 @@ fn watch(tab: BrowserTab, steps: [Step]) -> List<Text> {
 fn compare_with_rival(yard: Yard, number: SecretNumber, steps: [Step]) {
   ours = open_tab("/?yard={yard.name}&secret={number}", browser: "ours")
   seen = watch(ours, steps)
-  save = json.decode<Progress>(ours.stored(:local, "counting-out-secret") else panic("no save"))
+  save = json.decode<Progress>(save_in(ours))
   rivals = save.visit(yard, number).game.survivors().filter(theory => theory != yard.secret(number))
   rival = number_of(yard, rivals.last() else panic("the steps left no other secret"))
   seen_by_rival = watch(open_tab("/?yard={yard.name}&secret={rival}", browser: "theirs"), steps)

@@ -1,7 +1,7 @@
 import test_tabs { BrowserTab, css, open_tab, wait }
 import ./helpers {
-  answer_at, click_each, guess_and_join, key, miss_save, opened_with, pick_place, play_ring,
-  ring_repeating, ring_shown, shared_link,
+  answer_at, apart, click_each, dropped, go_to_yard, guess_and_join, key, miss_save, night_lost,
+  opened_with, pick_place, play_ring, ring_repeating, ring_shown, save_in, shared_link,
 }
 
 with test_tabs
@@ -34,7 +34,7 @@ test "a save from the first release still loads" {
   tab = opened_with(first_release)
   expect yard_labels(tab) == ["2 of 3 stars", "0 of 3 stars", "0 of 3 stars", "1 of 3 stars"]
   expect tab.texts(css(".seen")) == ["Caught first: 1. Last left: 4."]
-  tab.click(css(".yard", text: "Lantern Night"))
+  go_to_yard(tab, "Lantern Night")
   expect tab.count(css(".standing, .seated:has(.figure)")) == 29
 }
 
@@ -124,13 +124,12 @@ test "one game that can't be read doesn't cost the other yards, or its own yard'
   expect yard_labels(tab) == ["2 of 3 stars", "0 of 3 stars", "0 of 3 stars", "3 of 3 stars"]
   expect tab.texts(css(".seen")) == ["Caught first: 1. Last left: 4."]
 
-  tab.click(css(".yard", text: "Lantern Night"))
+  go_to_yard(tab, "Lantern Night")
   tab.reload()
   expect yard_labels(tab) == ["2 of 3 stars", "0 of 3 stars", "0 of 3 stars", "3 of 3 stars"]
   expect tab.is_visible("5 rings left")
 }
 
-const night_lost = "Your saved game in Lantern Night couldn't be read, so that yard starts afresh."
 const all_lost = "Your saved games couldn't be read, so every yard starts afresh."
 
 test "a notice names the yard that lost its game, and doesn't return once it's dismissed" {
@@ -140,7 +139,7 @@ test "a notice names the yard that lost its game, and doesn't return once it's d
   tab.reload()
   expect tab.count(css(".toast")) == 0
   expect yard_labels(tab) == ["2 of 3 stars", "0 of 3 stars", "0 of 3 stars", "0 of 3 stars"]
-  tab.click(css(".yard", text: "Schoolyard"))
+  go_to_yard(tab, "Schoolyard")
   expect tab.is_visible("You guessed 5 beats.")
 }
 
@@ -186,7 +185,7 @@ test "whatever the damage, the player is told until they dismiss it, in every ta
   match each("wait", "play", "move on") {
     "wait" => wait(1h)
     "play" => tab.click("5 beats")
-    else => tab.click(css(".yard", text: "Harvest Fair"))
+    else => go_to_yard(tab, "Harvest Fair")
   }
 
   expect tab.is_visible(notice)
@@ -224,7 +223,7 @@ test "a tab that missed the damage doesn't save over it without a word" {
   (damaged, notice, _) = damaged_saves()[each(0, 5)]
   tab = open_tab("/")
   tab.store(:local, key, damaged, is_heard: false)
-  tab.click(css(".yard", text: "Harvest Fair"))
+  go_to_yard(tab, "Harvest Fair")
   expect tab.is_visible(notice)
 }
 
@@ -233,7 +232,7 @@ test "a notice can be dismissed when there's no room to save" {
   tab = opened_with(damaged)
   tab.set_storage_full(true)
   tab.click("OK")
-  tab.click(css(".yard", text: "Harvest Fair"))
+  go_to_yard(tab, "Harvest Fair")
   play_ring(tab)
   expect not tab.is_visible(notice) and tab.is_visible("3 rings left")
 }
@@ -251,8 +250,7 @@ test "there's no notice if no game was lost" {
 }
 
 test "a tab that missed the last ring being spent doesn't show one more" {
-  stale = open_tab("/?yard=school&secret=5")
-  other = open_tab("/?yard=school&secret=5", browser: "other")
+  (stale, other) = apart("/?yard=school&secret=5")
   for name in ["Elsa", "Femi"] {
     other.click(name)
     play_ring(other)
@@ -266,8 +264,7 @@ test "a tab that missed the last ring being spent doesn't show one more" {
 }
 
 test "a tab that missed a new secret doesn't spend its rings" {
-  stale = open_tab("/?yard=school&secret=5")
-  other = open_tab("/?yard=school&secret=0", browser: "other")
+  (stale, other) = apart("/?yard=school&secret=5", other_address: "/?yard=school&secret=0")
   miss_save(stale, other)
   stale.click("Play this ring")
   wait(7s)
@@ -275,8 +272,7 @@ test "a tab that missed a new secret doesn't spend its rings" {
 }
 
 test "a tab that missed a new secret doesn't answer it" {
-  stale = open_tab("/?yard=school&secret=5")
-  other = open_tab("/?yard=school&secret=0", browser: "other")
+  (stale, other) = apart("/?yard=school&secret=5", other_address: "/?yard=school&secret=0")
   for tab in [stale, other] {
     play_ring(tab)
     guess_and_join(tab, ["5 beats"])
@@ -290,8 +286,7 @@ test "a tab that missed a new secret doesn't answer it" {
 }
 
 test "a tab that missed the answer shows the place that was really taken" {
-  stale = open_tab("/?yard=school&secret=5")
-  other = open_tab("/?yard=school&secret=5", browser: "other")
+  (stale, other) = apart("/?yard=school&secret=5")
   for (tab, place) in [(stale, 3), (other, 5)] {
     play_ring(tab)
     guess_and_join(tab, ["5 beats"])
@@ -308,14 +303,13 @@ test "a tab that missed the answer shows the place that was really taken" {
 }
 
 test "a tab that missed a ring being played doesn't end that game without asking" {
-  stale = open_tab("/?yard=school&secret=5")
-  other = open_tab("/?yard=school&secret=5", browser: "other")
+  (stale, other) = apart("/?yard=school&secret=5")
   play_ring(other)
   miss_save(stale, other)
   stale.click("New secret")
   expect stale.stored(:local, key) == other.stored(:local, key)
   expect stale.is_visible("1 ring left")
-  expect stale.is_visible("That wasn't done, because another tab had changed this game.")
+  expect stale.is_visible(dropped)
 
   stale.click("New secret")
   stale.click("Give it up")
@@ -335,8 +329,7 @@ test "giving up one secret doesn't end the game that another tab began meanwhile
 }
 
 test "a tab that missed a guess doesn't rub it out" {
-  stale = open_tab("/?yard=fair&secret=5")
-  other = open_tab("/?yard=fair&secret=5", browser: "other")
+  (stale, other) = apart("/?yard=fair&secret=5")
   click_each(other, ["5 beats", "The ring reverses"])
   miss_save(stale, other)
   stale.click("Hats are skipped")
@@ -346,8 +339,7 @@ test "a tab that missed a guess doesn't rub it out" {
 
 // This is the same secret in both, begun again with another ring, so the final rings differ.
 test "a tab that missed a fresh start doesn't take a place in a ring that it never showed" {
-  stale = open_tab("/?yard=night&secret=5")
-  other = open_tab("/?yard=night&secret=5", browser: "other")
+  (stale, other) = apart("/?yard=night&secret=5")
   other.click("Suggest a ring")
   for tab in [stale, other] {
     play_ring(tab)
@@ -363,9 +355,8 @@ test "a tab that missed a fresh start doesn't take a place in a ring that it nev
 }
 
 test "a tab that missed a change of yard shows the ring that it spends" {
-  stale = open_tab("/?yard=school&secret=5")
-  other = open_tab("/?yard=school&secret=5", browser: "other")
-  other.click(css(".yard", text: "Harvest Fair"))
+  (stale, other) = apart("/?yard=school&secret=5")
+  go_to_yard(other, "Harvest Fair")
   miss_save(stale, other)
   stale.click("Play this ring")
   wait(2s)
@@ -384,7 +375,7 @@ test "three kinds of loss share one notice, which one OK ends for good" {
     play_ring(tab)
   }
 
-  damaged = (tab.stored(:local, key) else panic("nothing was saved"))
+  damaged = save_in(tab)
     .replace(`"school","number":1`, `"school","number":-1`)
     .replace(`"green","number":1`, `"green","number":-1`)
     .replace(`"fair","number":2`, `"fair","number":1`)
@@ -406,10 +397,10 @@ test "three kinds of loss share one notice, which one OK ends for good" {
 
   expect tab.texts(css(".seen")) == ["Caught first: 2. Last left: 4."]
   expect not tab.is_visible("Go back")
-  tab.click(css(".yard", text: "Village Green"))
+  go_to_yard(tab, "Village Green")
   expect tab.texts(css(".seen")) == ["Caught first: 3. Last left: 1."]
   expect not tab.is_visible("Go back")
-  tab.click(css(".yard", text: "Schoolyard"))
+  go_to_yard(tab, "Schoolyard")
   expect tab.is_visible("2 rings left") and not tab.is_visible("Go back")
 }
 

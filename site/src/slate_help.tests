@@ -1,5 +1,7 @@
 import test_tabs { BrowserTab, css, open_tab, wait }
-import ./helpers { arrange, click_each, dropped, is_helped, key, miss_save, open_count, play_ring }
+import ./helpers {
+  apart, arrange, click_each, dropped, go_to_yard, is_helped, key, miss_save, open_count, play_ring,
+}
 
 with test_tabs
 
@@ -70,7 +72,7 @@ test "a check's numbers outlast a guess, but go for good at a mark or in another
   match each("mark", "other tab", "yard", "secret") {
     "mark" => click_each(tab, ["3 beats, open", "Undo"])
     "other tab" => open_tab("/").click("3 beats, open")
-    "yard" => for title in ["Harvest Fair", "Schoolyard"] { tab.click(css(".yard", text: title)) }
+    "yard" => for title in ["Harvest Fair", "Schoolyard"] { go_to_yard(tab, title) }
     else => tab.click("New secret")
   }
 
@@ -82,7 +84,7 @@ test "each kind of help makes just that game helped, and its secret starts unhel
   tab.click(kinds_of_help[each(0..3)])
   tab.reload()
   expect is_helped(tab) and not is_helped(open_tab("/?yard=school&secret=1", browser: "friend"))
-  tab.click(css(".yard", text: "Harvest Fair"))
+  go_to_yard(tab, "Harvest Fair")
   expect not is_helped(tab)
   tab.visit("/?yard=school&secret=2")
   tab.visit("/?yard=school&secret=1")
@@ -98,8 +100,7 @@ test "marks, Undo, rings, guesses and rehearsals are free" {
 }
 
 test "a tab that missed a mark gets no help, and doesn't pay for any" {
-  stale = open_tab("/?yard=school&secret=1")
-  other = open_tab("/?yard=school&secret=1", browser: "other")
+  (stale, other) = apart("/?yard=school&secret=1")
   other.click("3 beats, open")
   miss_save(stale, other)
   ring = stale.texts(css("#stage .bib"))
@@ -110,8 +111,7 @@ test "a tab that missed a mark gets no help, and doesn't pay for any" {
 }
 
 test "a tab that missed help can't save over it" {
-  stale = open_tab("/?yard=school&secret=1")
-  other = open_tab("/?yard=school&secret=1", browser: "other")
+  (stale, other) = apart("/?yard=school&secret=1")
   other.click("Suggest a ring")
   miss_save(stale, other)
   stale.click("3 beats, open")
@@ -119,9 +119,8 @@ test "a tab that missed help can't save over it" {
 }
 
 test "a tab that missed only a change of yard is shown the check that it pays for" {
-  stale = open_tab("/?yard=school&secret=1")
-  other = open_tab("/?yard=school&secret=1", browser: "other")
-  other.click(css(".yard", text: "Harvest Fair"))
+  (stale, other) = apart("/?yard=school&secret=1")
+  go_to_yard(other, "Harvest Fair")
   miss_save(stale, other)
   expect check(stale) == ["0", "0"] and is_helped(stale)
 }

@@ -1,7 +1,7 @@
 import test_tabs { BrowserTab, css, open_blank_tab, open_tab, wait }
 import ./helpers {
-  answer_at, arrange, click_each, guess_and_join, is_helped, key, open_count, play_ring,
-  ring_repeating, ring_shown,
+  answer_at, arrange, click_each, friend_at, go_to_yard, guess_and_join, is_helped, key, open_count,
+  play_ring, ring_repeating, ring_shown, shared_link,
 }
 import ./yard { Yard }
 
@@ -22,15 +22,13 @@ test "a rhyme is crossed out and reopened, and each yard's marks are saved" {
   tab.click("8 beats, reversing, open")
   tab.click("3 beats, open")
   tab.click("3 beats, crossed out")
-  tab.click(css(".yard", text: "Village Green"))
+  go_to_yard(tab, "Village Green")
   expect open_count(tab) == 20
   tab.reload()
-  tab.click(css(".yard", text: "Harvest Fair"))
+  go_to_yard(tab, "Harvest Fair")
   expect open_count(tab) == 39 and tab.is_visible("8 beats, reversing, crossed out")
 
-  tab.click("Share")
-  link = tab.copied() else panic("nothing was copied")
-  expect open_count(open_tab("/?{link.cut('?').1 else ""}", browser: "friend")) == 40
+  expect open_count(friend_at(shared_link(tab))) == 40
 }
 
 test "a wrong mark isn't refused, and doesn't change what could be the secret" {

@@ -1,7 +1,7 @@
 // What's in sight in windows of every shape, from 320 pixels each way. These need Chromium's
 // layout.
 import test_tabs { BoundingBox, BrowserTab, css, open_blank_tab, wait }
-import ./helpers { answer_at, click_each, guess_and_join, play_ring }
+import ./helpers { answer_at, click_each, guess_and_join, leave_twelve_open, play_ring }
 
 with test_tabs
 
@@ -71,16 +71,6 @@ fn Screen.with_height(self, height: Int) -> Screen {
   Screen { ..self, height }
 }
 
-// With few rhymes open the forecast has a list, which makes the picture's panel as tall as it gets.
-fn Screen.leave_twelve_open(self) {
-  @tab.click("Cross out group")
-  for first in 3..=8 {
-    for second in 11..=12 {
-      @tab.click("{first} then {second} beats, reversing, crossed out")
-    }
-  }
-}
-
 // The player has been working far down the slate.
 fn Screen.start_from_the_slate(self, button: Str) {
   @tab.focus("3 beats, reversing, crossed out")
@@ -94,7 +84,7 @@ test "in every shape of window, each way of starting a count brings it into sigh
   set_time_limit(120s)
   first = opened("night", (widths[each(0..widths.size)], 800))
   tab = first.tab
-  first.leave_twelve_open()
+  leave_twelve_open(tab)
   play_ring(tab)
   tab.click("3 beats")
   for height in heights {
@@ -196,7 +186,7 @@ test "in every shape of window, whatever controls the ring has are a short scrol
   screen = opened("night", (widths[each(0..widths.size)], 800))
   tab = screen.tab
   screen.expect_at_each_height([".controls", ".forecast p"])
-  screen.leave_twelve_open()
+  leave_twelve_open(tab)
   screen.expect_at_each_height([".forecast p"])
   tab.click("Play this ring")
   screen.expect_at_each_height(["#skip", ".forecast p"])

@@ -1,11 +1,13 @@
 import test_tabs { BrowserTab, css, open_tab, wait }
-import ./helpers { address_of, answer_at, guess_and_join, key, pick_place, play_ring, shared_link }
+import ./helpers {
+  address_of, answer_at, friend_at, go_to_yard, guess_and_join, key, night_lost, pick_place,
+  play_ring, save_in, shared_link, threes,
+}
 import ./rhyme { Rhyme }
 import ./yard { Yard }
 
 with test_tabs
 
-const threes = Rhyme { first: 3, second: 3 }
 const first_clue = "Caught first: 3. Last left: 4."
 
 fn with_one_clue() -> BrowserTab {
@@ -15,15 +17,13 @@ fn with_one_clue() -> BrowserTab {
   tab
 }
 
-fn go_to(tab: BrowserTab, title: Str) { tab.click(css(".yard", text: title)) }
-
 test "each yard keeps its own game, through a reload" {
   tab = with_one_clue()
-  go_to(tab, "Harvest Fair")
+  go_to_yard(tab, "Harvest Fair")
   expect tab.count(css(".seen")) == 0 and tab.is_visible("4 rings left")
   tab.reload()
   expect tab.count(css(".yard-fair")) == 1
-  go_to(tab, "Schoolyard")
+  go_to_yard(tab, "Schoolyard")
   expect tab.texts(css(".seen")) == [first_clue] and tab.is_visible("Your guess fits this ring.")
 }
 
@@ -35,9 +35,9 @@ test "a ring still counts if the page is reloaded, or the yard is left, while it
   expect tab.texts(css(".seen")) == [first_clue]
   tab.click("Elsa")
   tab.click("Play this ring")
-  go_to(tab, "Village Green")
+  go_to_yard(tab, "Village Green")
   expect tab.is_visible("Play this ring") and tab.count(css(".eyelids.shut")) == 0
-  go_to(tab, "Schoolyard")
+  go_to_yard(tab, "Schoolyard")
   expect tab.is_visible("0 rings left")
 }
 
@@ -68,7 +68,7 @@ test "a place that's picked in one yard isn't carried to another" {
   tab = with_one_clue()
   tab.click("Join the big game")
   pick_place(tab, 3)
-  go_to(tab, "Village Green")
+  go_to_yard(tab, "Village Green")
   play_ring(tab)
   guess_and_join(tab, ["3 beats"])
   expect tab.value("Your place") == ""
@@ -90,7 +90,7 @@ test "two tabs that play at once share one allowance of rings" {
 
 test "the game can be played with a bad link, a damaged save or no room to save" {
   tab = open_tab("/?yard=moon&secret=-4")
-  tab.store(:local, "counting-out-secret", `{"yard": "fair", "visits": [{"game": 7}]}`)
+  tab.store(:local, key, `{"yard": "fair", "visits": [{"game": 7}]}`)
   tab.reload()
   tab.set_storage_full(true)
   play_ring(tab)
@@ -101,7 +101,7 @@ const bad_link = "That link isn't to a secret, so this is your own game."
 
 test "a bad link says so, and leaves the game that's under way as it was" {
   tab = with_one_clue()
-  before = tab.stored(:local, "counting-out-secret")
+  before = tab.stored(:local, key)
   tab.visit(
     each(
       "/?yard=night&secret=123.",
@@ -113,7 +113,7 @@ test "a bad link says so, and leaves the game that's under way as it was" {
 
   expect tab.is_visible(bad_link) and tab.address() == "/"
   expect tab.texts(css(".seen")) == [first_clue]
-  expect tab.stored(:local, "counting-out-secret") == before
+  expect tab.stored(:local, key) == before
   tab.reload()
   expect not tab.is_visible(bad_link)
 }
@@ -153,12 +153,10 @@ test "a secret that's shared before any ring is played is still there after a re
   expect shared_link(tab) == link
 }
 
-const night_lost = "Your saved game in Lantern Night couldn't be read, so that yard starts afresh."
-
 test "so is one that's shared while the notice of a lost game is up, in every tab" {
   tab = open_tab("/?yard=night&secret=5")
   play_ring(tab)
-  tab.store(:local, key, tab.stored(:local, key)?.replace(`"stars":0`, `"stars":9`))
+  tab.store(:local, key, save_in(tab).replace(`"stars":0`, `"stars":9`))
   tab.reload()
   link = shared_link(tab)
   tab.reload()
@@ -166,7 +164,7 @@ test "so is one that's shared while the notice of a lost game is up, in every ta
   expect shared_link(tab) == link and shared_link(other) == link
   expect tab.is_visible(night_lost) and other.is_visible(night_lost)
 
-  friend = open_tab("/?{link.cut('?').1 else ""}", browser: "friend")
+  friend = friend_at(link)
   for player in [tab, friend] { play_ring(player) }
   expect tab.count(css(".seen")) == 1 and friend.texts(css(".seen")) == tab.texts(css(".seen"))
 }
@@ -175,7 +173,7 @@ type Step = visit(Yard) | guess | play | reload | new_secret
 
 fn take_step(tab: BrowserTab, step: Step) {
   match step {
-    :visit(yard) => go_to(tab, yard.title)
+    :visit(yard) => go_to_yard(tab, yard.title)
     :guess => tab.click("3 beats")
     :reload => tab.reload()
     :play => {
@@ -201,7 +199,7 @@ test "whatever came before, a link is to the secret that its sender goes on to p
 
   later = open_tab("/")
   take_step(later, :play)
-  friend = open_tab("/?{link.cut('?').1 else ""}", browser: "friend")
+  friend = friend_at(link)
   take_step(friend, :play)
   expect friend.texts(css(".seen")) == later.texts(css(".seen")) and shared_link(later) == link
 }
