@@ -1,4 +1,4 @@
-import ./helpers { number_of, order_by_queue, ring_of, ring_repeating, threes }
+import ./helpers { number_of, order_by_queue, ring_of, threes }
 
 const nines = Rhyme { first: 9, second: 9 }
 
@@ -114,28 +114,4 @@ test "a saved game loads only if its answer could have been given" {
 
   expect not can_load([], :over(Answer { named: threes, place: 0 }))
   expect not can_load(["..."], :over(Answer { named: Rhyme { first: 3, second: 4 }, place: 0 }))
-}
-
-// The release that tested 39 rings gave secrets 0 to 12 these sizes, and these gaps between hats.
-const earlier_choices: List<(Yard, Text, Text)> = [
-  (:school, "..^..", "24/3 25/3 26/3 27/3 28/3 29/3 30/3 31/3 32/3 33/3 34/3 35/3 36/3"),
-  (:green, "^^^", "24/4 25/3 26/3 27/3 28/3 29/3 30/3 31/3 32/3 33/3 34/3 35/3 36/3"),
-  (:fair, "...", "24/2 25/4 26/3 28/3 28/2 29/3 30/3 31/4 33/3 33/4 34/2 28/2 24/2"),
-  (:night, "..^..", "33/2 29/3 35/2 34/2 31/2 29/2 30/3 32/3 35/2 34/3 30/3 30/3 29/2"),
-  (:night, ".^.", "35/3 30/3 35/2 31/2 35/2 29/2 26/3 31/3 35/2 36/3 31/3 26/3 34/2"),
-  (:night, ".^..^..^.", "36/3 26/3 26/3 33/3 31/2 34/3 30/3 31/3 35/2 34/3 35/3 35/3 31/2"),
-]
-
-test "a game that an earlier release joined has the ring that it had then" {
-  set_time_limit(120s)
-  (yard, picture, choices) = earlier_choices[each(0..earlier_choices.size)]
-  rings = json.encode([ring_of(picture)])
-  for number, choice in choices.words().list() {
-    game = json.decode<Game>(
-      "\{\"yard\":\"{yard.name}\",\"number\":{number},\"rings\":{rings},\"phase\":\"choosing_place\"}"
-    )
-
-    [size, gap] = choice.split('/').list().filter_map(part => part.to_int()) else panic("bad row")
-    expect game.big_ring() == ring_repeating("{".".repeat(gap - 1)}^", size)
-  }
 }

@@ -1,13 +1,10 @@
 import json
 import test_tabs { BrowserTab, css, open_tab, wait }
-import ./clue { glimpse }
 import ./helpers {
   answer_at, click_each, dropped, go_to_yard, guess_and_join, is_helped, joined, key, miss_save,
   night_lost, open_count, opened_with, pick_place, play_ring, ring_of, ring_repeating, ring_shown,
   save_in, shared_link,
 }
-import ./rhyme { Rhyme }
-import ./yard { Yard }
 
 with test_tabs
 
@@ -18,7 +15,7 @@ fn expect_secret(tab: BrowserTab, number: Int) {
   expect shared_link(tab).ends_with("&secret={number}")
 }
 
-fn expect_helped_5(tab: BrowserTab) {
+pub fn expect_helped_5(tab: BrowserTab) {
   expect tab.texts(css(".seen")) == ["Caught first: 5. Last left: 3."]
   expect is_helped(tab) and open_count(tab) == 65 and tab.is_visible("4 rings left")
   expect_secret(tab, 5)
@@ -236,85 +233,6 @@ test "a ring that's being shown stops at Go back, and stays spent" {
   expect_helped_5(tab)
   tab.click("Go back")
   expect tab.is_visible("3 rings left")
-}
-
-// The release before Go back saved this.
-const older_save = """
-  \{"yard":"night","visits":[
-    \{"game":\{"yard":"school","number":39468,"rings":[],"phase":"trying_rings",
-      "patterns":"few_hats"},"guess":\{"skips_hats":false,"reverses":false},
-      "stars":0,"earlier_stars":3,"earlier_ribbon":true,"slate":\{"crossed_out":[]}},
-    \{"game":\{"yard":"night","number":5,"rings":[\{"hats":[false,false,true,false,false]}],
-      "phase":"trying_rings","patterns":"few_hats"},
-      "guess":\{"first":8,"skips_hats":false,"reverses":false},
-      "stars":0,"earlier_stars":0,"earlier_ribbon":false,
-      "slate":\{"crossed_out":[\{"first":3,"second":3,"skips_hats":false,"reverses":false}]},
-      "helped":true}],"lost":[]}
-  """
-
-test "an older save opens as it was, with no Go back and no notice" {
-  tab = opened_with(older_save)
-  expect tab.count(css(".toast")) == 0 and not tab.is_visible("Go back")
-  expect tab.texts(css(".seen")) == ["Caught first: 5. Last left: 3."] and is_helped(tab)
-  expect tab.texts(css(".crossed-out")) == ["3"] and tab.is_visible("8 beats, open, your guess")
-  expect tab.count(css(".yard-stars .earned")) == 3 and tab.count(css(".yard-ribbon")) == 1
-}
-
-// The release that allowed two games at one secret saved this, with other rings at times. The kept
-// game has played the opening ring, and been marked for the player.
-fn doubled_night(rings: Str) -> Text {
-  opening = ring_of("..^..")
-  seen = glimpse(opening, Rhyme { first: 8, second: 12, skips_hats: true })
-  marks = Yard.night.theories().filter(theory => glimpse(opening, theory) != seen)
-  `{"yard":"night","visits":[{"game":{"yard":"night","number":5,"rings":[`
-    + rings
-    + `],"phase":"trying_rings","patterns":"few_hats"},"guess":{"skips_hats":false,"reverses":false},"stars":0,"earlier_stars":0,"earlier_ribbon":false,"slate":{"crossed_out":[]},`
-    + (if rings == "" { "" } else { `"helped":false,` })
-    + `"kept":{"game":{"yard":"night","number":5,"rings":[{"hats":[false,false,true,false,false]}],"phase":"trying_rings","patterns":"few_hats"},"guess":{"skips_hats":false,"reverses":false},"slate":{"crossed_out":`
-    + json.encode(marks)
-    + `},"helped":true}}],"lost":[],"lost_kept":[]}`
-}
-
-test "a save with two games at one secret opens with the kept one, if the other has no ring" {
-  tab = opened_with(doubled_night(""))
-  expect tab.count(css(".toast")) == 0 and not tab.is_visible("Go back")
-  expect_helped_5(tab)
-}
-
-test "otherwise it opens with the one being played, helped, and a notice until it's dismissed" {
-  notice = "Lantern Night had two games at one secret, so the one that it kept is gone."
-  tab = opened_with(doubled_night(`{"hats":[false,false,false]}`))
-  expect tab.is_visible(notice) and not tab.is_visible("Go back")
-  tab.click("5 beats")
-  tab.reload()
-  other = open_tab("/")
-  expect tab.is_visible(notice) and other.is_visible(notice)
-  tab.click("OK")
-  tab.reload()
-  expect tab.count(css(".toast")) == 0 and other.count(css(".toast")) == 0
-  expect tab.texts(css(".seen")) == ["Caught first: 2. Last left: 3."]
-  expect is_helped(tab) and open_count(tab) == 400
-}
-
-// The same release saved this, but with nine marks in the kept game.
-const doubled_and_won = """
-  \{"yard":"school","visits":[\{"game":\{"yard":"school","number":1,
-    "rings":[\{"hats":[false,false,true,false,false]}],
-    "phase":\{"over":\{"named":\{"first":10,"second":10,"skips_hats":false,"reverses":false},
-    "place":5}},"patterns":"few_or_many_hats"},
-    "guess":\{"first":10,"skips_hats":false,"reverses":false},
-    "stars":3,"earlier_stars":0,"earlier_ribbon":false,"slate":\{"crossed_out":[]},"helped":false,
-    "kept":\{"game":\{"yard":"school","number":1,"rings":[\{"hats":[false,false,true,false,false]}],
-    "phase":"trying_rings","patterns":"few_hats"},"guess":\{"skips_hats":false,"reverses":false},
-    "slate":\{"crossed_out":[\{"first":3,"second":3,"skips_hats":false,"reverses":false}]},
-    "helped":true}}],"lost":[],"lost_kept":[]}
-  """
-
-test "if that one was answered, it keeps its stars and its ribbon" {
-  tab = opened_with(doubled_and_won)
-  expect tab.is_visible("Schoolyard had two games at one secret, so the one that it kept is gone.")
-  expect tab.count(css(".verdict .earned")) == 3 and tab.count(css(".ribbon, .yard-ribbon")) == 2
-  expect tab.count(css(".yard-stars .earned")) == 3 and not tab.is_visible("Go back")
 }
 
 const kept_lost = "The game that Lantern Night kept couldn't be read, so you can't go back to it."

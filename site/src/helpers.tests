@@ -74,6 +74,8 @@ pub fn guess_and_join(tab: BrowserTab, guess: [Str]) {
   tab.click("Join the big game")
 }
 
+pub const tens_on_the_slate = ["Tap to guess", "10 beats, open"]
+
 // Opens a tab, plays the opening ring, guesses and joins the big game.
 pub fn joined(address: Str, guess: [Str]) -> BrowserTab {
   tab = open_tab(address)
@@ -113,6 +115,23 @@ pub fn is_helped(tab: BrowserTab) -> Bool {
   expect tab.texts(css("#suggestion-cost"))
     == [if is_said { "This game is helped" } else { "Help costs the ribbon" }]
   is_said
+}
+
+pub fn yard_labels(tab: BrowserTab) -> List<Text> {
+  List.filled_by(
+    4,
+    i => tab.attribute(css("[role=tab]:nth-of-type({i + 1}) .yard-stars"), "aria-label") else "",
+  )
+}
+
+// Returns the stars and the ribbons on the tabs.
+pub fn on_tabs(tab: BrowserTab) -> (Int, Int) {
+  (tab.count(css(".yard-stars .earned")), tab.count(css(".yard [aria-label=Ribbon]")))
+}
+
+// Returns those in the verdict.
+pub fn in_verdict(tab: BrowserTab) -> (Int, Int) {
+  (tab.count(css(".verdict .earned")), tab.count(css(".verdict .ribbon")))
 }
 
 pub const key = "counting-out-secret"

@@ -1,5 +1,5 @@
 import ./final_ring { safe_place }
-import ./helpers { order_by_queue, ring_of, ring_repeating }
+import ./helpers { order_by_queue, ring_of }
 import ./slate { Group }
 
 fn make_move(edit progress: Progress, yard: Yard, number: SecretNumber, move: Move) {
@@ -7,7 +7,7 @@ fn make_move(edit progress: Progress, yard: Yard, number: SecretNumber, move: Mo
   expect is_made
 }
 
-fn open_secret_in(edit progress: Progress, yard: Yard, number: SecretNumber) {
+pub fn open_secret_in(edit progress: Progress, yard: Yard, number: SecretNumber) {
   is_opened = progress.open_secret(progress.visit_in(yard), number)
   expect is_opened
 }
@@ -99,7 +99,7 @@ test "marking for the player leaves open just what a queue of children would" (
   })
 }
 
-fn go_back_in(edit progress: Progress, yard: Yard) {
+pub fn go_back_in(edit progress: Progress, yard: Yard) {
   has_gone = progress.go_back(progress.visit_in(yard))
   expect has_gone
 }
@@ -153,14 +153,4 @@ test "opening the kept game's secret is going back, whether or not the other is 
   go_back_in(edit gone_back, :fair)
   open_secret_in(edit progress, :fair, 1)
   expect progress == gone_back and Visit { ..progress.visit_in(:fair), kept: none } == left
-}
-
-test "a game from an older save is still helped, and has its old big ring, when it comes back" {
-  save = `{"visits":[{"game":{"yard":"night","number":5,"rings":[{"hats":[false,false,true,false,false]}],"phase":"choosing_place"}}]}`
-  var progress = read_save(save) else panic("all was lost")
-  open_secret_in(edit progress, :night, 6)
-  progress = read_save(json.encode(progress)) else panic("all was lost")
-  go_back_in(edit progress, :night)
-  back = progress.visit_in(:night)
-  expect back.is_helped() and back.game.big_ring() == ring_repeating(".^", 29)
 }

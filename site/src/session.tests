@@ -1,83 +1,11 @@
 import test_tabs { BrowserTab, css, open_tab, wait }
 import ./helpers {
-  answer_at, apart, click_each, dropped, go_to_yard, guess_and_join, key, miss_save, night_lost,
-  opened_with, pick_place, play_ring, ring_repeating, ring_shown, save_in, shared_link,
+  apart, click_each, dropped, go_to_yard, guess_and_join, key, miss_save, night_lost, opened_with,
+  pick_place, play_ring, save_in, shared_link, yard_labels,
 }
+import ./older_saves { first_release }
 
 with test_tabs
-
-// The first release saved this, before a save was held to the rules. Only the spacing is new.
-const first_release = """
-  \{"yard":"green","visits":[
-    \{"game":\{"yard":"school","number":5,"rings":[\{"hats":[false,false,true,false,false]}],
-      "phase":\{"over":\{"named":\{"first":5,"second":5,"skips_hats":false,"reverses":false},
-      "place":2}}},
-      "guess":\{"first":5,"skips_hats":false,"reverses":false},"stars":2,"earlier_stars":0},
-    \{"game":\{"yard":"night","number":5,"rings":[\{"hats":[false,false,true,false,false]}],
-      "phase":\{"over":\{"named":\{"first":8,"second":12,"skips_hats":true,"reverses":false},
-      "place":28}}},
-      "guess":\{"first":8,"second":12,"skips_hats":true,"reverses":false},
-      "stars":1,"earlier_stars":0},
-    \{"game":\{"yard":"green","number":5,"rings":[\{"hats":[false,false,true,false,false]}],
-      "phase":"trying_rings"},
-      "guess":\{"first":4,"skips_hats":false,"reverses":false},"stars":0,"earlier_stars":0}]}
-  """
-
-fn yard_labels(tab: BrowserTab) -> List<Text> {
-  List.filled_by(
-    4,
-    i => tab.attribute(css("[role=tab]:nth-of-type({i + 1}) .yard-stars"), "aria-label") else "",
-  )
-}
-
-test "a save from the first release still loads" {
-  tab = opened_with(first_release)
-  expect yard_labels(tab) == ["2 of 3 stars", "0 of 3 stars", "0 of 3 stars", "1 of 3 stars"]
-  expect tab.texts(css(".seen")) == ["Caught first: 1. Last left: 4."]
-  go_to_yard(tab, "Lantern Night")
-  expect tab.count(css(".standing, .seated:has(.figure)")) == 29
-}
-
-// These two were saved when the final ring was chosen from 39.
-const joined_earlier = """
-  \{"yard":"night","visits":[\{"game":\{"yard":"night","number":5,
-    "rings":[\{"hats":[false,false,true,false,false]}],"phase":"choosing_place"},
-    "guess":\{"first":12,"skips_hats":true,"reverses":false},"stars":0,"earlier_stars":0}]}
-  """
-
-const finished_earlier = """
-  \{"yard":"night","visits":[\{"game":\{"yard":"night","number":5,
-    "rings":[\{"hats":[false,false,true,false,false]}],
-    "phase":\{"over":\{"named":\{"first":12,"second":12,"skips_hats":true,"reverses":false},
-    "place":23}}},
-    "guess":\{"first":12,"skips_hats":true,"reverses":false},"stars":1,"earlier_stars":0}]}
-  """
-
-fn expect_safe_at_24(tab: BrowserTab) {
-  expect ring_shown(tab) == ring_repeating(".^", 29) and tab.count(css(".toast")) == 0
-  expect tab.is_visible("You stood at 24, and outlasted 28 children.")
-  expect tab.texts(css(".earned strong")) == ["Safe"] and yard_labels(tab)[3] == "1 of 3 stars"
-}
-
-test "a big game that an earlier release joined keeps its ring, and is played out in it" {
-  tab = opened_with(joined_earlier)
-  expect ring_shown(tab) == ring_repeating(".^", 29) and tab.count(css(".toast")) == 0
-  answer_at(tab, 24, "12 beats, skipping hats")
-  tab.click("To the end")
-  tab.reload()
-  expect_safe_at_24(tab)
-}
-
-test "a big game that an earlier release finished keeps its ring and its star" {
-  expect_safe_at_24(opened_with(finished_earlier))
-}
-
-test "a game that an earlier release began, but didn't join, gets the new choice of ring" {
-  tab = opened_with(joined_earlier.replace("choosing_place", "trying_rings"))
-  expect tab.is_visible("4 rings left")
-  tab.click("Join the big game")
-  expect ring_shown(tab) == ring_repeating("^^^^^^^^^^^.", 36)
-}
 
 test "a saved game that breaks a rule of play is set aside, and its yard starts afresh" {
   (good, bad, stars, left_on_green) = each(
@@ -402,18 +330,4 @@ test "three kinds of loss share one notice, which one OK ends for good" {
   expect not tab.is_visible("Go back")
   go_to_yard(tab, "Schoolyard")
   expect tab.is_visible("2 rings left") and not tab.is_visible("Go back")
-}
-
-// The secret that replaces a damaged game comes from its text, so neither may change.
-test "a game is saved as just this text, and damage to it gives just this secret" {
-  tab = open_tab("/?yard=night&secret=5")
-  play_ring(tab)
-  save = `{"yard":"night","visits":[{"game":{"yard":"night","number":5,"rings":[{"hats":[false,false,true,false,false]}],"phase":"trying_rings","patterns":"few_hats"},"guess":{"skips_hats":false,"reverses":false},"stars":0,"earlier_stars":0,"earlier_ribbon":false,"slate":{"crossed_out":[]},"helped":false}],"lost":[],"lost_kept":[],"doubled":[]}`
-  expect tab.stored(:local, key) == save
-
-  tab.store(:local, key, save.replace(`"stars":0`, `"stars":9`))
-  tab.reload()
-  expect shared_link(tab).ends_with("/?yard=night&secret=97493")
-  play_ring(tab)
-  expect tab.texts(css(".seen")) == ["Caught first: 2. Last left: 3."]
 }
