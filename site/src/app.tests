@@ -3,7 +3,7 @@ import ./helpers { friend_at, guess_and_join, play_ring, shared_link }
 
 with test_tabs
 
-test "the rules open and close" {
+test "How to play opens and closes" {
   tab = open_tab("/")
   tab.click("How to play")
   expect tab.texts(css("dialog h3"))
@@ -62,7 +62,7 @@ test "nothing panics under random use, before or in the big game" {
 }
 
 // Most of Lantern Night's controls are rhymes, so the rest are tried more often in a small yard.
-test "nor does anything where the slate is small" {
+test "nothing panics under random use where the slate is small" {
   set_time_limit(120s)
   open_tab("/?yard=green&secret=5").run_random_steps(80)
 }

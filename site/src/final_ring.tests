@@ -28,11 +28,11 @@ test "a ring where a wrong theory is lucky is passed over" {
   expect chosen_for_threes([bare(3), bare(6), bare(4)]) == bare(4)
 }
 
-test "a ring where the wrong theories also disagree with each other is better still" {
+test "of two rings with no lucky theory, the one where the wrong theories disagree more is chosen" {
   expect chosen_for_threes([bare(4), bare(5)]) == bare(5)
 }
 
-test "there's still a ring when every one has a lucky theory" {
+test "a ring is still chosen when every one has a lucky theory" {
   expect chosen_for_threes([bare(3), bare(6)]) == bare(3)
 }
 

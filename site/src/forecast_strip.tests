@@ -17,7 +17,7 @@ test "the forecast follows the slate" {
   expect summary(tab) == giving(4, 60)
 }
 
-test "it follows the ring, and lists its outcomes by first catch and then last child" {
+test "the forecast follows the ring, and lists its outcomes by first catch and then last child" {
   tab = open_tab("/?yard=school&secret=1")
   arrange(tab, ["Ada", "Ben", "Cleo"])
   expect summary(tab) == giving(6, 2)
@@ -31,7 +31,7 @@ test "it follows the ring, and lists its outcomes by first catch and then last c
   ]
 }
 
-test "the list is there with twelve rhymes open, and not with thirteen" {
+test "the forecast has its list with twelve rhymes open, and not with thirteen" {
   tab = open_tab("/?yard=green&secret=1")
   for beats in 3..=9 { tab.click("{beats} beats, open") }
   expect open_count(tab) == 13 and tab.count(css(".forecast li")) == 0
@@ -39,7 +39,7 @@ test "the list is there with twelve rhymes open, and not with thirteen" {
   expect tab.texts(css(".forecast li")).sum(row => row.split(';').list().size) == 12
 }
 
-test "it says when there are too few children or no open rhymes, and the big game has none" {
+test "the forecast says when there are too few children or no open rhymes, and the big game has none" {
   tab = open_tab("/?yard=school&secret=1")
   play_ring(tab)
   arrange(tab, ["Ada", "Ben"])
@@ -62,7 +62,7 @@ test "one open rhyme gives one outcome, and a rehearsal has no forecast" {
   expect tab.is_visible("A rehearsal of 10 beats") and tab.count(css(".forecast")) == 0
 }
 
-test "it follows a child who's being dragged" {
+test "the forecast follows a child who's being dragged" {
   tab = open_tab("/?yard=green&secret=1")
   tab.type("Hats", "Not skipped")
   tab.click("Cross out group")
@@ -85,7 +85,7 @@ test "at 1280 by 800, the ring, the bench and the forecast's numbers are all in 
   }
 }
 
-test "a long list can be seen whole beside Lantern Night's slate" {
+test "the forecast's long list can be seen whole beside Lantern Night's slate" {
   tab = open_tab("/?yard=night&secret=5")
   tab.resize(1280, 800)
   leave_twelve_open(tab)

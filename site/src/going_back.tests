@@ -137,7 +137,7 @@ test "a big game comes back with its ring, and with no place picked" {
   expect tab.count(css(".verdict .earned")) == 2
 }
 
-test "the question warns of an earlier kept game, which only a game that's under way replaces" {
+test "Give it up warns of an earlier kept game, which only a game that's under way replaces" {
   tab = with_two_games()
   before = tab.stored(:local, key)
   tab.visit("/?yard=night&secret=8")
@@ -179,7 +179,7 @@ test "another tab follows when one goes back" {
   expect_helped_5(two)
 }
 
-test "a tab that missed that has its own Go back dropped, and is told" {
+test "a tab that missed another's Go back has its own dropped, and is told" {
   (stale, other) = (with_two_games(), with_two_games("other"))
   other.click("Go back")
   miss_save(stale, other)
@@ -190,7 +190,7 @@ test "a tab that missed that has its own Go back dropped, and is told" {
   expect_unhelped_77(stale)
 }
 
-test "an answer to the question can't rub out a kept game that it didn't warn of" {
+test "Give it up can't rub out a kept game that it didn't warn of" {
   one = open_tab("/?yard=night&secret=5")
   play_ring(one)
   one.click("New secret")

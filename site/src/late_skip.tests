@@ -70,7 +70,7 @@ test "for a second, a press anywhere that Skip was changes nothing, and then hel
   expect is_helped(tab)
 }
 
-test "nor does a press that begins in that second and ends after it, by mouse or by finger" {
+test "a late press on Skip that outlasts the second changes nothing, by mouse or by finger" {
   set_time_limit(120s)
   tab = open_blank_tab()
   tab.add_touch_screen()
@@ -87,7 +87,7 @@ test "nor does a press that begins in that second and ends after it, by mouse or
   expect_as_the_ring_left_it(tab, save)
 }
 
-test "the rest of the bench works at once, and so does the next ring's Skip" {
+test "when a ring ends by itself, the rest of the bench and the next ring's Skip work at once" {
   tab = open_tab("/?yard=night&secret=5")
   _ = watch_to_the_end(tab)
   tab.click("Elsa")

@@ -74,7 +74,7 @@ test "Undo's history ends at a change of yard or secret" {
   expect tab.is_disabled("Undo")
 }
 
-test "another tab follows a mark, which ends its history, though a guess doesn't" {
+test "another tab follows a mark, which ends its Undo history, though a guess doesn't" {
   (one, two) = (open_tab("/?yard=school&secret=1"), open_tab("/?yard=school&secret=1"))
   one.click("3 beats, open")
   expect open_count(two) == 9 and two.is_disabled("Undo")

@@ -135,14 +135,14 @@ const finished = """
     "lost":[]}
   """
 
-test "an older save of a finished game keeps its three stars, with no ribbon and no notice" {
+test "a game finished before the slate keeps its three stars, with no ribbon and no notice" {
   tab = opened_with(finished)
   expect on_tabs(tab) == (3, 0) and in_verdict(tab) == (3, 0) and tab.count(css(".toast")) == 0
   tab.click("New secret")
   expect on_tabs(tab) == (3, 0) and not is_helped(tab)
 }
 
-test "an older game that has played a ring is helped" {
+test "a game from before the slate is helped if it has played a ring" {
   tab = opened_with(after_ring)
   expect open_count(tab) == 10 and is_helped(tab) and tab.is_visible("1 ring left")
   guess_and_join(tab, tens_on_the_slate)
@@ -151,7 +151,7 @@ test "an older game that has played a ring is helped" {
   expect on_tabs(tab) == (3, 0) and in_verdict(tab) == (3, 0)
 }
 
-test "an older game with no ring played isn't, and goes on to earn the ribbon" {
+test "a game from before the slate isn't helped if it has played no ring, and can earn the ribbon" {
   tab = opened_with(unplayed)
   expect not is_helped(tab)
   play_ring(tab)
@@ -176,7 +176,7 @@ const before_go_back = """
       "helped":true}],"lost":[]}
   """
 
-test "an older save opens as it was, with no Go back and no notice" {
+test "a save from before Go back opens as it was, with no Go back and no notice" {
   tab = opened_with(before_go_back)
   expect tab.count(css(".toast")) == 0 and not tab.is_visible("Go back")
   expect tab.texts(css(".seen")) == ["Caught first: 5. Last left: 3."] and is_helped(tab)
@@ -205,7 +205,7 @@ test "a save with two games at one secret opens with the kept one, if the other 
   expect_helped_5(tab)
 }
 
-test "otherwise it opens with the one being played, helped, and a notice until it's dismissed" {
+test "of two games at one secret, the one being played goes on if it has a ring, with a notice" {
   notice = "Lantern Night had two games at one secret, so the one that it kept is gone."
   tab = opened_with(doubled_night(`{"hats":[false,false,false]}`))
   expect tab.is_visible(notice) and not tab.is_visible("Go back")
@@ -234,7 +234,7 @@ const doubled_and_won = """
     "helped":true}}],"lost":[],"lost_kept":[]}
   """
 
-test "if that one was answered, it keeps its stars and its ribbon" {
+test "of two games at one secret, one that was answered keeps its stars and its ribbon" {
   tab = opened_with(doubled_and_won)
   expect tab.is_visible("Schoolyard had two games at one secret, so the one that it kept is gone.")
   expect tab.count(css(".verdict .earned")) == 3 and tab.count(css(".ribbon, .yard-ribbon")) == 2

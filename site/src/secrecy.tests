@@ -101,7 +101,7 @@ test "two secrets with the same clues give the same page, moment by moment" {
   compare_with_rival(yard, 0, steps)
 }
 
-test "they're offered the same rings, with no clues and with two" {
+test "two secrets with the same clues are offered the same rings, with no clues and with two" {
   set_time_limit(120s)
 
   // A suggested ring would soon leave no rival, so a reload puts the opening ring back.

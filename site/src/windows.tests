@@ -152,7 +152,7 @@ test "on a large phone on its side, the bench, Skip and the big game's controls 
   screen.expect_in_reach(".place + button")
 }
 
-test "at 1280 by 590, so are the forecast's numbers" {
+test "at 1280 by 590, the forecast's numbers are in reach" {
   opened("night", (1280, 590)).expect_in_reach(".forecast p")
 }
 

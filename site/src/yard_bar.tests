@@ -153,7 +153,7 @@ test "a secret that's shared before any ring is played is still there after a re
   expect shared_link(tab) == link
 }
 
-test "so is one that's shared while the notice of a lost game is up, in every tab" {
+test "a secret that's shared while the notice of a lost game is up outlasts a reload, in every tab" {
   tab = open_tab("/?yard=night&secret=5")
   play_ring(tab)
   tab.store(:local, key, save_in(tab).replace(`"stars":0`, `"stars":9`))
