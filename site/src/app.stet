@@ -6,6 +6,7 @@ import widgets/tooltips
 import ./ending { VerdictPanel }
 import ./guess_panel { GuessPanel }
 import ./help { HelpButton }
+import ./layout
 import ./notebook { Notebook }
 import ./peek { LateSkipCover }
 import ./replay
@@ -34,7 +35,7 @@ view Page() {
       </div>
     </header>
     <main>
-      <tabs.Panel id="yards" class="game">
+      <tabs.Panel id="yards" class="game" style.--picture-shape="{layout.width / layout.height}">
         <Stage/>
         <Panels/>
       </tabs.Panel>
