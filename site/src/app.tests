@@ -1,7 +1,29 @@
 import test_tabs { css, open_tab, wait }
-import ./helpers { friend_at, guess_and_join, play_ring, shared_link }
+import ./helpers {
+  answer_at, click_each, friend_at, guess_and_join, in_verdict, play_ring, shared_link,
+}
 
 with test_tabs
+
+test "the README's first game goes as it says" {
+  tab = open_tab("/?yard=school&secret=1")
+  tab.click("Play this ring")
+  wait(7s)
+  expect tab.texts(css(".seen")) == ["Caught first: 5. Last left: 4."]
+  tab.click("5 beats")
+  expect tab.is_visible("Right first catch, but it would leave number 2.")
+  tab.click("10 beats")
+  expect tab.is_visible("Your guess fits this ring.")
+
+  tab.click("Join the big game")
+  expect tab.is_visible("25 children, one safe place")
+  click_each(tab, ["Rehearse it", "To the end"])
+  expect tab.is_visible("Number 6 is the last one left.")
+  tab.click("Done")
+  answer_at(tab, 6, "10 beats")
+  tab.click("To the end")
+  expect tab.is_visible("You know the secret!") and in_verdict(tab) == (3, 1)
+}
 
 test "How to play opens and closes" {
   tab = open_tab("/")

@@ -9,7 +9,7 @@ import ./rhyme { Rhyme }
 import ./slate { Check, Slate }
 import ./yard { SecretNumber, Yard, secret_numbers }
 
-// These are parts, and not modules, so that nothing outside can build or change a visit.
+// These are parts, and not modules, so that they can write fields that stay closed to the views.
 part visit, switching, rescue
 
 pub type Progress {
